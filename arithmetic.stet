@@ -1,0 +1,35 @@
+// What the calculator needs to know about a number type.
+
+pub module
+
+// `other` is for a rule of your own type, such as "a weight can't be negative".
+pub type ArithmeticError = division_by_zero | overflow | other(Text)
+
+ArithmeticError is Shown {
+  fn text(self) -> Text {
+    match self {
+      :division_by_zero => "Can't divide by zero"
+      :overflow => "Number too large"
+      :other(message) => message
+    }
+  }
+}
+
+// The calculator does no arithmetic of its own, and assumes no laws of yours. A value of the type
+// that implements this can hold settings, such as how to round.
+pub trait Arithmetic: Owned + Copy {
+  type Number: Owned + Copy
+
+  zero(self) -> Self.Number uses nothing
+
+  // Reads typed digits, such as "7", "-0" or "12.50". A point always has a digit on each side.
+  // Return none for a number that's too long or too precise, and the key is ignored.
+  parse(self, digits: Str) -> Self.Number? uses nothing
+
+  format(self, number: Self.Number) -> Text uses nothing
+
+  add(self, a: Self.Number, b: Self.Number) -> Self.Number fails ArithmeticError uses nothing
+  subtract(self, a: Self.Number, b: Self.Number) -> Self.Number fails ArithmeticError uses nothing
+  multiply(self, a: Self.Number, b: Self.Number) -> Self.Number fails ArithmeticError uses nothing
+  divide(self, a: Self.Number, b: Self.Number) -> Self.Number fails ArithmeticError uses nothing
+}

@@ -1,0 +1,31 @@
+// Ready-made arithmetic for money, or any other Decimal type.
+
+pub module
+
+import ./arithmetic { Arithmetic, ArithmeticError }
+
+// Each product and quotient is rounded to D's places.
+pub data FixedPoint<D: Decimal> { rounding: Round = :half_up }
+
+pub FixedPoint<D: Decimal> is Arithmetic {
+  Number = D
+
+  fn zero(self) -> D { D.units(0) }
+
+  // A zero past the last place is refused too, so that nobody can type 1.500 dollars.
+  fn parse(self, digits: Str) -> D? {
+    if digits.cut('.').1 is some(fraction) and fraction.size > D.places { return none }
+    D.read(digits)
+  }
+
+  fn format(self, number: D) -> Text { number.text() }
+
+  fn add(self, a: D, b: D) -> D { a.checked_add(b) else fail :overflow }
+  fn subtract(self, a: D, b: D) -> D { a.checked_sub(b) else fail :overflow }
+  fn multiply(self, a: D, b: D) -> D { a.mul(b, @rounding) else fail :overflow }
+
+  fn divide(self, a: D, b: D) -> D {
+    if b.units == 0 { fail :division_by_zero }
+    D.from_ratio(a.units, b.units, @rounding) else fail :overflow
+  }
+}
