@@ -3,14 +3,100 @@
 pub module
 
 import ./arithmetic { Arithmetic, ArithmeticError }
+import ./draft { Draft }
 import ./evaluation { Rules }
+import ./keys
+import ./tape { Tape }
 
+pub type Key = keys.Key
+pub type Digit = draft.Digit
 pub type Operator = evaluation.Operator
 pub type Order = evaluation.Order
 pub type Entry<N: Owned + Copy> = evaluation.Entry<N>
+
+// The number that's being typed is already the tape's last entry. `draft` only adds its spelling.
+pub type Calculator<A: Arithmetic> { tape: Tape<A>, draft: Draft? = none }
+
+pub fn Calculator.new(take arithmetic: A, order: Order) -> Calculator<A> {
+  Calculator { tape: Tape.new(Rules { arithmetic, order }) }
+}
+
+// Any key can be pressed at any time. One that has no meaning at that point does nothing.
+pub fn Calculator.press(edit self, key: Key) {
+  match key {
+    :digit(digit) => @set_draft((@draft else Draft()).with_digit(digit))
+    :point => @set_draft((@draft else Draft()).with_point())
+    :backspace => @backspace()
+    :operator(operator) => @choose_operator(operator)
+    :equals => @equals()
+    :all_clear => @all_clear()
+  }
+}
+
+// The number as it's being typed, or else as the arithmetic formats it, or an error's message.
+pub fn Calculator.display(self) -> Text {
+  if @draft is some(typed) { return typed.as_typed() }
+  @tape.rules.arithmetic.format(@value()) catch error { "{error}" }
+}
+
+// The number on the display.
+pub fn Calculator.value(self) -> A.Number fails ArithmeticError { @tape.state().value() }
+
+pub fn Calculator.error(self) -> ArithmeticError? { @tape.state().error }
+
+// The operator to highlight, from when it's pressed until its right operand is begun.
+pub fn Calculator.pending_operator(self) -> Operator? {
+  if @error() is none and @tape.state().phase is :operator(operator) { operator } else { none }
+}
+
+// What's on the tape, including the pending operator and the number that's being typed.
+pub fn Calculator.entries(self) -> [Entry<A.Number>] { @tape.entries }
 
 // Works out from scratch what a calculator displays when its tape has these entries.
 pub fn recompute<A: Arithmetic>(arithmetic: A, order: Order, entries: [Entry<A.Number>]) -> A.Number
     fails ArithmeticError {
   Rules { arithmetic, order }.replay(entries).value()
+}
+
+fn Calculator.set_draft(edit self, take typed: Draft) {
+  if @error() is not none { return }
+  number = @tape.rules.arithmetic.parse(typed.digits()) else return
+  if @tape.state().phase is :entry { @tape.pop() }
+  @record(:number(number))
+  @draft = typed
+}
+
+// After an error, this takes back the key that caused it, so that a long sum needn't be lost.
+fn Calculator.backspace(edit self) {
+  if @draft is some(typed) {
+    @set_draft(typed.shortened())
+  } else if @error() is not none {
+    @tape.pop()
+  }
+}
+
+// Taking the first operator off the tape also undoes whatever it worked out, even an error.
+fn Calculator.choose_operator(edit self, operator: Operator) {
+  match @tape.state().phase {
+    :operator(_) => @tape.pop()
+    :blank => @record(:number(@tape.rules.arithmetic.zero()))
+    :entry | :result => {}
+  }
+
+  @record(:operator(operator))
+}
+
+fn Calculator.equals(edit self) {
+  if @tape.state().phase is not (:blank | :result) { @record(:equals) }
+}
+
+fn Calculator.all_clear(edit self) {
+  @draft = none
+  if @tape.state().phase is not :blank { @tape.push(:all_clear) }
+}
+
+// Ends any typing, and adds an entry to the tape, unless an error has stopped the calculation.
+fn Calculator.record(edit self, take entry: Entry<A.Number>) {
+  @draft = none
+  if @error() is none { @tape.push(entry) }
 }

@@ -1,5 +1,31 @@
+import calckeys { Calculator, Key, Order }
+import calckeys/arithmetic { Arithmetic }
 import calckeys/fixed_point { FixedPoint }
 
 pub type Usd = Decimal(2)
+pub type Till = Calculator<FixedPoint<Usd>>
 
 pub const dollars = FixedPoint<Usd> {}
+pub const largest = "92233720368547758.07"
+
+// Presses a key for each character, apart from spaces.
+pub fn press_all<A: Arithmetic>(edit calculator: Calculator<A>, keys: Str) {
+  for word in keys.words() {
+    for key in keys_of(word) { calculator.press(key) }
+  }
+}
+
+fn keys_of(word: Str) -> List<Key> {
+  match word {
+    "AC" => [:all_clear]
+    else => word.char_list().map(char => Key.from_char(char) else panic("that isn't a key"))
+  }
+}
+
+pub fn after(keys: Str, order: Order = :precedence) -> Till {
+  var calculator = Calculator.new(dollars, order)
+  press_all(edit calculator, keys)
+  calculator
+}
+
+pub fn shown(keys: Str, order: Order = :precedence) -> Text { after(keys, order).display() }

@@ -1,0 +1,44 @@
+import calckeys { Order }
+import ./helpers { after, largest, shown }
+
+test "an operator shows as much as can be worked out" {
+  expect shown("2 + 3 ×", :immediate) == "5.00"
+  expect shown("2 + 3 ×", :precedence) == "3.00"
+  expect shown("2 + 3 × 4 ÷", :precedence) == "12.00"
+  expect shown("2 + 3 × 4 -", :precedence) == "14.00"
+}
+
+test "operators of one rank go from left to right" {
+  order = each(Order.all)
+  expect shown("10 - 3 - 2 =", order) == "5.00"
+  expect shown("24 ÷ 4 × 2 =", order) == "12.00"
+}
+
+test "an operator carries on from an answer, or from zero" {
+  expect shown("2 + 3 = × 4 =") == "20.00"
+  expect shown("- 4 =") == "-4.00"
+}
+
+test "an operator is highlighted until its operand is begun" {
+  expect after("2 ×").pending_operator() == :multiply
+  expect after(each("", "2", "2 × 3", "2 × =", "1 ÷ 0 +")).pending_operator() is none
+}
+
+test "a second operator replaces the first, and undoes what it worked out" {
+  expect after("2 + - ×").entries() == [:number(2), :operator(:multiply)]
+  expect shown("2 + 3 + × 4 =") == "14.00"
+  expect shown("2 + 3 × + 4 =") == "9.00"
+}
+
+test "a second operator undoes an error that only the first caused" {
+  expect shown("{largest} + 1 +") == "Number too large"
+  expect shown("{largest} + 1 + × 0 =") == largest
+  expect shown("1 ÷ 0 + ×") == "Can't divide by zero"
+}
+
+test "an error stays until it's cleared or taken back" {
+  expect after("1 ÷ 0 = 5 + 2 =").entries() == after("1 ÷ 0 =").entries()
+  expect after("1 ÷ 0 =").value() fails :division_by_zero
+  expect shown("1 ÷ 0 = AC 5 + 2 =") == "7.00"
+  expect shown("8 + 1 ÷ 0 = ⌫ 4 =") == "8.25"
+}

@@ -1,0 +1,30 @@
+import ./helpers { after, largest, shown }
+
+test "a number is shown as it's typed, until it's used" {
+  expect shown("") == "0.00"
+  expect shown(".") == "0."
+  expect shown("001.5") == "1.5"
+  expect shown("1.5 +") == "1.50"
+  expect shown("1. =") == "1.00"
+}
+
+test "a half-typed number is already on the tape" {
+  calculator = after("2 + 31.")
+  expect calculator.entries() == [:number(2), :operator(:add), :number(31)]
+  expect calculator.value() == 31
+}
+
+test "a digit that the number type can't hold is ignored" {
+  expect shown("1.259") == "1.25"
+  expect shown("{largest} 1") == largest
+  expect shown("99999999999999999999") == "9999999999999999"
+}
+
+test "backspace edits what's being typed, and leaves an answer alone" {
+  expect shown("12.5 ⌫⌫ 3") == "123"
+  expect shown("8 + 5 ⌫⌫⌫ 2 =") == "10.00"
+  expect shown("8 + 5 = ⌫") == "13.00"
+  expect shown("8 + ⌫ 5 =") == "13.00"
+}
+
+test "a digit after equals starts a new calculation" { expect shown("2 + 3 = 7 + 1 =") == "8.00" }
