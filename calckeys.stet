@@ -9,6 +9,7 @@ import ./keys
 import ./tape { Tape }
 
 pub type Key = keys.Key
+pub type ClearMeaning = keys.ClearMeaning
 pub type Digit = draft.Digit
 pub type Operator = evaluation.Operator
 pub type Order = evaluation.Order
@@ -27,10 +28,19 @@ pub fn Calculator.press(edit self, key: Key) {
     :digit(digit) => @set_draft((@draft else Draft()).with_digit(digit))
     :point => @set_draft((@draft else Draft()).with_point())
     :backspace => @backspace()
+    :negate => @negate()
     :operator(operator) => @choose_operator(operator)
     :equals => @equals()
+    :clear => if @clear_meaning() is :entry { @clear_entry() } else { @all_clear() }
+    :clear_entry => @clear_entry()
     :all_clear => @all_clear()
   }
+}
+
+// Puts in a number without typing it, such as a field's old amount or a scanned price.
+pub fn Calculator.enter(edit self, take number: A.Number) {
+  @clear_entry()
+  @record(:number(number))
 }
 
 // The number as it's being typed, or else as the arithmetic formats it, or an error's message.
@@ -49,6 +59,11 @@ pub fn Calculator.pending_operator(self) -> Operator? {
   if @error() is none and @tape.state().phase is :operator(operator) { operator } else { none }
 }
 
+// What the `clear` key would clear now.
+pub fn Calculator.clear_meaning(self) -> ClearMeaning {
+  if @error() is none and @tape.state().phase is :entry { :entry } else { :everything }
+}
+
 // What's on the tape, including the pending operator and the number that's being typed.
 pub fn Calculator.entries(self) -> [Entry<A.Number>] { @tape.entries }
 
@@ -61,8 +76,7 @@ pub fn recompute<A: Arithmetic>(arithmetic: A, order: Order, entries: [Entry<A.N
 fn Calculator.set_draft(edit self, take typed: Draft) {
   if @error() is not none { return }
   number = @tape.rules.arithmetic.parse(typed.digits()) else return
-  if @tape.state().phase is :entry { @tape.pop() }
-  @record(:number(number))
+  @enter(number)
   @draft = typed
 }
 
@@ -72,6 +86,15 @@ fn Calculator.backspace(edit self) {
     @set_draft(typed.shortened())
   } else if @error() is not none {
     @tape.pop()
+  }
+}
+
+// Where there's no number yet, this begins a negative one.
+fn Calculator.negate(edit self) {
+  if @draft is not none or @tape.state().phase is :blank | :operator(_) {
+    @set_draft((@draft else Draft()).negated())
+  } else {
+    @record(:negate)
   }
 }
 
@@ -88,6 +111,11 @@ fn Calculator.choose_operator(edit self, operator: Operator) {
 
 fn Calculator.equals(edit self) {
   if @tape.state().phase is not (:blank | :result) { @record(:equals) }
+}
+
+fn Calculator.clear_entry(edit self) {
+  @draft = none
+  if @clear_meaning() is :entry { @tape.undo_phase() }
 }
 
 fn Calculator.all_clear(edit self) {

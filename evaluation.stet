@@ -12,7 +12,7 @@ pub table Operator | symbol: Str | is_additive: Bool {
 // 2 + 3 × 4 is 20 if it's `immediate`, and 14 by `precedence`.
 pub type Order = immediate | precedence
 
-pub type Entry<N: Owned + Copy> = number(N) | operator(Operator) | equals | all_clear
+pub type Entry<N: Owned + Copy> = number(N) | negate | operator(Operator) | equals | all_clear
 
 // What the displayed number is. It's an `entry` if the user gave it, and hasn't yet used it.
 pub type Phase = blank | entry | operator(Operator) | result
@@ -49,15 +49,16 @@ pub fn Rules.replay(self, entries: [Entry<A.Number>]) -> State<A.Number> {
 // An entry that fails leaves the numbers as they were, and its error stays until an all-clear.
 pub fn Rules.step(self, state: State<A.Number>, entry: Entry<A.Number>) -> State<A.Number> {
   if state.error is not none and entry is not :all_clear { return state }
-  phase = phase_after(entry)
+  phase = phase_after(entry, state.phase)
   var next = copy state
   @carry_out(edit next, entry) catch error { return State { ..state, error, phase } }
   State { ..next, phase }
 }
 
-fn phase_after<N: Owned + Copy>(entry: Entry<N>) -> Phase {
+fn phase_after<N: Owned + Copy>(entry: Entry<N>, before: Phase) -> Phase {
   match entry {
     :number(_) => :entry
+    :negate => if before is :result { before } else { :entry }
     :operator(operator) => :operator(operator)
     :equals => :result
     :all_clear => :blank
@@ -69,6 +70,10 @@ fn Rules.carry_out(self, edit state: State<A.Number>, entry: Entry<A.Number>) {
     :number(number) => {
       state.begin_operand()
       state.current = number
+    }
+    :negate => {
+      state.begin_operand()
+      state.current = @arithmetic.subtract(@arithmetic.zero(), state.current)
     }
     :operator(operator) => {
       @finish_product(edit state)

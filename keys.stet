@@ -3,7 +3,22 @@
 import ./draft { Digit }
 import ./evaluation { Operator }
 
-pub type Key = digit(Digit) | point | backspace | operator(Operator) | equals | all_clear
+// `clear` is the key that's labeled C or AC. It acts as `clear_entry` or as `all_clear`.
+pub type Key =
+  | digit(Digit)
+  | point
+  | backspace
+  | negate
+  | operator(Operator)
+  | equals
+  | clear
+  | clear_entry
+  | all_clear
+
+pub table ClearMeaning | label: Str {
+  entry                | "C"
+  everything           | "AC"
+}
 
 // The key that a character on a keyboard stands for.
 pub fn Key.from_char(char: Char) -> Key? {
@@ -11,11 +26,13 @@ pub fn Key.from_char(char: Char) -> Key? {
     '0'..='9' => :digit(Int(char) - Int('0'))
     '.' => :point
     '⌫' => :backspace
+    '±' => :negate
     '+' => :operator(:add)
     '-' | '−' => :operator(:subtract)
     '*' | '×' => :operator(:multiply)
     '/' | '÷' => :operator(:divide)
     '=' => :equals
+    'c' | 'C' => :clear
     else => none
   }
 }

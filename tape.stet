@@ -28,3 +28,9 @@ pub fn Tape.push(edit self, take entry: Entry<A.Number>) {
 pub fn Tape.pop(edit self) {
   if @entries.pop() is not none { _ = @states.pop() }
 }
+
+// Removes the entries that were made in the current phase, such as a number and its change of sign.
+pub fn Tape.undo_phase(edit self) {
+  phase = @state().phase
+  while not @entries.is_empty() and @state().phase == phase { @pop() }
+}

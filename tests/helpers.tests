@@ -18,6 +18,7 @@ pub fn press_all<A: Arithmetic>(edit calculator: Calculator<A>, keys: Str) {
 fn keys_of(word: Str) -> List<Key> {
   match word {
     "AC" => [:all_clear]
+    "CE" => [:clear_entry]
     else => word.char_list().map(char => Key.from_char(char) else panic("that isn't a key"))
   }
 }

@@ -28,3 +28,18 @@ test "backspace edits what's being typed, and leaves an answer alone" {
 }
 
 test "a digit after equals starts a new calculation" { expect shown("2 + 3 = 7 + 1 =") == "8.00" }
+
+test "the sign can be changed before, during or after typing" {
+  expect shown("±") == "-0"
+  expect shown("8 × ± 2 =") == "-16.00"
+  expect shown("1. ± 5") == "-1.5"
+  expect shown("1 ± ±") == "1"
+  expect shown("2 + 3 = ± + 1 =") == "-4.00"
+}
+
+test "a number that's entered whole takes the place of one that's being typed" {
+  var calculator = after("2 + 9")
+  calculator.enter(1.5)
+  expect calculator.display() == "1.50"
+  expect calculator.entries() == [:number(2), :operator(:add), :number(1.5)]
+}

@@ -1,0 +1,25 @@
+import ./helpers { after, shown }
+
+test "the clear key means C only while there's an entry to clear" {
+  expect after(each("5", "0", "2 + 3", "2 + ±")).clear_meaning().label == "C"
+  expect after(each("", "2 +", "2 + 3 =", "2 + 3 C", "1 ÷ 0 =")).clear_meaning().label == "AC"
+}
+
+test "clearing an entry goes back to the operator before it" {
+  calculator = after("2 + 3 × 99 C")
+  expect calculator.entries() == after("2 + 3 ×").entries()
+  expect calculator.pending_operator() == :multiply and calculator.display() == "3.00"
+  expect shown("2 + 3 × 99 C 4 =") == "14.00"
+  expect shown("2 + 3 × 99 C - 4 =") == "1.00"
+}
+
+test "a second clear ends the calculation, and leaves it on the tape" {
+  calculator = after("2 + 3 C C")
+  expect calculator.display() == "0.00"
+  expect calculator.entries() == [:number(2), :operator(:add), :all_clear]
+  expect after("2 + 3 C C C").entries() == calculator.entries()
+}
+
+test "a separate CE key never clears more than an entry" {
+  expect shown("2 + 3 CE CE 4 = CE") == "6.00"
+}
