@@ -30,6 +30,8 @@ pub fn Calculator.press(edit self, key: Key) {
     :backspace => @backspace()
     :negate => @negate()
     :operator(operator) => @choose_operator(operator)
+    :open => @open()
+    :close => if @open_parentheses() > 0 { @record(:close) }
     :equals => @equals()
     :clear => if @clear_meaning() is :entry { @clear_entry() } else { @all_clear() }
     :clear_entry => @clear_entry()
@@ -40,6 +42,7 @@ pub fn Calculator.press(edit self, key: Key) {
 // Puts in a number without typing it, such as a field's old amount or a scanned price.
 pub fn Calculator.enter(edit self, take number: A.Number) {
   @clear_entry()
+  if @tape.state().phase is :closed { @record(:operator(:multiply)) }
   @record(:number(number))
 }
 
@@ -64,6 +67,8 @@ pub fn Calculator.clear_meaning(self) -> ClearMeaning {
   if @error() is none and @tape.state().phase is :entry { :entry } else { :everything }
 }
 
+pub fn Calculator.open_parentheses(self) -> Int { @tape.state().open_parentheses() }
+
 // What's on the tape, including the pending operator and the number that's being typed.
 pub fn Calculator.entries(self) -> [Entry<A.Number>] { @tape.entries }
 
@@ -74,24 +79,26 @@ pub fn recompute<A: Arithmetic>(arithmetic: A, order: Order, entries: [Entry<A.N
 }
 
 fn Calculator.set_draft(edit self, take typed: Draft) {
-  if @error() is not none { return }
   number = @tape.rules.arithmetic.parse(typed.digits()) else return
   @enter(number)
-  @draft = typed
+
+  // This comes last, since the × that's implied after a parenthesis may have just failed.
+  if @error() is none { @draft = typed }
 }
 
-// After an error, this takes back the key that caused it, so that a long sum needn't be lost.
+// This also takes back a parenthesis, or a key that caused an error. Otherwise the only way out of
+// those slips would be to clear the whole calculation.
 fn Calculator.backspace(edit self) {
   if @draft is some(typed) {
     @set_draft(typed.shortened())
-  } else if @error() is not none {
+  } else if @error() is not none or @tape.state().phase is :opened | :closed {
     @tape.pop()
   }
 }
 
 // Where there's no number yet, this begins a negative one.
 fn Calculator.negate(edit self) {
-  if @draft is not none or @tape.state().phase is :blank | :operator(_) {
+  if @draft is not none or @tape.state().phase is :blank | :opened | :operator(_) {
     @set_draft((@draft else Draft()).negated())
   } else {
     @record(:negate)
@@ -102,11 +109,16 @@ fn Calculator.negate(edit self) {
 fn Calculator.choose_operator(edit self, operator: Operator) {
   match @tape.state().phase {
     :operator(_) => @tape.pop()
-    :blank => @record(:number(@tape.rules.arithmetic.zero()))
-    :entry | :result => {}
+    :blank | :opened => @record(:number(@tape.rules.arithmetic.zero()))
+    :entry | :closed | :result => {}
   }
 
   @record(:operator(operator))
+}
+
+fn Calculator.open(edit self) {
+  if @tape.state().phase is :entry | :closed { @record(:operator(:multiply)) }
+  @record(:open)
 }
 
 fn Calculator.equals(edit self) {

@@ -12,16 +12,29 @@ pub table Operator | symbol: Str | is_additive: Bool {
 // 2 + 3 × 4 is 20 if it's `immediate`, and 14 by `precedence`.
 pub type Order = immediate | precedence
 
-pub type Entry<N: Owned + Copy> = number(N) | negate | operator(Operator) | equals | all_clear
+pub type Entry<N: Owned + Copy> =
+  | number(N)
+  | negate
+  | operator(Operator)
+  | open
+  | close
+  | equals
+  | all_clear
 
-// What the displayed number is. It's an `entry` if the user gave it, and hasn't yet used it.
-pub type Phase = blank | entry | operator(Operator) | result
+// What came last. An `entry` is a number that the user gave, and hasn't yet used.
+pub type Phase = blank | entry | operator(Operator) | opened | closed | result
 
 // An operation that has yet to be carried out on its right operand.
 data Waiting<N: Owned + Copy> { left: N, operator: Operator }
 
 // In 1 + 2 × 3, "1 +" is the sum and "2 ×" is the product. Immediate order never has both.
-data Level<N: Owned + Copy> { sum: Waiting<N>? = none, product: Waiting<N>? = none }
+// `outer` is what waits outside the innermost parenthesis. States share it, so each stays small.
+data Level<N: Owned + Copy> {
+  sum: Waiting<N>? = none,
+  product: Waiting<N>? = none,
+  outer: Frozen<Level<N>>? = none,
+  depth: Int = 0,
+}
 
 pub type State<N: Owned + Copy> {
   // The number on the display, unless there's an error.
@@ -35,6 +48,8 @@ pub fn State.value(self) -> N fails ArithmeticError {
   if @error is some(error) { fail error }
   @current
 }
+
+pub fn State.open_parentheses(self) -> Int { @level.depth }
 
 pub data Rules<A: Arithmetic> { arithmetic: A, order: Order }
 
@@ -58,8 +73,10 @@ pub fn Rules.step(self, state: State<A.Number>, entry: Entry<A.Number>) -> State
 fn phase_after<N: Owned + Copy>(entry: Entry<N>, before: Phase) -> Phase {
   match entry {
     :number(_) => :entry
-    :negate => if before is :result { before } else { :entry }
+    :negate => if before is :closed | :result { before } else { :entry }
     :operator(operator) => :operator(operator)
+    :open => :opened
+    :close => :closed
     :equals => :result
     :all_clear => :blank
   }
@@ -79,10 +96,15 @@ fn Rules.carry_out(self, edit state: State<A.Number>, entry: Entry<A.Number>) {
       @finish_product(edit state)
       if operator.is_additive or @order is :immediate { @finish_sum(edit state) }
     }
+    :open => {
+      state.begin_operand()
+      state.level = Level { outer: Frozen.of(state.level), depth: state.level.depth + 1 }
+      state.current = @arithmetic.zero()
+    }
+    :close => @finish_level(edit state)
     :equals => {
       state.begin_operand()
-      @finish_product(edit state)
-      @finish_sum(edit state)
+      @finish_all(edit state)
     }
     :all_clear => state = @start()
   }
@@ -94,6 +116,16 @@ fn State.begin_operand(edit self) {
   :operator(operator) = @phase else return
   waiting = Waiting { left: @current, operator }
   if operator.is_additive { @level.sum = waiting } else { @level.product = waiting }
+}
+
+fn Rules.finish_all(self, edit state: State<A.Number>) {
+  for _ in 0..=state.level.depth { @finish_level(edit state) }
+}
+
+fn Rules.finish_level(self, edit state: State<A.Number>) {
+  @finish_product(edit state)
+  @finish_sum(edit state)
+  if state.level.outer.take() is some(outer) { state.level = outer.into_owned() }
 }
 
 fn Rules.finish_product(self, edit state: State<A.Number>) {

@@ -10,6 +10,8 @@ pub type Key =
   | backspace
   | negate
   | operator(Operator)
+  | open
+  | close
   | equals
   | clear
   | clear_entry
@@ -31,6 +33,8 @@ pub fn Key.from_char(char: Char) -> Key? {
     '-' | '−' => :operator(:subtract)
     '*' | '×' => :operator(:multiply)
     '/' | '÷' => :operator(:divide)
+    '(' => :open
+    ')' => :close
     '=' => :equals
     'c' | 'C' => :clear
     else => none

@@ -1,0 +1,44 @@
+import calckeys { Order }
+import ./helpers { after, shown }
+
+test "parentheses come first in either order" {
+  order = each(Order.all)
+  expect shown("2 × (3 + 4)", order) == "7.00"
+  expect shown("2 × (3 + 4) =", order) == "14.00"
+  expect shown("20 - (2 × (1 + 3)) ± =", order) == "28.00"
+  expect shown("2 × (- 3) =", order) == "-6.00"
+}
+
+test "the chosen order also holds inside parentheses" {
+  expect shown("(2 + 3 × 4)", :immediate) == "20.00"
+  expect shown("(2 + 3 × 4)", :precedence) == "14.00"
+}
+
+test "equals closes whatever is open" {
+  expect after("2 × (3 + (4").open_parentheses() == 2
+  expect after("2 × (3 + (4 =").open_parentheses() == 0
+  expect shown("2 × (3 + (4 =") == "14.00"
+}
+
+test "a parenthesis that closes nothing is ignored" { expect shown("2 + 3 ) 4 =") == "36.00" }
+
+test "an operator with nothing between it and a closing parenthesis is left out" {
+  expect shown("2 × (3 + 4 +) =") == "14.00"
+}
+
+test "a number beside a parenthesis multiplies, and the tape says so" {
+  expect after("2 (3) (4) 5").entries() == after("2 × (3) × (4) × 5").entries()
+}
+
+test "an implied multiplication can bring an error to light" {
+  expect shown(each("1 ÷ (0) 5", "1 ÷ 0 (")) == "Can't divide by zero"
+}
+
+test "backspace takes back a parenthesis" {
+  expect shown("2 × ( ⌫ 3 + 4 =") == "10.00"
+  expect shown("2 × (3 ) ⌫ + 4 =") == "14.00"
+}
+
+test "parentheses nest to any depth" {
+  expect shown("{"1 + (".repeat(100_000)} 1 =") == "100001.00"
+}
