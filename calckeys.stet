@@ -55,6 +55,10 @@ pub fn Calculator.display(self) -> Text {
 // The number on the display.
 pub fn Calculator.value(self) -> A.Number fails ArithmeticError { @tape.state().value() }
 
+// The amount for a Done button to take: what the calculation comes to as it stands. Unlike equals,
+// this never repeats an operation, and it leaves out an operator that has no operand yet.
+pub fn Calculator.total(self) -> A.Number fails ArithmeticError { @tape.rules.total(@tape.state()) }
+
 pub fn Calculator.error(self) -> ArithmeticError? { @tape.state().error }
 
 // The operator to highlight, from when it's pressed until its right operand is begun.
@@ -121,8 +125,10 @@ fn Calculator.open(edit self) {
   @record(:open)
 }
 
+// An equals with nothing to work out is kept off the tape.
 fn Calculator.equals(edit self) {
-  if @tape.state().phase is not (:blank | :result) { @record(:equals) }
+  if @tape.state().phase is :blank | :result and @tape.state().repeat() is none { return }
+  @record(:equals)
 }
 
 fn Calculator.clear_entry(edit self) {

@@ -24,7 +24,10 @@ pub type Entry<N: Owned + Copy> =
 // What came last. An `entry` is a number that the user gave, and hasn't yet used.
 pub type Phase = blank | entry | operator(Operator) | opened | closed | result
 
-// An operation that has yet to be carried out on its right operand.
+// An operator with its right operand, such as "+ 3", which is what equals repeats.
+pub data Operation<N: Owned + Copy> { operator: Operator, operand: N }
+
+// An operator with its left operand, such as "2 +".
 data Waiting<N: Owned + Copy> { left: N, operator: Operator }
 
 // In 1 + 2 × 3, "1 +" is the sum and "2 ×" is the product. Immediate order never has both.
@@ -42,6 +45,9 @@ pub type State<N: Owned + Copy> {
   pub readonly error: ArithmeticError? = none,
   pub readonly phase: Phase = :blank,
   level: Level<N> = Level {},
+  last_operation: Operation<N>? = none,
+  // True from an equals until a new calculation is under way. A number alone doesn't start one.
+  is_after_equals: Bool = false,
 }
 
 pub fn State.value(self) -> N fails ArithmeticError {
@@ -50,6 +56,11 @@ pub fn State.value(self) -> N fails ArithmeticError {
 }
 
 pub fn State.open_parentheses(self) -> Int { @level.depth }
+
+// The operation that equals would repeat now.
+pub fn State.repeat(self) -> Operation<N>? {
+  if @is_after_equals { @last_operation } else { none }
+}
 
 pub data Rules<A: Arithmetic> { arithmetic: A, order: Order }
 
@@ -68,6 +79,14 @@ pub fn Rules.step(self, state: State<A.Number>, entry: Entry<A.Number>) -> State
   var next = copy state
   @carry_out(edit next, entry) catch error { return State { ..state, error, phase } }
   State { ..next, phase }
+}
+
+// What the calculation comes to as it stands, with nothing repeated and no operand made up.
+pub fn Rules.total(self, state: State<A.Number>) -> A.Number fails ArithmeticError {
+  if state.error is some(error) { fail error }
+  var finished = copy state
+  @finish_all(edit finished)
+  finished.current
 }
 
 fn phase_after<N: Owned + Copy>(entry: Entry<N>, before: Phase) -> Phase {
@@ -93,10 +112,12 @@ fn Rules.carry_out(self, edit state: State<A.Number>, entry: Entry<A.Number>) {
       state.current = @arithmetic.subtract(@arithmetic.zero(), state.current)
     }
     :operator(operator) => {
+      state.forget_repeat()
       @finish_product(edit state)
       if operator.is_additive or @order is :immediate { @finish_sum(edit state) }
     }
     :open => {
+      state.forget_repeat()
       state.begin_operand()
       state.level = Level { outer: Frozen.of(state.level), depth: state.level.depth + 1 }
       state.current = @arithmetic.zero()
@@ -105,6 +126,8 @@ fn Rules.carry_out(self, edit state: State<A.Number>, entry: Entry<A.Number>) {
     :equals => {
       state.begin_operand()
       @finish_all(edit state)
+      if state.repeat() is some(operation) { state.current = @apply(state.current, operation) }
+      state.is_after_equals = true
     }
     :all_clear => state = @start()
   }
@@ -116,6 +139,11 @@ fn State.begin_operand(edit self) {
   :operator(operator) = @phase else return
   waiting = Waiting { left: @current, operator }
   if operator.is_additive { @level.sum = waiting } else { @level.product = waiting }
+}
+
+fn State.forget_repeat(edit self) {
+  @last_operation = none
+  @is_after_equals = false
 }
 
 fn Rules.finish_all(self, edit state: State<A.Number>) {
@@ -137,10 +165,16 @@ fn Rules.finish_sum(self, edit state: State<A.Number>) {
 }
 
 fn Rules.finish(self, edit state: State<A.Number>, waiting: Waiting<A.Number>) {
-  state.current = match waiting.operator {
-    :add => @arithmetic.add(waiting.left, state.current)
-    :subtract => @arithmetic.subtract(waiting.left, state.current)
-    :multiply => @arithmetic.multiply(waiting.left, state.current)
-    :divide => @arithmetic.divide(waiting.left, state.current)
+  operation = Operation { operator: waiting.operator, operand: state.current }
+  state.current = @apply(waiting.left, operation)
+  state.last_operation = operation
+}
+
+fn Rules.apply(self, left: A.Number, operation: Operation<A.Number>) -> A.Number {
+  match operation.operator {
+    :add => @arithmetic.add(left, operation.operand)
+    :subtract => @arithmetic.subtract(left, operation.operand)
+    :multiply => @arithmetic.multiply(left, operation.operand)
+    :divide => @arithmetic.divide(left, operation.operand)
   }
 }

@@ -1,0 +1,40 @@
+import calckeys { Order }
+import ./helpers { after, shown }
+
+test "equals again repeats the last operation" {
+  order = each(Order.all)
+  expect shown("2 + 3 = = =", order) == "11.00"
+  expect shown("10 - 3 = =", order) == "4.00"
+  expect shown("2 × 3 = =", order) == "18.00"
+  expect shown("20 ÷ 2 = =", order) == "5.00"
+}
+
+test "the operation that's repeated is the last that was carried out" {
+  expect shown("2 + 3 × 4 = =", :immediate) == "80.00"
+  expect shown("2 + 3 × 4 = =", :precedence) == "26.00"
+  expect shown("2 × (3 + 4) = =") == "98.00"
+  expect shown("(2 + 3) =") == "5.00"
+  expect shown("(2 + 3) = =") == "8.00"
+}
+
+test "it's repeated on a new number too" { expect shown("2 × 3 = 10 =") == "30.00" }
+
+test "a new calculation doesn't inherit the repeat" {
+  expect shown(each("2 + 3 = AC 10 = =", "2 + 3 = (10) = =", "2 + 3 = 10 × 1 = =")) == "10.00"
+}
+
+test "equals takes the displayed number for a missing operand" {
+  expect shown("5 × =") == "25.00"
+  expect shown("5 + = =") == "15.00"
+}
+
+test "an equals with nothing to do leaves no mark" {
+  expect after("= 5 = = =").entries() == [:number(5), :equals]
+}
+
+test "a repeat that overflows is an error" { expect shown("1000000 × = = =") == "Number too large" }
+
+test "the total never repeats an operation or makes up an operand" {
+  expect after(each("12 + 5", "12 + 5 =", "12 + 5 +", "12 + (5 ×", "2 + 3 = 17")).total() == 17
+  expect after(each("1 ÷ 0", "1 ÷ 0 =")).total() fails :division_by_zero
+}
