@@ -21,6 +21,7 @@ pub trait Arithmetic: Owned + Copy {
   type Number: Owned + Copy
 
   zero(self) -> Self.Number uses nothing
+  hundred(self) -> Self.Number fails ArithmeticError uses nothing
 
   // Reads typed digits, such as "7", "-0" or "12.50". A point always has a digit on each side.
   // Return none for a number that's too long or too precise, and the key is ignored.
@@ -32,4 +33,10 @@ pub trait Arithmetic: Owned + Copy {
   subtract(self, a: Self.Number, b: Self.Number) -> Self.Number fails ArithmeticError uses nothing
   multiply(self, a: Self.Number, b: Self.Number) -> Self.Number fails ArithmeticError uses nothing
   divide(self, a: Self.Number, b: Self.Number) -> Self.Number fails ArithmeticError uses nothing
+
+  // Returns a × b ÷ c, for percentages. If your type rounds, replace this to round only once.
+  scale(self, a: Self.Number, b: Self.Number, c: Self.Number) -> Self.Number
+      fails ArithmeticError uses nothing {
+    @divide(@multiply(a, b), c)
+  }
 }

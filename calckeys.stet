@@ -29,6 +29,7 @@ pub fn Calculator.press(edit self, key: Key) {
     :point => @set_draft((@draft else Draft()).with_point())
     :backspace => @backspace()
     :negate => @negate()
+    :percent => if @tape.state().phase is not (:blank | :opened) { @record(:percent) }
     :operator(operator) => @choose_operator(operator)
     :open => @open()
     :close => if @open_parentheses() > 0 { @record(:close) }

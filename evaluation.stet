@@ -15,6 +15,7 @@ pub type Order = immediate | precedence
 pub type Entry<N: Owned + Copy> =
   | number(N)
   | negate
+  | percent
   | operator(Operator)
   | open
   | close
@@ -24,8 +25,8 @@ pub type Entry<N: Owned + Copy> =
 // What came last. An `entry` is a number that the user gave, and hasn't yet used.
 pub type Phase = blank | entry | operator(Operator) | opened | closed | result
 
-// An operator with its right operand, such as "+ 3", which is what equals repeats.
-pub data Operation<N: Owned + Copy> { operator: Operator, operand: N }
+// An operator with its right operand, such as "+ 3" or "× 5%", which is what equals repeats.
+pub data Operation<N: Owned + Copy> { operator: Operator, operand: N, is_percent: Bool = false }
 
 // An operator with its left operand, such as "2 +".
 data Waiting<N: Owned + Copy> { left: N, operator: Operator }
@@ -92,7 +93,7 @@ pub fn Rules.total(self, state: State<A.Number>) -> A.Number fails ArithmeticErr
 fn phase_after<N: Owned + Copy>(entry: Entry<N>, before: Phase) -> Phase {
   match entry {
     :number(_) => :entry
-    :negate => if before is :closed | :result { before } else { :entry }
+    :negate | :percent => if before is :closed | :result { before } else { :entry }
     :operator(operator) => :operator(operator)
     :open => :opened
     :close => :closed
@@ -110,6 +111,10 @@ fn Rules.carry_out(self, edit state: State<A.Number>, entry: Entry<A.Number>) {
     :negate => {
       state.begin_operand()
       state.current = @arithmetic.subtract(@arithmetic.zero(), state.current)
+    }
+    :percent => {
+      state.begin_operand()
+      @take_percent(edit state)
     }
     :operator(operator) => {
       state.forget_repeat()
@@ -146,6 +151,18 @@ fn State.forget_repeat(edit self) {
   @is_after_equals = false
 }
 
+// After × or ÷, the product is finished at once. Dividing the rate by 100 first would lose digits
+// in a type with few places, where 7.5% would become 0.08.
+fn Rules.take_percent(self, edit state: State<A.Number>) {
+  if state.level.product.take() is some(product) {
+    @finish(edit state, product, is_percent: true)
+  } else if state.level.sum is some(sum) {
+    state.current = @arithmetic.scale(sum.left, state.current, @arithmetic.hundred())
+  } else {
+    state.current = @arithmetic.divide(state.current, @arithmetic.hundred())
+  }
+}
+
 fn Rules.finish_all(self, edit state: State<A.Number>) {
   for _ in 0..=state.level.depth { @finish_level(edit state) }
 }
@@ -164,17 +181,25 @@ fn Rules.finish_sum(self, edit state: State<A.Number>) {
   if state.level.sum.take() is some(waiting) { @finish(edit state, waiting) }
 }
 
-fn Rules.finish(self, edit state: State<A.Number>, waiting: Waiting<A.Number>) {
-  operation = Operation { operator: waiting.operator, operand: state.current }
+fn Rules.finish(
+  self,
+  edit state: State<A.Number>,
+  waiting: Waiting<A.Number>,
+  is_percent: Bool = false,
+) {
+  operation = Operation { operator: waiting.operator, operand: state.current, is_percent }
   state.current = @apply(waiting.left, operation)
   state.last_operation = operation
 }
 
 fn Rules.apply(self, left: A.Number, operation: Operation<A.Number>) -> A.Number {
-  match operation.operator {
-    :add => @arithmetic.add(left, operation.operand)
-    :subtract => @arithmetic.subtract(left, operation.operand)
-    :multiply => @arithmetic.multiply(left, operation.operand)
-    :divide => @arithmetic.divide(left, operation.operand)
+  Operation { operator, operand, is_percent } = operation
+  match operator {
+    :add => @arithmetic.add(left, operand)
+    :subtract => @arithmetic.subtract(left, operand)
+    :multiply if is_percent => @arithmetic.scale(left, operand, @arithmetic.hundred())
+    :multiply => @arithmetic.multiply(left, operand)
+    :divide if is_percent => @arithmetic.scale(left, @arithmetic.hundred(), operand)
+    :divide => @arithmetic.divide(left, operand)
   }
 }

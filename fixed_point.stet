@@ -12,6 +12,9 @@ pub FixedPoint<D: Decimal> is Arithmetic {
 
   fn zero(self) -> D { D.units(0) }
 
+  // A Decimal with 17 or 18 places can't hold 100.
+  fn hundred(self) -> D { D.read("100") else fail :overflow }
+
   // A zero past the last place is refused too, so that nobody can type 1.500 dollars.
   fn parse(self, digits: Str) -> D? {
     if digits.cut('.').1 is some(fraction) and fraction.size > D.places { return none }
@@ -27,5 +30,10 @@ pub FixedPoint<D: Decimal> is Arithmetic {
   fn divide(self, a: D, b: D) -> D {
     if b.units == 0 { fail :division_by_zero }
     D.from_ratio(a.units, b.units, @rounding) else fail :overflow
+  }
+
+  fn scale(self, a: D, b: D, c: D) -> D {
+    if c.units == 0 { fail :division_by_zero }
+    a.mul_div_decimal(b, c, @rounding) else fail :overflow
   }
 }

@@ -24,3 +24,10 @@ test "an answer that doesn't exist or doesn't fit is an error" {
   expect dollars.multiply(largest, 2) fails :overflow
   expect dollars.divide(largest, 0.5) fails :overflow
 }
+
+test "a share is rounded once, and may pass through a product that wouldn't fit" {
+  expect dollars.scale(0.99, 0.5, 100) == 0
+  expect dollars.scale(largest, 100, 100) == largest
+  expect dollars.scale(largest, 101, 100) fails :overflow
+  expect dollars.scale(1, 100, 0) fails :division_by_zero
+}

@@ -9,6 +9,7 @@ pub type Key =
   | point
   | backspace
   | negate
+  | percent
   | operator(Operator)
   | open
   | close
@@ -29,6 +30,7 @@ pub fn Key.from_char(char: Char) -> Key? {
     '.' => :point
     '⌫' => :backspace
     '±' => :negate
+    '%' => :percent
     '+' => :operator(:add)
     '-' | '−' => :operator(:subtract)
     '*' | '×' => :operator(:multiply)
