@@ -37,15 +37,15 @@ pub fn Calculator.press(edit self, key: Key) {
     :clear => if @clear_meaning() is :entry { @clear_entry() } else { @all_clear() }
     :clear_entry => @clear_entry()
     :all_clear => @all_clear()
+    :memory_add => @record(:memory_add)
+    :memory_subtract => @record(:memory_subtract)
+    :memory_recall => @begin_entry(:memory_recall)
+    :memory_clear => @clear_memory()
   }
 }
 
 // Puts in a number without typing it, such as a field's old amount or a scanned price.
-pub fn Calculator.enter(edit self, take number: A.Number) {
-  @clear_entry()
-  if @tape.state().phase is :closed { @record(:operator(:multiply)) }
-  @record(:number(number))
-}
+pub fn Calculator.enter(edit self, take number: A.Number) { @begin_entry(:number(number)) }
 
 // The number as it's being typed, or else as the arithmetic formats it, or an error's message.
 pub fn Calculator.display(self) -> Text {
@@ -72,6 +72,9 @@ pub fn Calculator.clear_meaning(self) -> ClearMeaning {
   if @error() is none and @tape.state().phase is :entry { :entry } else { :everything }
 }
 
+// This is none while memory is empty, which is when to hide the M indicator.
+pub fn Calculator.memory(self) -> A.Number? { @tape.state().memory }
+
 pub fn Calculator.open_parentheses(self) -> Int { @tape.state().open_parentheses() }
 
 // What's on the tape, including the pending operator and the number that's being typed.
@@ -81,6 +84,13 @@ pub fn Calculator.entries(self) -> [Entry<A.Number>] { @tape.entries }
 pub fn recompute<A: Arithmetic>(arithmetic: A, order: Order, entries: [Entry<A.Number>]) -> A.Number
     fails ArithmeticError {
   Rules { arithmetic, order }.replay(entries).value()
+}
+
+// A new entry takes the place of one that hasn't been used.
+fn Calculator.begin_entry(edit self, take entry: Entry<A.Number>) {
+  @clear_entry()
+  if @tape.state().phase is :closed { @record(:operator(:multiply)) }
+  @record(entry)
 }
 
 fn Calculator.set_draft(edit self, take typed: Draft) {
@@ -97,7 +107,7 @@ fn Calculator.backspace(edit self) {
   if @draft is some(typed) {
     @set_draft(typed.shortened())
   } else if @error() is not none or @tape.state().phase is :opened | :closed {
-    @tape.pop()
+    @tape.undo()
   }
 }
 
@@ -113,7 +123,7 @@ fn Calculator.negate(edit self) {
 // Taking the first operator off the tape also undoes whatever it worked out, even an error.
 fn Calculator.choose_operator(edit self, operator: Operator) {
   match @tape.state().phase {
-    :operator(_) => @tape.pop()
+    :operator(_) => @tape.undo()
     :blank | :opened => @record(:number(@tape.rules.arithmetic.zero()))
     :entry | :closed | :result => {}
   }
@@ -140,6 +150,11 @@ fn Calculator.clear_entry(edit self) {
 fn Calculator.all_clear(edit self) {
   @draft = none
   if @tape.state().phase is not :blank { @tape.push(:all_clear) }
+}
+
+// This doesn't interrupt a number that's being typed.
+fn Calculator.clear_memory(edit self) {
+  if @error() is none and @memory() is not none { @tape.push(:memory_clear) }
 }
 
 // Ends any typing, and adds an entry to the tape, unless an error has stopped the calculation.

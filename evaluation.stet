@@ -21,6 +21,12 @@ pub type Entry<N: Owned + Copy> =
   | close
   | equals
   | all_clear
+  | memory_add
+  | memory_subtract
+  | memory_recall
+  | memory_clear
+  // What was in memory when the tape was begun.
+  | memory_carried(N)
 
 // What came last. An `entry` is a number that the user gave, and hasn't yet used.
 pub type Phase = blank | entry | operator(Operator) | opened | closed | result
@@ -44,6 +50,7 @@ pub type State<N: Owned + Copy> {
   // The number on the display, unless there's an error.
   pub readonly current: N,
   pub readonly error: ArithmeticError? = none,
+  pub readonly memory: N? = none,
   pub readonly phase: Phase = :blank,
   level: Level<N> = Level {},
   last_operation: Operation<N>? = none,
@@ -92,13 +99,14 @@ pub fn Rules.total(self, state: State<A.Number>) -> A.Number fails ArithmeticErr
 
 fn phase_after<N: Owned + Copy>(entry: Entry<N>, before: Phase) -> Phase {
   match entry {
-    :number(_) => :entry
+    :number(_) | :memory_recall => :entry
     :negate | :percent => if before is :closed | :result { before } else { :entry }
     :operator(operator) => :operator(operator)
     :open => :opened
     :close => :closed
-    :equals => :result
+    :equals | :memory_add | :memory_subtract => :result
     :all_clear => :blank
+    :memory_clear | :memory_carried(_) => before
   }
 }
 
@@ -134,7 +142,15 @@ fn Rules.carry_out(self, edit state: State<A.Number>, entry: Entry<A.Number>) {
       if state.repeat() is some(operation) { state.current = @apply(state.current, operation) }
       state.is_after_equals = true
     }
-    :all_clear => state = @start()
+    :all_clear => state = State { ..@start(), memory: state.memory }
+    :memory_add => @accumulate(edit state, :add)
+    :memory_subtract => @accumulate(edit state, :subtract)
+    :memory_recall => {
+      state.begin_operand()
+      state.current = state.memory else @arithmetic.zero()
+    }
+    :memory_clear => state.memory = none
+    :memory_carried(number) => state.memory = number
   }
 }
 
@@ -161,6 +177,14 @@ fn Rules.take_percent(self, edit state: State<A.Number>) {
   } else {
     state.current = @arithmetic.divide(state.current, @arithmetic.hundred())
   }
+}
+
+// Finishes the calculation, and adds its answer to memory or subtracts it.
+fn Rules.accumulate(self, edit state: State<A.Number>, operator: Operator) {
+  @finish_all(edit state)
+  state.forget_repeat()
+  held = state.memory else @arithmetic.zero()
+  state.memory = @apply(held, Operation { operator, operand: state.current })
 }
 
 fn Rules.finish_all(self, edit state: State<A.Number>) {

@@ -17,6 +17,10 @@ pub type Key =
   | clear
   | clear_entry
   | all_clear
+  | memory_add
+  | memory_subtract
+  | memory_recall
+  | memory_clear
 
 pub table ClearMeaning | label: Str {
   entry                | "C"

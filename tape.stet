@@ -25,12 +25,23 @@ pub fn Tape.push(edit self, take entry: Entry<A.Number>) {
   @entries.push(entry)
 }
 
-pub fn Tape.pop(edit self) {
-  if @entries.pop() is not none { _ = @states.pop() }
+// Takes back the calculation's last entry. An MC isn't part of the calculation, so it stays.
+pub fn Tape.undo(edit self) {
+  if @entries.find_last_where(entry => entry is not :memory_clear) is some(last) { @rewind(last) }
 }
 
-// Removes the entries that were made in the current phase, such as a number and its change of sign.
+// Takes back the entries of the current phase, such as a number and its percent sign.
 pub fn Tape.undo_phase(edit self) {
   phase = @state().phase
-  while not @entries.is_empty() and @state().phase == phase { @pop() }
+  if @states.find_last_where(state => state.phase != phase) is some(count) { @rewind(count) }
+}
+
+// Keeps the first `count` entries. If memory has been cleared since, it stays cleared.
+fn Tape.rewind(edit self, count: Size) {
+  require count <= @entries.size
+
+  was_memory_empty = @state().memory is none
+  @entries.truncate(count)
+  @states.truncate(count + 1)
+  if was_memory_empty and @state().memory is not none { @push(:memory_clear) }
 }

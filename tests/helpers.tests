@@ -19,6 +19,10 @@ fn keys_of(word: Str) -> List<Key> {
   match word {
     "AC" => [:all_clear]
     "CE" => [:clear_entry]
+    "M+" => [:memory_add]
+    "M-" => [:memory_subtract]
+    "MR" => [:memory_recall]
+    "MC" => [:memory_clear]
     else => word.char_list().map(char => Key.from_char(char) else panic("that isn't a key"))
   }
 }

@@ -1,0 +1,42 @@
+import ./helpers { Usd, after, largest, shown }
+
+test "M+ and M- finish the calculation, and take its answer" {
+  expect shown("3 × 2.5 M+") == "7.50"
+  expect shown("3 × 2.5 M+ 2 × (4 M+ 1.5 M- MR") == "14.00"
+}
+
+test "M+ never repeats an operation or makes up an operand" {
+  expect after(each("2 × 3 = M+", "2 × 3 + M+", "2 × 5 = 6 M+", "3 M+ M+")).memory() == 6
+  expect shown("2 × 3 M+ = 10 = =") == "10.00"
+}
+
+test "an empty memory is recalled as zero" {
+  expect after(each("", "5 M+ MC")).memory() is none
+  expect shown("7 + MR") == "0.00"
+}
+
+test "memory outlasts an all-clear" { expect after("5 M+ AC").memory() == 5 }
+
+test "a recalled number is an entry like any other" {
+  expect shown(each("5 M+ 2 + 9 MR =", "1 M+ 2 + MR 5 =", "1 M+ 2 + MR C 5 =")) == "7.00"
+  expect shown("10 M+ 200 + MR % =") == "220.00"
+}
+
+test "an error in the calculation leaves memory alone" {
+  calculator = after("5 M+ 1 ÷ 0 {each("M+", "M-", "= M+", "= MC", "= C")}")
+  expect calculator.memory() == 5
+}
+
+test "an overflow of memory itself leaves it alone" {
+  calculator = after("{largest} M+ 1 M+")
+  expect calculator.error() == :overflow and calculator.memory() == Usd.read(largest)
+}
+
+test "MC doesn't disturb the calculation, and isn't undone with it" {
+  keys = each("2 + 1 MC 0", "2 × MC + 10", "2 + MR MC C 10", "2 + MR MC 10", "2 + ( MC ⌫ 10")
+  calculator = after("5 M+ {keys}")
+  expect calculator.total() == 12 and calculator.open_parentheses() == 0
+  expect calculator.memory() is none
+}
+
+test "a number that was recalled outlasts MC" { expect shown("5 M+ 2 + MR MC =") == "7.00" }
