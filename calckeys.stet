@@ -10,12 +10,13 @@ import ./tape { Tape }
 
 pub type Key = keys.Key
 pub type ClearMeaning = keys.ClearMeaning
+pub type CorrectionError = tape.CorrectionError
 pub type Digit = draft.Digit
 pub type Operator = evaluation.Operator
 pub type Order = evaluation.Order
 pub type Entry<N: Owned + Copy> = evaluation.Entry<N>
 
-// The number that's being typed is already the tape's last entry. `draft` only adds its spelling.
+// The number that's being typed is already on the tape. `draft` only adds its spelling.
 pub type Calculator<A: Arithmetic> { tape: Tape<A>, draft: Draft? = none }
 
 pub fn Calculator.new(take arithmetic: A, order: Order) -> Calculator<A> {
@@ -46,6 +47,21 @@ pub fn Calculator.press(edit self, key: Key) {
 
 // Puts in a number without typing it, such as a field's old amount or a scanned price.
 pub fn Calculator.enter(edit self, take number: A.Number) { @begin_entry(:number(number)) }
+
+// Replaces the number, MR or operator at an index of `entries()`, and works out all that follows it
+// again, including memory. It can mend an error, but is refused if it would cause a new one.
+pub fn Calculator.correct(edit self, index: Int, entry: Entry<A.Number>) fails CorrectionError {
+  last_number = @entries().find_last_where(other => other is :number(_))
+  @tape.correct(index, entry)
+  if last_number == index { @draft = none }
+}
+
+// Drops the tape and the calculation, as for the next customer. Memory is carried over.
+pub fn Calculator.start_new_tape(edit self) {
+  var fresh = Tape.new(@tape.rules)
+  if @memory() is some(number) { fresh.push(:memory_carried(number)) }
+  self = Calculator { tape: fresh }
+}
 
 // The number as it's being typed, or else as the arithmetic formats it, or an error's message.
 pub fn Calculator.display(self) -> Text {
@@ -152,9 +168,10 @@ fn Calculator.all_clear(edit self) {
   if @tape.state().phase is not :blank { @tape.push(:all_clear) }
 }
 
-// This doesn't interrupt a number that's being typed.
+// This doesn't interrupt a number that's being typed. It goes on the tape even if memory is empty,
+// since a correction may yet mend an earlier M+ that failed.
 fn Calculator.clear_memory(edit self) {
-  if @error() is none and @memory() is not none { @tape.push(:memory_clear) }
+  if @error() is none and @entries().last() is not some(:memory_clear) { @tape.push(:memory_clear) }
 }
 
 // Ends any typing, and adds an entry to the tape, unless an error has stopped the calculation.

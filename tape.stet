@@ -1,7 +1,23 @@
 // The entries so far, with the state after each, so that a key needn't recompute the whole tape.
 
-import ./arithmetic { Arithmetic }
+import ./arithmetic { Arithmetic, ArithmeticError }
 import ./evaluation { Entry, Rules, State }
+
+pub type CorrectionError =
+  | no_such_entry
+  // Only a number can replace a number or an MR, and only an operator can replace an operator.
+  | wrong_kind
+  | causes(ArithmeticError)
+
+CorrectionError is Shown {
+  fn text(self) -> Text {
+    match self {
+      :no_such_entry => "The tape has no such entry"
+      :wrong_kind => "That entry can't be changed in that way"
+      :causes(error) => "That would cause an error: {error}"
+    }
+  }
+}
 
 // `states[n]` is the state after the first n entries.
 pub type Tape<A: Arithmetic> {
@@ -36,12 +52,41 @@ pub fn Tape.undo_phase(edit self) {
   if @states.find_last_where(state => state.phase != phase) is some(count) { @rewind(count) }
 }
 
-// Keeps the first `count` entries. If memory has been cleared since, it stays cleared.
+// Keeps the first `count` entries, and an MC if there was one after them.
 fn Tape.rewind(edit self, count: Size) {
   require count <= @entries.size
 
-  was_memory_empty = @state().memory is none
+  has_memory_clear = @entries[count..].any(entry => entry is :memory_clear)
+  @truncate(count)
+  if has_memory_clear { @push(:memory_clear) }
+}
+
+fn Tape.truncate(edit self, count: Size) {
+  require count <= @entries.size
+
   @entries.truncate(count)
   @states.truncate(count + 1)
-  if was_memory_empty and @state().memory is not none { @push(:memory_clear) }
+}
+
+// Replaces an entry, and works out all that follows it again. A new error is refused, since it
+// would void the entries after it, along with what they had put in memory.
+pub fn Tape.correct(edit self, index: Int, entry: Entry<A.Number>) fails CorrectionError {
+  mistaken = @entries.get(index) else fail :no_such_entry
+  if not can_replace(mistaken, entry) { fail :wrong_kind }
+
+  var corrected = copy self
+  corrected.truncate(index)
+  for at in index..@entries.size {
+    corrected.push(if at == index { entry } else { @entries[at] })
+    if corrected.state().error is some(error) and @states[at + 1].error is none {
+      fail :causes(error)
+    }
+  }
+
+  self = corrected
+}
+
+fn can_replace<N: Owned + Copy>(mistaken: Entry<N>, entry: Entry<N>) -> Bool {
+  (mistaken is :number(_) | :memory_recall and entry is :number(_))
+    or (mistaken is :operator(_) and entry is :operator(_))
 }
