@@ -6,11 +6,13 @@ import ./arithmetic { Arithmetic, ArithmeticError }
 import ./draft { Draft }
 import ./evaluation { Rules }
 import ./keys
+import ./paper
 import ./tape { Tape }
 
 pub type Key = keys.Key
 pub type ClearMeaning = keys.ClearMeaning
 pub type CorrectionError = tape.CorrectionError
+pub type Line = paper.Line
 pub type Digit = draft.Digit
 pub type Operator = evaluation.Operator
 pub type Order = evaluation.Order
@@ -92,6 +94,9 @@ pub fn Calculator.clear_meaning(self) -> ClearMeaning {
 pub fn Calculator.memory(self) -> A.Number? { @tape.state().memory }
 
 pub fn Calculator.open_parentheses(self) -> Int { @tape.state().open_parentheses() }
+
+// The tape, laid out for showing. This takes time in proportion to its length.
+pub fn Calculator.lines(self) -> List<Line> { paper.lay_out(@tape) }
 
 // What's on the tape, including the pending operator and the number that's being typed.
 pub fn Calculator.entries(self) -> [Entry<A.Number>] { @tape.entries }

@@ -35,6 +35,12 @@ pub fn Tape.new(take rules: Rules<A>) -> Tape<A> {
 
 pub fn Tape.state(self) -> read State<A.Number> { @states[@entries.size] }
 
+pub fn Tape.state_after(self, count: Size) -> read State<A.Number> {
+  require count <= @entries.size
+
+  @states[count]
+}
+
 pub fn Tape.push(edit self, take entry: Entry<A.Number>) {
   next = @rules.step(@state(), entry)
   @states.push(next)

@@ -1,0 +1,83 @@
+// Lays a tape out as an adding machine prints it, with an operator and its operand on one line.
+
+import ./arithmetic { Arithmetic, ArithmeticError }
+import ./evaluation { Entry, State }
+import ./tape { Tape }
+
+pub data Line {
+  // Such as "+", "× (", "M+", or "+ 3.00 =" for an equals that repeats.
+  label: Text,
+  // The formatted number, or the error's message. It's empty on a line such as "AC".
+  amount: Text,
+  error: ArithmeticError?,
+  // The indexes to pass to `correct`, for whichever of the two this line has.
+  operator_index: Int?,
+  number_index: Int?,
+}
+
+pub fn lay_out<A: Arithmetic>(tape: Tape<A>) -> List<Line> {
+  var lines = List<Line>()
+  for index, entry in tape.entries {
+    var line = line_for(tape, index)
+    follows_operator = tape.entries.get(index - 1) is some(:operator(_))
+    if follows_operator
+        and entry is :number(_) | :memory_recall | :open
+        and lines.pop() is some(operator) {
+      line.label = "{operator.label} {line.label}".trim_end()
+      line.operator_index = operator.operator_index
+    }
+
+    lines.push(line)
+  }
+
+  lines
+}
+
+fn line_for<A: Arithmetic>(tape: Tape<A>, index: Size) -> Line {
+  require index < tape.entries.size
+
+  arithmetic = tape.rules.arithmetic
+  entry = tape.entries[index]
+  after = tape.state_after(index + 1)
+  amount = if after.error is some(error) {
+    "{error}"
+  } else if entry is :operator(_) | :open | :all_clear | :memory_clear {
+    ""
+  } else {
+    arithmetic.format(after.current)
+  }
+
+  Line {
+    label: label_for(arithmetic, tape.state_after(index), entry),
+    amount,
+    error: after.error,
+    operator_index: if entry is :operator(_) { index } else { none },
+    number_index: if entry is :number(_) | :memory_recall { index } else { none },
+  }
+}
+
+fn label_for<A: Arithmetic>(
+  arithmetic: A,
+  before: State<A.Number>,
+  entry: Entry<A.Number>,
+) -> Text {
+  match entry {
+    :number(_) => ""
+    :negate => "±"
+    :percent => "%"
+    :operator(operator) => operator.symbol
+    :open => "("
+    :close => ")"
+    :equals => {
+      repeat = before.repeat() else return "="
+      unit = if repeat.is_percent { "%" } else { "" }
+      "{repeat.operator.symbol} {arithmetic.format(repeat.operand)}{unit} ="
+    }
+    :all_clear => "AC"
+    :memory_add => "M+"
+    :memory_subtract => "M−"
+    :memory_recall => "MR"
+    :memory_clear => "MC"
+    :memory_carried(_) => "M"
+  }
+}
