@@ -18,8 +18,11 @@ pub type Operator = evaluation.Operator
 pub type Order = evaluation.Order
 pub type Entry<N: Owned + Copy> = evaluation.Entry<N>
 
-// The number that's being typed is already on the tape. `draft` only adds its spelling.
-pub type Calculator<A: Arithmetic> { tape: Tape<A>, draft: Draft? = none }
+// What the tape can't say about its last number: that it's still being typed, and how it's spelled,
+// or that it's the zero which holds the place of a cleared entry.
+type Input = idle | typing(Draft) | cleared
+
+pub type Calculator<A: Arithmetic> { tape: Tape<A>, input: Input = :idle }
 
 pub fn Calculator.new(take arithmetic: A, order: Order) -> Calculator<A> {
   Calculator { tape: Tape.new(Rules { arithmetic, order }) }
@@ -28,8 +31,8 @@ pub fn Calculator.new(take arithmetic: A, order: Order) -> Calculator<A> {
 // Any key can be pressed at any time. One that has no meaning at that point does nothing.
 pub fn Calculator.press(edit self, key: Key) {
   match key {
-    :digit(digit) => @set_draft((@draft else Draft()).with_digit(digit))
-    :point => @set_draft((@draft else Draft()).with_point())
+    :digit(digit) => @set_draft(@draft().with_digit(digit))
+    :point => @set_draft(@draft().with_point())
     :backspace => @backspace()
     :negate => @negate()
     :percent => if @tape.state().phase is not (:blank | :opened) { @record(:percent) }
@@ -55,7 +58,7 @@ pub fn Calculator.enter(edit self, take number: A.Number) { @begin_entry(:number
 pub fn Calculator.correct(edit self, index: Int, entry: Entry<A.Number>) fails CorrectionError {
   last_number = @entries().find_last_where(other => other is :number(_))
   @tape.correct(index, entry)
-  if last_number == index { @draft = none }
+  if last_number == index { @input = :idle }
 }
 
 // Drops the tape and the calculation, as for the next customer. Memory is carried over.
@@ -67,7 +70,7 @@ pub fn Calculator.start_new_tape(edit self) {
 
 // The number as it's being typed, or else as the arithmetic formats it, or an error's message.
 pub fn Calculator.display(self) -> Text {
-  if @draft is some(typed) { return typed.as_typed() }
+  if @input is :typing(typed) { return typed.as_typed() }
   @tape.rules.arithmetic.format(@value()) catch error { "{error}" }
 }
 
@@ -80,14 +83,16 @@ pub fn Calculator.total(self) -> A.Number fails ArithmeticError { @tape.rules.to
 
 pub fn Calculator.error(self) -> ArithmeticError? { @tape.state().error }
 
-// The operator to highlight, from when it's pressed until its right operand is begun.
+// The operator to highlight, from when it's pressed until its right operand is begun, and again if
+// that operand is cleared.
 pub fn Calculator.pending_operator(self) -> Operator? {
-  if @error() is none and @tape.state().phase is :operator(operator) { operator } else { none }
+  phase = if @input is :cleared { @tape.previous_phase() } else { @tape.state().phase }
+  if @error() is none and phase is :operator(operator) { operator } else { none }
 }
 
 // What the `clear` key would clear now.
 pub fn Calculator.clear_meaning(self) -> ClearMeaning {
-  if @error() is none and @tape.state().phase is :entry { :entry } else { :everything }
+  if @has_entry() and @input is not :cleared { :entry } else { :everything }
 }
 
 // This is none while memory is empty, which is when to hide the M indicator.
@@ -107,11 +112,22 @@ pub fn recompute<A: Arithmetic>(arithmetic: A, order: Order, entries: [Entry<A.N
   Rules { arithmetic, order }.replay(entries).value()
 }
 
+fn Calculator.has_entry(self) -> Bool { @error() is none and @tape.state().phase is :entry }
+
 // A new entry takes the place of one that hasn't been used.
 fn Calculator.begin_entry(edit self, take entry: Entry<A.Number>) {
-  @clear_entry()
+  if @has_entry() { @drop_entry() }
   if @tape.state().phase is :closed { @record(:operator(:multiply)) }
   @record(entry)
+}
+
+fn Calculator.drop_entry(edit self) {
+  @input = :idle
+  @tape.undo_phase()
+}
+
+fn Calculator.draft(self) -> Draft {
+  if @input is :typing(typed) { typed } else { Draft() }
 }
 
 fn Calculator.set_draft(edit self, take typed: Draft) {
@@ -119,13 +135,13 @@ fn Calculator.set_draft(edit self, take typed: Draft) {
   @enter(number)
 
   // This comes last, since the × that's implied after a parenthesis may have just failed.
-  if @error() is none { @draft = typed }
+  if @error() is none { @input = :typing(typed) }
 }
 
 // This also takes back a parenthesis, or a key that caused an error. Otherwise the only way out of
 // those slips would be to clear the whole calculation.
 fn Calculator.backspace(edit self) {
-  if @draft is some(typed) {
+  if @input is :typing(typed) {
     @set_draft(typed.shortened())
   } else if @error() is not none or @tape.state().phase is :opened | :closed {
     @tape.undo()
@@ -134,8 +150,8 @@ fn Calculator.backspace(edit self) {
 
 // Where there's no number yet, this begins a negative one.
 fn Calculator.negate(edit self) {
-  if @draft is not none or @tape.state().phase is :blank | :opened | :operator(_) {
-    @set_draft((@draft else Draft()).negated())
+  if @input is not :idle or @tape.state().phase is :blank | :opened | :operator(_) {
+    @set_draft(@draft().negated())
   } else {
     @record(:negate)
   }
@@ -143,6 +159,7 @@ fn Calculator.negate(edit self) {
 
 // Taking the first operator off the tape also undoes whatever it worked out, even an error.
 fn Calculator.choose_operator(edit self, operator: Operator) {
+  if @input is :cleared and @pending_operator() is not none { @drop_entry() }
   match @tape.state().phase {
     :operator(_) => @tape.undo()
     :blank | :opened => @record(:number(@tape.rules.arithmetic.zero()))
@@ -153,6 +170,7 @@ fn Calculator.choose_operator(edit self, operator: Operator) {
 }
 
 fn Calculator.open(edit self) {
+  if @input is :cleared { @drop_entry() }
   if @tape.state().phase is :entry | :closed { @record(:operator(:multiply)) }
   @record(:open)
 }
@@ -164,12 +182,13 @@ fn Calculator.equals(edit self) {
 }
 
 fn Calculator.clear_entry(edit self) {
-  @draft = none
-  if @clear_meaning() is :entry { @tape.undo_phase() }
+  if not @has_entry() { return }
+  @enter(@tape.rules.arithmetic.zero())
+  @input = :cleared
 }
 
 fn Calculator.all_clear(edit self) {
-  @draft = none
+  @input = :idle
   if @tape.state().phase is not :blank { @tape.push(:all_clear) }
 }
 
@@ -181,6 +200,6 @@ fn Calculator.clear_memory(edit self) {
 
 // Ends any typing, and adds an entry to the tape, unless an error has stopped the calculation.
 fn Calculator.record(edit self, take entry: Entry<A.Number>) {
-  @draft = none
+  @input = :idle
   if @error() is none { @tape.push(entry) }
 }

@@ -1,7 +1,7 @@
 // The entries so far, with the state after each, so that a key needn't recompute the whole tape.
 
 import ./arithmetic { Arithmetic, ArithmeticError }
-import ./evaluation { Entry, Rules, State }
+import ./evaluation { Entry, Phase, Rules, State }
 
 pub type CorrectionError =
   | no_such_entry
@@ -53,9 +53,14 @@ pub fn Tape.undo(edit self) {
 }
 
 // Takes back the entries of the current phase, such as a number and its percent sign.
-pub fn Tape.undo_phase(edit self) {
+pub fn Tape.undo_phase(edit self) { @rewind(@phase_start()) }
+
+pub fn Tape.previous_phase(self) -> Phase { @states[@phase_start()].phase }
+
+// The number of entries that came before the current phase.
+fn Tape.phase_start(self) -> Size {
   phase = @state().phase
-  if @states.find_last_where(state => state.phase != phase) is some(count) { @rewind(count) }
+  @states.find_last_where(state => state.phase != phase) else 0
 }
 
 // Keeps the first `count` entries, and an MC if there was one after them.

@@ -5,18 +5,25 @@ test "the clear key means C only while there's an entry to clear" {
   expect after(each("", "2 +", "2 + 3 =", "2 + 3 C", "1 ÷ 0 =")).clear_meaning().label == "AC"
 }
 
-test "clearing an entry goes back to the operator before it" {
+test "clearing an entry shows zero, and highlights the operator before it again" {
   calculator = after("2 + 3 × 99 C")
-  expect calculator.entries() == after("2 + 3 ×").entries()
-  expect calculator.pending_operator() == :multiply and calculator.display() == "3.00"
+  expect calculator.entries() == after("2 + 3 × 0").entries()
+  expect calculator.pending_operator() == :multiply and calculator.display() == "0.00"
   expect shown("2 + 3 × 99 C 4 =") == "14.00"
   expect shown("2 + 3 × 99 C - 4 =") == "1.00"
+  expect shown("2 × 99 C (3 + 4) =") == "14.00"
+  expect shown("2 × 99 C ± 4 =") == "-8.00"
+}
+
+test "a cleared entry that isn't replaced counts as the zero that's shown" {
+  expect shown("12 + 5 + 99 C =") == "17.00"
+  expect shown("2 + 3 = 99 C + 1 =") == "1.00"
 }
 
 test "a second clear ends the calculation, and leaves it on the tape" {
   calculator = after("2 + 3 C C")
   expect calculator.display() == "0.00"
-  expect calculator.entries() == [:number(2), :operator(:add), :all_clear]
+  expect calculator.entries() == [:number(2), :operator(:add), :number(0), :all_clear]
   expect after("2 + 3 C C C").entries() == calculator.entries()
 }
 

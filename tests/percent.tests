@@ -32,7 +32,7 @@ test "equals repeats the amount that was added, or the rate that multiplied" {
 }
 
 test "a percentage is cleared or typed over together with its number" {
-  expect after("200 × 10 % ± C").entries() == after("200 ×").entries()
+  expect after("200 × 10 % ± C").entries() == after("200 × 0").entries()
   expect shown("200 + 10 % 5 =") == "205.00"
 }
 
