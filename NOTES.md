@@ -5,8 +5,9 @@ SPEC.md leaves these open, and real calculators disagree. Each has the answer th
 - Should a correction reach memory? It does: M+ and MR are recomputed like any other line, or the
   tape wouldn't add up. So a correction that would cause an arithmetic error is refused.
 - Should all-clear wipe the tape? It doesn't. The app starts a new tape when it wants one.
-- Should `12 + 5 + =` give 34, and `2 + 3 = 10 =` give 13? They do, as on many calculators, though
-  either may surprise at a till. An app's Done button can ask for the total, which does neither.
+- Should `12 + 5 + =` give 17 or 34? It gives 17, since a doubled bill is the worse surprise.
+- Should `2 + 3 = 10 =` repeat the `+ 3`? It does, and gives 13. An app's Done button should ask for
+  the total, which never repeats.
 
 ## Rules that must always hold
 1. Recomputing the tape always gives the result that I see, even after I correct it.

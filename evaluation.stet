@@ -137,7 +137,8 @@ fn Rules.carry_out(self, edit state: State<A.Number>, entry: Entry<A.Number>) {
     }
     :close => @finish_level(edit state)
     :equals => {
-      state.begin_operand()
+      // 5 × = squares. Any other last operator is left out, or 12 + 5 + = would double a bill.
+      if state.phase is :operator(:multiply) { state.begin_operand() }
       @finish_all(edit state)
       if state.repeat() is some(operation) { state.current = @apply(state.current, operation) }
       state.is_after_equals = true

@@ -23,9 +23,13 @@ test "a new calculation doesn't inherit the repeat" {
   expect shown(each("2 + 3 = AC 10 = =", "2 + 3 = (10) = =", "2 + 3 = 10 × 1 = =")) == "10.00"
 }
 
-test "equals takes the displayed number for a missing operand" {
+test "equals straight after times squares the displayed number" {
   expect shown("5 × =") == "25.00"
-  expect shown("5 + = =") == "15.00"
+  expect shown("5 × = =") == "125.00"
+}
+
+test "equals straight after any other operator leaves it out" {
+  expect shown("12 + 5 {each("+", "-", "÷")} =", each(Order.all)) == "17.00"
 }
 
 test "an equals with nothing to do leaves no mark" {
