@@ -22,7 +22,12 @@ pub type Entry<N: Owned + Copy> = evaluation.Entry<N>
 // or that it's the zero which holds the place of a cleared entry.
 type Input = idle | typing(Draft) | cleared
 
-pub type Calculator<A: Arithmetic> { tape: Tape<A>, input: Input = :idle }
+pub type Calculator<A: Arithmetic> { internal readonly tape: Tape<A>, input: Input = :idle }
+  // The digits on the display are the number on the tape.
+  claim if @input is :typing(typed) {
+    @tape.rules.arithmetic.parse(typed.digits()) is some(number) and @tape.ends_with(number)
+  }
+  claim if @input is :cleared { @tape.ends_with(@tape.rules.arithmetic.zero()) }
 
 pub fn Calculator.new(take arithmetic: A, order: Order) -> Calculator<A> {
   Calculator { tape: Tape.new(Rules { arithmetic, order }) }
@@ -70,6 +75,16 @@ pub fn Calculator.start_new_tape(edit self) {
 
 // The number as it's being typed, or else as the arithmetic formats it, or an error's message.
 pub fn Calculator.display(self) -> Text {
+  spec arithmetic = @tape.rules.arithmetic
+
+  claim if @input is :typing(typed) {
+    result == typed.as_typed() and identical(arithmetic.parse(typed.digits()), some(@value()))
+  } else if @error() is some(error) {
+    result == "{error}"
+  } else {
+    result == arithmetic.format(@value())
+  }
+
   if @input is :typing(typed) { return typed.as_typed() }
   @tape.rules.arithmetic.format(@value()) catch error { "{error}" }
 }
@@ -122,6 +137,8 @@ fn Calculator.begin_entry(edit self, take entry: Entry<A.Number>) {
 }
 
 fn Calculator.drop_entry(edit self) {
+  proved require @has_entry()
+
   @input = :idle
   @tape.undo_phase()
 }
@@ -183,7 +200,8 @@ fn Calculator.equals(edit self) {
 
 fn Calculator.clear_entry(edit self) {
   if not @has_entry() { return }
-  @enter(@tape.rules.arithmetic.zero())
+  @drop_entry()
+  @record(:number(@tape.rules.arithmetic.zero()))
   @input = :cleared
 }
 

@@ -57,6 +57,7 @@ pub type State<N: Owned + Copy> {
   // True from an equals until a new calculation is under way. A number alone doesn't start one.
   is_after_equals: Bool = false,
 }
+  claim @error is none or @phase is not :blank
 
 pub fn State.value(self) -> N fails ArithmeticError {
   if @error is some(error) { fail error }
@@ -75,13 +76,43 @@ pub data Rules<A: Arithmetic> { arithmetic: A, order: Order }
 pub fn Rules.start(self) -> State<A.Number> { State { current: @arithmetic.zero() } }
 
 pub fn Rules.replay(self, entries: [Entry<A.Number>]) -> State<A.Number> {
+  claim identical(result, @state_after(entries))
+
   var state = @start()
-  for entry in entries { state = @step(state, entry) }
+  for at, entry in entries {
+    invariant identical(state, @state_after(entries[..at]))
+
+    state = @step(state, entry)
+  }
+
   state
+}
+
+pub spec fn Rules.state_after(self, entries: [Entry<A.Number>]) -> State<A.Number> {
+  last = entries.last() else return @start()
+  @step(@state_after(entries[..entries.size - 1]), last)
 }
 
 // An entry that fails leaves the numbers as they were, and its error stays until an all-clear.
 pub fn Rules.step(self, state: State<A.Number>, entry: Entry<A.Number>) -> State<A.Number> {
+  spec is_taken = state.error is none or entry is :all_clear
+
+  // Only a memory key that ends without an error can change memory.
+  claim identical(result.memory, state.memory) or (result.error is none and writes_memory(entry))
+  claim if is_taken {
+    result.phase == phase_after(entry, state.phase)
+  } else {
+    identical(result, state)
+  }
+
+  claim if is_taken and entry is :number(number) {
+    result.error is none and identical(result.current, number)
+  }
+
+  claim if is_taken and entry is :memory_clear {
+    identical(result, State { ..state, memory: none })
+  }
+
   if state.error is not none and entry is not :all_clear { return state }
   phase = phase_after(entry, state.phase)
   var next = copy state
@@ -97,6 +128,10 @@ pub fn Rules.total(self, state: State<A.Number>) -> A.Number fails ArithmeticErr
   finished.current
 }
 
+pub spec fn writes_memory<N: Owned + Copy>(entry: Entry<N>) -> Bool {
+  entry is :memory_add | :memory_subtract | :memory_clear | :memory_carried(_)
+}
+
 fn phase_after<N: Owned + Copy>(entry: Entry<N>, before: Phase) -> Phase {
   match entry {
     :number(_) | :memory_recall => :entry
@@ -105,8 +140,8 @@ fn phase_after<N: Owned + Copy>(entry: Entry<N>, before: Phase) -> Phase {
     :open => :opened
     :close => :closed
     :equals | :memory_add | :memory_subtract => :result
-    :all_clear => :blank
-    :memory_clear | :memory_carried(_) => before
+    :all_clear | :memory_carried(_) => :blank
+    :memory_clear => before
   }
 }
 

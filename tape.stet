@@ -27,7 +27,10 @@ pub type Tape<A: Arithmetic> {
 }
   claim @states.size == @entries.size + 1
   // No saved state is ever out of date.
-  claim every count, state in @states { identical(state, @rules.replay(@entries[..count])) }
+  claim identical(@states[0], @rules.start())
+  claim every at, entry in @entries { identical(@states[at + 1], @rules.step(@states[at], entry)) }
+  // Only an all-clear follows an error.
+  claim every at, entry in @entries { @states[at].error is none or entry is :all_clear }
 
 pub fn Tape.new(take rules: Rules<A>) -> Tape<A> {
   Tape { states: [rules.start()], entries: [], rules }
@@ -41,7 +44,15 @@ pub fn Tape.state_after(self, count: Size) -> read State<A.Number> {
   @states[count]
 }
 
+// Whether the last entry is this number, apart from an MC that was pressed after it.
+pub spec fn Tape.ends_with(self, number: A.Number) -> Bool {
+  at = @entries.size - if @entries.last() is some(:memory_clear) { 2 } else { 1 }
+  @entries.get(at) is some(:number(found)) and identical(found, number)
+}
+
 pub fn Tape.push(edit self, take entry: Entry<A.Number>) {
+  proved require @state().error is none or entry is :all_clear
+
   next = @rules.step(@state(), entry)
   @states.push(next)
   @entries.push(entry)
@@ -49,11 +60,17 @@ pub fn Tape.push(edit self, take entry: Entry<A.Number>) {
 
 // Takes back the calculation's last entry. An MC isn't part of the calculation, so it stays.
 pub fn Tape.undo(edit self) {
+  proved require @state().phase is not :blank
+
   if @entries.find_last_where(entry => entry is not :memory_clear) is some(last) { @rewind(last) }
 }
 
 // Takes back the entries of the current phase, such as a number and its percent sign.
-pub fn Tape.undo_phase(edit self) { @rewind(@phase_start()) }
+pub fn Tape.undo_phase(edit self) {
+  proved require @state().phase is not :blank
+
+  @rewind(@phase_start())
+}
 
 pub fn Tape.previous_phase(self) -> Phase { @states[@phase_start()].phase }
 
@@ -66,6 +83,8 @@ fn Tape.phase_start(self) -> Size {
 // Keeps the first `count` entries, and an MC if there was one after them.
 fn Tape.rewind(edit self, count: Size) {
   require count <= @entries.size
+
+  proved require @states[count].error is none
 
   has_memory_clear = @entries[count..].any(entry => entry is :memory_clear)
   @truncate(count)
@@ -82,12 +101,24 @@ fn Tape.truncate(edit self, count: Size) {
 // Replaces an entry, and works out all that follows it again. A new error is refused, since it
 // would void the entries after it, along with what they had put in memory.
 pub fn Tape.correct(edit self, index: Int, entry: Entry<A.Number>) fails CorrectionError {
+  claim if fails { identical(self, old self) }
+  claim if succeeds {
+    identical(@entries, (old @entries).with_item_at(index, entry))
+  }
+
+  claim if succeeds { can_replace((old @entries)[index], entry) }
+  claim identical(@rules, old @rules)
+
   mistaken = @entries.get(index) else fail :no_such_entry
   if not can_replace(mistaken, entry) { fail :wrong_kind }
 
   var corrected = copy self
   corrected.truncate(index)
   for at in index..@entries.size {
+    invariant identical(corrected.rules, @rules)
+    invariant identical(corrected.entries, @entries.with_item_at(index, entry)[..at])
+    invariant corrected.state().error is none or @states[at].error is not none
+
     corrected.push(if at == index { entry } else { @entries[at] })
     if corrected.state().error is some(error) and @states[at + 1].error is none {
       fail :causes(error)
@@ -100,4 +131,11 @@ pub fn Tape.correct(edit self, index: Int, entry: Entry<A.Number>) fails Correct
 fn can_replace<N: Owned + Copy>(mistaken: Entry<N>, entry: Entry<N>) -> Bool {
   (mistaken is :number(_) | :memory_recall and entry is :number(_))
     or (mistaken is :operator(_) and entry is :operator(_))
+}
+
+pub proof fn state_is_replayed<A: Arithmetic>(tape: Tape<A>, count: Size) {
+  require count <= tape.entries.size
+  claim identical(tape.rules.state_after(tape.entries[..count]), tape.state_after(count))
+
+  if count > 0 { state_is_replayed(tape, count - 1) }
 }
