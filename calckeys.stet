@@ -35,6 +35,15 @@ pub fn Calculator.new(take arithmetic: A, order: Order) -> Calculator<A> {
 
 // Any key can be pressed at any time. One that has no meaning at that point does nothing.
 pub fn Calculator.press(edit self, key: Key) {
+  // A key that causes an error, or is pressed during one, leaves memory as it was.
+  claim if @error() is not none or (old self).error() is not none {
+    identical(@memory(), (old self).memory())
+  }
+
+  // So does every key but these three.
+  claim key is :memory_add | :memory_subtract | :memory_clear
+    or identical(@memory(), (old self).memory())
+
   match key {
     :digit(digit) => @set_draft(@draft().with_digit(digit))
     :point => @set_draft(@draft().with_point())

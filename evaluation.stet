@@ -95,23 +95,7 @@ pub spec fn Rules.state_after(self, entries: [Entry<A.Number>]) -> State<A.Numbe
 
 // An entry that fails leaves the numbers as they were, and its error stays until an all-clear.
 pub fn Rules.step(self, state: State<A.Number>, entry: Entry<A.Number>) -> State<A.Number> {
-  spec is_taken = state.error is none or entry is :all_clear
-
-  // Only a memory key that ends without an error can change memory.
-  claim identical(result.memory, state.memory) or (result.error is none and writes_memory(entry))
-  claim if is_taken {
-    result.phase == phase_after(entry, state.phase)
-  } else {
-    identical(result, state)
-  }
-
-  claim if is_taken and entry is :number(number) {
-    result.error is none and identical(result.current, number)
-  }
-
-  claim if is_taken and entry is :memory_clear {
-    identical(result, State { ..state, memory: none })
-  }
+  claim can_follow(state, entry, result)
 
   if state.error is not none and entry is not :all_clear { return state }
   phase = phase_after(entry, state.phase)
@@ -126,10 +110,6 @@ pub fn Rules.total(self, state: State<A.Number>) -> A.Number fails ArithmeticErr
   var finished = copy state
   @finish_all(edit finished)
   finished.current
-}
-
-pub spec fn writes_memory<N: Owned + Copy>(entry: Entry<N>) -> Bool {
-  entry is :memory_add | :memory_subtract | :memory_clear | :memory_carried(_)
 }
 
 fn phase_after<N: Owned + Copy>(entry: Entry<N>, before: Phase) -> Phase {
@@ -262,4 +242,30 @@ fn Rules.apply(self, left: A.Number, operation: Operation<A.Number>) -> A.Number
     :divide if is_percent => @arithmetic.scale(left, @arithmetic.hundred(), operand)
     :divide => @arithmetic.divide(left, operand)
   }
+}
+
+// What the proofs need to know of a step, whatever the arithmetic does.
+pub spec fn can_follow<N: Owned + Copy>(
+  before: State<N>,
+  entry: Entry<N>,
+  after: State<N>,
+) -> Bool {
+  if before.error is not none and entry is not :all_clear { return identical(after, before) }
+  keeps_memory = identical(after.memory, before.memory)
+  after.phase == phase_after(entry, before.phase) and match entry {
+    :number(number) => keeps_memory and after.error is none and identical(after.current, number)
+    :memory_clear => after.memory is none and after.is_same_calculation(before)
+    :memory_add | :memory_subtract | :memory_carried(_) => keeps_memory or after.error is none
+    else => keeps_memory
+  }
+}
+
+// Whether the last entry can be taken back. One that ended a calculation may have gone into memory.
+pub spec fn State.is_unfinished(self) -> Bool {
+  @error is not none or @phase is not (:blank | :result)
+}
+
+// Whether two states agree in everything but memory.
+pub spec fn State.is_same_calculation(self, other: State<N>) -> Bool {
+  identical(self, State { ..other, memory: @memory })
 }

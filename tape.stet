@@ -1,7 +1,7 @@
 // The entries so far, with the state after each, so that a key needn't recompute the whole tape.
 
 import ./arithmetic { Arithmetic, ArithmeticError }
-import ./evaluation { Entry, Phase, Rules, State }
+import ./evaluation { Entry, Phase, Rules, State, can_follow }
 
 pub type CorrectionError =
   | no_such_entry
@@ -29,6 +29,7 @@ pub type Tape<A: Arithmetic> {
   // No saved state is ever out of date.
   claim identical(@states[0], @rules.start())
   claim every at, entry in @entries { identical(@states[at + 1], @rules.step(@states[at], entry)) }
+  claim every at, entry in @entries { can_follow(@states[at], entry, @states[at + 1]) }
   // Only an all-clear follows an error.
   claim every at, entry in @entries { @states[at].error is none or entry is :all_clear }
 
@@ -60,14 +61,19 @@ pub fn Tape.push(edit self, take entry: Entry<A.Number>) {
 
 // Takes back the calculation's last entry. An MC isn't part of the calculation, so it stays.
 pub fn Tape.undo(edit self) {
-  proved require @state().phase is not :blank
+  proved require @state().is_unfinished()
+  claim identical(@state().memory, (old self).state().memory)
 
-  if @entries.find_last_where(entry => entry is not :memory_clear) is some(last) { @rewind(last) }
+  if @entries.find_last_where(entry => entry is not :memory_clear) is some(last) {
+    proof memory_clears_change_only_memory(self, last + 1, @entries.size)
+    @rewind(last)
+  }
 }
 
 // Takes back the entries of the current phase, such as a number and its percent sign.
 pub fn Tape.undo_phase(edit self) {
-  proved require @state().phase is not :blank
+  proved require @state().phase is :entry
+  claim identical(@state().memory, (old self).state().memory)
 
   @rewind(@phase_start())
 }
@@ -85,7 +91,10 @@ fn Tape.rewind(edit self, count: Size) {
   require count <= @entries.size
 
   proved require @states[count].error is none
+  proved require @stores_nothing(count, @entries.size)
+  claim identical(@state().memory, (old self).state().memory)
 
+  proof memory_is_kept_or_cleared(self, count, @entries.size)
   has_memory_clear = @entries[count..].any(entry => entry is :memory_clear)
   @truncate(count)
   if has_memory_clear { @push(:memory_clear) }
@@ -138,4 +147,29 @@ pub proof fn state_is_replayed<A: Arithmetic>(tape: Tape<A>, count: Size) {
   claim identical(tape.rules.state_after(tape.entries[..count]), tape.state_after(count))
 
   if count > 0 { state_is_replayed(tape, count - 1) }
+}
+
+spec fn Tape.stores_nothing(self, start: Size, end: Size) -> Bool {
+  end <= @entries.size and every at in start..end {
+    @entries[at] is :memory_clear or identical(@states[at + 1].memory, @states[at].memory)
+  }
+}
+
+proof fn memory_is_kept_or_cleared<A: Arithmetic>(tape: Tape<A>, start: Size, end: Size) {
+  require start <= end, tape.stores_nothing(start, end)
+  claim if any at in start..end { tape.entries[at] is :memory_clear } {
+    tape.states[end].memory is none
+  } else {
+    identical(tape.states[end].memory, tape.states[start].memory)
+  }
+
+  if start < end { memory_is_kept_or_cleared(tape, start, end - 1) }
+}
+
+proof fn memory_clears_change_only_memory<A: Arithmetic>(tape: Tape<A>, start: Size, end: Size) {
+  require start <= end <= tape.entries.size
+  require every at in start..end { tape.entries[at] is :memory_clear }
+  claim tape.states[end].is_same_calculation(tape.states[start])
+
+  if start < end { memory_clears_change_only_memory(tape, start, end - 1) }
 }
