@@ -24,3 +24,44 @@ pub fn displayed_and_recomputed<A: Arithmetic>(
 
   (displayed, recomputed)
 }
+
+// Two operators in a row leave the calculator exactly as the second alone does, tape and all.
+pub fn with_both_and_with_second<A: Arithmetic>(
+  calculator: Calculator<A>,
+  first: Operator,
+  second: Operator,
+) -> (Calculator<A>, Calculator<A>) {
+  claim identical(result.0, result.1)
+
+  var both = copy calculator, only_second = copy calculator
+  both.press(:operator(first))
+  spec only_first = both
+  both.press(:operator(second))
+  only_second.press(:operator(second))
+  spec is_stuck =
+    calculator.error() is not none and calculator.tape.state().phase is not :operator(_)
+  prove if is_stuck { identical(only_first, calculator) }
+  prove if is_stuck { identical(both, only_second) }
+  prove if not is_stuck {
+    identical(only_first.entries().last(), some(:operator(first)))
+  }
+
+  prove if not is_stuck { only_first.tape.state().phase is :operator(_) }
+  prove if not is_stuck {
+    identical(
+      only_second.entries(),
+      only_first.entries()[..only_first.entries().size - 1] + [:operator(second)],
+    )
+  }
+
+  prove if not is_stuck {
+    identical(
+      both.entries(),
+      only_first.entries()[..only_first.entries().size - 1] + [:operator(second)],
+    )
+  }
+
+  prove identical(both.tape.rules, only_second.tape.rules)
+  proof tape.entries_decide_tape(both.tape, only_second.tape)
+  (both, only_second)
+}

@@ -51,8 +51,16 @@ pub spec fn Tape.ends_with(self, number: A.Number) -> Bool {
   @entries.get(at) is some(:number(found)) and identical(found, number)
 }
 
+// Whether this is the other tape with one more entry.
+pub spec fn Tape.extends(self, shorter: Tape<A>, entry: Entry<A.Number>) -> Bool {
+  identical(@rules, shorter.rules)
+    and identical(@entries, shorter.entries + [entry])
+    and identical(@states[..@states.size - 1], shorter.states)
+}
+
 pub fn Tape.push(edit self, take entry: Entry<A.Number>) {
   proved require @state().error is none or entry is :all_clear
+  claim @extends(old self, old entry)
 
   next = @rules.step(@state(), entry)
   @states.push(next)
@@ -62,6 +70,11 @@ pub fn Tape.push(edit self, take entry: Entry<A.Number>) {
 // Takes back the calculation's last entry. An MC isn't part of the calculation, so it stays.
 pub fn Tape.undo(edit self) {
   proved require @state().is_unfinished()
+  claim @state().error is none
+  claim if (old @entries).last() is some(last) and last is not :memory_clear {
+    (old self).extends(self, last)
+  }
+
   claim identical(@state().memory, (old self).state().memory)
 
   if @entries.find_last_where(entry => entry is not :memory_clear) is some(last) {
@@ -172,4 +185,14 @@ proof fn memory_clears_change_only_memory<A: Arithmetic>(tape: Tape<A>, start: S
   claim tape.states[end].is_same_calculation(tape.states[start])
 
   if start < end { memory_clears_change_only_memory(tape, start, end - 1) }
+}
+
+pub proof fn entries_decide_tape<A: Arithmetic>(a: Tape<A>, b: Tape<A>) {
+  require identical(a.rules, b.rules), identical(a.entries, b.entries)
+  claim identical(a, b)
+
+  prove every count in 0..=a.entries.size { identical(a.states[count], b.states[count]) } by {
+    state_is_replayed(a, count)
+    state_is_replayed(b, count)
+  }
 }
