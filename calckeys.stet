@@ -44,6 +44,13 @@ pub fn Calculator.press(edit self, key: Key) {
   claim key is :memory_add | :memory_subtract | :memory_clear
     or identical(@memory(), (old self).memory())
 
+  // Clearing an entry shows zero, and keeps the tape up to its last operator, parenthesis or
+  // answer.
+  spec clears_entry = key is :clear | :clear_entry and (old self).clear_meaning() is :entry
+
+  claim if clears_entry { identical(@value(), @tape.rules.arithmetic.zero()) }
+  claim if clears_entry or key is :clear_entry { @tape.keeps_calculation(old @tape) }
+
   match key {
     :digit(digit) => @set_draft(@draft().with_digit(digit))
     :point => @set_draft(@draft().with_point())
@@ -70,6 +77,13 @@ pub fn Calculator.enter(edit self, take number: A.Number) { @begin_entry(:number
 // Replaces the number, MR or operator at an index of `entries()`, and works out all that follows it
 // again, including memory. It can mend an error, but is refused if it would cause a new one.
 pub fn Calculator.correct(edit self, index: Int, entry: Entry<A.Number>) fails CorrectionError {
+  claim if fails { identical(self, old self) }
+  claim if succeeds {
+    identical(@tape.entries, (old @tape.entries).with_item_at(index, entry))
+  }
+
+  claim @tape.has_no_new_error(old @tape)
+
   last_number = @entries().find_last_where(other => other is :number(_))
   @tape.correct(index, entry)
   if last_number == index { @input = :idle }

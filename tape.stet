@@ -58,6 +58,21 @@ pub spec fn Tape.extends(self, shorter: Tape<A>, entry: Entry<A.Number>) -> Bool
     and identical(@states[..@states.size - 1], shorter.states)
 }
 
+// Whether all that an earlier tape had is still here, up to the last entry that isn't a number, a
+// change to one, or an MC.
+pub spec fn Tape.keeps_calculation(self, earlier: Tape<A>) -> Bool {
+  every at, entry in earlier.entries {
+    entry is :number(_) | :memory_recall | :negate | :percent | :memory_clear
+      or (at < @entries.size and identical(@entries[..at + 1], earlier.entries[..at + 1]))
+  }
+}
+
+pub spec fn Tape.has_no_new_error(self, earlier: Tape<A>) -> Bool {
+  @states.size <= earlier.states.size and every count, state in @states {
+    state.error is none or earlier.states[count].error is not none
+  }
+}
+
 pub fn Tape.push(edit self, take entry: Entry<A.Number>) {
   proved require @state().error is none or entry is :all_clear
   claim @extends(old self, old entry)
@@ -86,6 +101,7 @@ pub fn Tape.undo(edit self) {
 // Takes back the entries of the current phase, such as a number and its percent sign.
 pub fn Tape.undo_phase(edit self) {
   proved require @state().phase is :entry
+  claim @state().error is none and @keeps_calculation(old self)
   claim identical(@state().memory, (old self).state().memory)
 
   @rewind(@phase_start())
@@ -129,7 +145,7 @@ pub fn Tape.correct(edit self, index: Int, entry: Entry<A.Number>) fails Correct
   }
 
   claim if succeeds { can_replace((old @entries)[index], entry) }
-  claim identical(@rules, old @rules)
+  claim identical(@rules, old @rules) and @has_no_new_error(old self)
 
   mistaken = @entries.get(index) else fail :no_such_entry
   if not can_replace(mistaken, entry) { fail :wrong_kind }
@@ -139,7 +155,7 @@ pub fn Tape.correct(edit self, index: Int, entry: Entry<A.Number>) fails Correct
   for at in index..@entries.size {
     invariant identical(corrected.rules, @rules)
     invariant identical(corrected.entries, @entries.with_item_at(index, entry)[..at])
-    invariant corrected.state().error is none or @states[at].error is not none
+    invariant corrected.has_no_new_error(self)
 
     corrected.push(if at == index { entry } else { @entries[at] })
     if corrected.state().error is some(error) and @states[at + 1].error is none {
