@@ -2,6 +2,9 @@
 
 pub module
 
+// No run of keys may crash a checkout screen.
+must only panic explicitly
+
 import ./arithmetic { Arithmetic, ArithmeticError }
 import ./draft { Draft }
 import ./evaluation { Rules }

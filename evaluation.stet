@@ -147,7 +147,8 @@ fn Rules.carry_out(self, edit state: State<A.Number>, entry: Entry<A.Number>) {
     :open => {
       state.forget_repeat()
       state.begin_operand()
-      state.level = Level { outer: Frozen.of(state.level), depth: state.level.depth + 1 }
+      depth = state.level.depth.checked_add(1) else panic("no tape holds 2^63 parentheses")
+      state.level = Level { outer: Frozen.of(state.level), depth }
       state.current = @arithmetic.zero()
     }
     :close => @finish_level(edit state)

@@ -1,5 +1,7 @@
 // The entries so far, with the state after each, so that a key needn't recompute the whole tape.
 
+part proofs/tape
+
 import ./arithmetic { Arithmetic, ArithmeticError }
 import ./evaluation { Entry, Phase, Rules, State, can_follow }
 
@@ -169,46 +171,4 @@ pub fn Tape.correct(edit self, index: Int, entry: Entry<A.Number>) fails Correct
 fn can_replace<N: Owned + Copy>(mistaken: Entry<N>, entry: Entry<N>) -> Bool {
   (mistaken is :number(_) | :memory_recall and entry is :number(_))
     or (mistaken is :operator(_) and entry is :operator(_))
-}
-
-pub proof fn state_is_replayed<A: Arithmetic>(tape: Tape<A>, count: Size) {
-  require count <= tape.entries.size
-  claim identical(tape.rules.state_after(tape.entries[..count]), tape.state_after(count))
-
-  if count > 0 { state_is_replayed(tape, count - 1) }
-}
-
-spec fn Tape.stores_nothing(self, start: Size, end: Size) -> Bool {
-  end <= @entries.size and every at in start..end {
-    @entries[at] is :memory_clear or identical(@states[at + 1].memory, @states[at].memory)
-  }
-}
-
-proof fn memory_is_kept_or_cleared<A: Arithmetic>(tape: Tape<A>, start: Size, end: Size) {
-  require start <= end, tape.stores_nothing(start, end)
-  claim if any at in start..end { tape.entries[at] is :memory_clear } {
-    tape.states[end].memory is none
-  } else {
-    identical(tape.states[end].memory, tape.states[start].memory)
-  }
-
-  if start < end { memory_is_kept_or_cleared(tape, start, end - 1) }
-}
-
-proof fn memory_clears_change_only_memory<A: Arithmetic>(tape: Tape<A>, start: Size, end: Size) {
-  require start <= end <= tape.entries.size
-  require every at in start..end { tape.entries[at] is :memory_clear }
-  claim tape.states[end].is_same_calculation(tape.states[start])
-
-  if start < end { memory_clears_change_only_memory(tape, start, end - 1) }
-}
-
-pub proof fn entries_decide_tape<A: Arithmetic>(a: Tape<A>, b: Tape<A>) {
-  require identical(a.rules, b.rules), identical(a.entries, b.entries)
-  claim identical(a, b)
-
-  prove every count in 0..=a.entries.size { identical(a.states[count], b.states[count]) } by {
-    state_is_replayed(a, count)
-    state_is_replayed(b, count)
-  }
 }

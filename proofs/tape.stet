@@ -1,0 +1,47 @@
+// Facts about a tape that need induction.
+
+part of tape
+
+// Each saved state is the one that recomputing the entries before it gives.
+pub proof fn state_is_replayed<A: Arithmetic>(tape: Tape<A>, count: Size) {
+  require count <= tape.entries.size
+  claim identical(tape.rules.state_after(tape.entries[..count]), tape.state_after(count))
+
+  if count > 0 { state_is_replayed(tape, count - 1) }
+}
+
+// Whether no entry in this range changed memory, other than by clearing it.
+spec fn Tape.stores_nothing(self, start: Size, end: Size) -> Bool {
+  end <= @entries.size and every at in start..end {
+    @entries[at] is :memory_clear or identical(@states[at + 1].memory, @states[at].memory)
+  }
+}
+
+proof fn memory_is_kept_or_cleared<A: Arithmetic>(tape: Tape<A>, start: Size, end: Size) {
+  require start <= end, tape.stores_nothing(start, end)
+  claim if any at in start..end { tape.entries[at] is :memory_clear } {
+    tape.states[end].memory is none
+  } else {
+    identical(tape.states[end].memory, tape.states[start].memory)
+  }
+
+  if start < end { memory_is_kept_or_cleared(tape, start, end - 1) }
+}
+
+proof fn memory_clears_change_only_memory<A: Arithmetic>(tape: Tape<A>, start: Size, end: Size) {
+  require start <= end <= tape.entries.size
+  require every at in start..end { tape.entries[at] is :memory_clear }
+  claim tape.states[end].is_same_calculation(tape.states[start])
+
+  if start < end { memory_clears_change_only_memory(tape, start, end - 1) }
+}
+
+pub proof fn entries_decide_tape<A: Arithmetic>(a: Tape<A>, b: Tape<A>) {
+  require identical(a.rules, b.rules), identical(a.entries, b.entries)
+  claim identical(a, b)
+
+  prove every count in 0..=a.entries.size { identical(a.states[count], b.states[count]) } by {
+    state_is_replayed(a, count)
+    state_is_replayed(b, count)
+  }
+}
