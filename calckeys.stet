@@ -157,6 +157,9 @@ fn Calculator.has_entry(self) -> Bool { @error() is none and @tape.state().phase
 
 // A new entry takes the place of one that hasn't been used.
 fn Calculator.begin_entry(edit self, take entry: Entry<A.Number>) {
+  proved require entry is :number(_) | :memory_recall
+  claim identical(@memory(), (old self).memory())
+
   if @has_entry() { @drop_entry() }
   if @tape.state().phase is :closed { @record(:operator(:multiply)) }
   @record(entry)
@@ -174,6 +177,8 @@ fn Calculator.draft(self) -> Draft {
 }
 
 fn Calculator.set_draft(edit self, take typed: Draft) {
+  claim identical(@memory(), (old self).memory())
+
   number = @tape.rules.arithmetic.parse(typed.digits()) else return
   @enter(number)
 
@@ -184,6 +189,8 @@ fn Calculator.set_draft(edit self, take typed: Draft) {
 // This also takes back a parenthesis, or a key that caused an error. Otherwise the only way out of
 // those slips would be to clear the whole calculation.
 fn Calculator.backspace(edit self) {
+  claim identical(@memory(), (old self).memory())
+
   if @input is :typing(typed) {
     @set_draft(typed.shortened())
   } else if @error() is not none or @tape.state().phase is :opened | :closed {
@@ -193,6 +200,8 @@ fn Calculator.backspace(edit self) {
 
 // Where there's no number yet, this begins a negative one.
 fn Calculator.negate(edit self) {
+  claim identical(@memory(), (old self).memory())
+
   if @input is not :idle or @tape.state().phase is :blank | :opened | :operator(_) {
     @set_draft(@draft().negated())
   } else {
@@ -202,6 +211,8 @@ fn Calculator.negate(edit self) {
 
 // Taking the first operator off the tape also undoes whatever it worked out, even an error.
 fn Calculator.choose_operator(edit self, operator: Operator) {
+  claim identical(@memory(), (old self).memory())
+
   if @input is :cleared and @pending_operator() is not none { @drop_entry() }
   match @tape.state().phase {
     :operator(_) => @tape.undo()
@@ -213,6 +224,8 @@ fn Calculator.choose_operator(edit self, operator: Operator) {
 }
 
 fn Calculator.open(edit self) {
+  claim identical(@memory(), (old self).memory())
+
   if @input is :cleared { @drop_entry() }
   if @tape.state().phase is :entry | :closed { @record(:operator(:multiply)) }
   @record(:open)
@@ -225,6 +238,8 @@ fn Calculator.equals(edit self) {
 }
 
 fn Calculator.clear_entry(edit self) {
+  claim identical(@memory(), (old self).memory())
+
   if not @has_entry() { return }
   @drop_entry()
   @record(:number(@tape.rules.arithmetic.zero()))

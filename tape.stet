@@ -78,6 +78,7 @@ pub spec fn Tape.has_no_new_error(self, earlier: Tape<A>) -> Bool {
 pub fn Tape.push(edit self, take entry: Entry<A.Number>) {
   proved require @state().error is none or entry is :all_clear
   claim @extends(old self, old entry)
+  claim can_follow((old self).state(), old entry, @state())
 
   next = @rules.step(@state(), entry)
   @states.push(next)
