@@ -4,6 +4,10 @@ pub module
 
 import ./arithmetic { Arithmetic, ArithmeticError }
 
+// An amount of most currencies. The compiler only finds a Decimal's methods if the program declares
+// such a type, so this also lets the module compile by itself.
+pub type TwoPlaces = Decimal(2)
+
 // Each product and quotient is rounded to D's places.
 pub data FixedPoint<D: Decimal> { rounding: Round = :half_up }
 
