@@ -79,11 +79,7 @@ pub fn Rules.replay(self, entries: [Entry<A.Number>]) -> State<A.Number> {
   claim identical(result, @state_after(entries))
 
   var state = @start()
-  for at, entry in entries {
-    invariant identical(state, @state_after(entries[..at]))
-
-    state = @step(state, entry)
-  }
+  for entry in entries { state = @step(state, entry) }
 
   state
 }

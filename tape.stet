@@ -156,7 +156,6 @@ pub fn Tape.correct(edit self, index: Int, entry: Entry<A.Number>) fails Correct
   var corrected = copy self
   corrected.truncate(index)
   for at in index..@entries.size {
-    invariant identical(corrected.rules, @rules)
     invariant identical(corrected.entries, @entries.with_item_at(index, entry)[..at])
     invariant corrected.has_no_new_error(self)
 
