@@ -8,10 +8,14 @@ pub type Till = Calculator<FixedPoint<Usd>>
 pub const dollars = FixedPoint<Usd> {}
 pub const largest = "92233720368547758.07"
 
-// Presses a key for each character, apart from spaces.
+// Presses a key for each character, apart from spaces. The word NEW starts a new tape.
 pub fn press_all<A: Arithmetic>(edit calculator: Calculator<A>, keys: Str) {
   for word in keys.words() {
-    for key in keys_of(word) { calculator.press(key) }
+    if word == "NEW" {
+      calculator.start_new_tape()
+    } else {
+      for key in keys_of(word) { calculator.press(key) }
+    }
   }
 }
 
@@ -34,3 +38,7 @@ pub fn after(keys: Str, order: Order = :precedence) -> Till {
 }
 
 pub fn shown(keys: Str, order: Order = :precedence) -> Text { after(keys, order).display() }
+
+pub fn paper(calculator: Till) -> Text {
+  calculator.lines().map(line => Text("{line.label} {line.amount}".trim())).join(" | ")
+}

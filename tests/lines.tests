@@ -1,8 +1,6 @@
-import ./helpers { after }
+import ./helpers { after, paper }
 
-fn printed(keys: Str) -> Text {
-  after(keys).lines().map(line => Text("{line.label} {line.amount}".trim())).join(" | ")
-}
+fn printed(keys: Str) -> Text { paper(after(keys)) }
 
 test "an operator shares a line with its operand" {
   expect printed("12 + 5 × (1 + 2) =") == "12.00 | + 5.00 | × ( | 1.00 | + 2.00 | ) 3.00 | = 27.00"
