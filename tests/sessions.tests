@@ -1,7 +1,8 @@
-// Tries the rules in NOTES.md on generated sessions of keys and corrections.
+// Tries the rules in NOTES.md on generated sessions of keys, corrections and new tapes.
 
 import calckeys { Calculator, ClearMeaning, Digit, Entry, Key, Line, Operator, Order, recompute }
 import calckeys/arithmetic { Arithmetic, ArithmeticError }
+import ./helpers { press_all }
 
 // With so few numbers, errors are common.
 type Small = Int where -120 <= it <= 120
@@ -29,7 +30,7 @@ type Pocket = Calculator<SmallNumbers>
 
 // `term` makes longer calculations than single keys would.
 type Action = press(Key, Key) | term(Operator, Digit) | enter(Small) | correct(u8, Small, Operator)
-data Session { order: Order, actions: List<Action> }
+data Session { order: Order, first_tape: List<Action>, later_tapes: List<List<Action>> }
 
 fn act(edit calculator: Pocket, action: Action) {
   match action {
@@ -54,11 +55,29 @@ fn correction(
   (index, if is_operator { :operator(operator) } else { :number(number) })
 }
 
-// The calculator at the start, and after each action.
-fn Session.moments(self) -> List<Pocket> {
+// `carried` is what memory held just before the tape was begun. `moments` has the calculator as it
+// was begun, and after each action.
+data TapeHistory { carried: Small?, moments: List<Pocket> }
+
+fn Session.tapes(self) -> List<TapeHistory> {
   var calculator = Calculator.new(SmallNumbers {}, @order)
+  var tapes: List<TapeHistory> = [
+    TapeHistory { carried: none, moments: play(edit calculator, @first_tape) },
+  ]
+  for actions in @later_tapes {
+    carried = calculator.memory()
+    calculator.start_new_tape()
+    tapes.push(TapeHistory { carried, moments: play(edit calculator, actions) })
+  }
+
+  tapes
+}
+
+fn Session.moments(self) -> List<Pocket> { @tapes().flat_map(tape => tape.moments) }
+
+fn play(edit calculator: Pocket, actions: [Action]) -> List<Pocket> {
   var moments: List<Pocket> = [calculator]
-  for action in @actions {
+  for action in actions {
     act(edit calculator, action)
     moments.push(calculator)
   }
@@ -178,5 +197,79 @@ test "no line is lost from the tape that's shown" (session: Session) {
         ) == 1
       }
     }
+  }
+}
+
+fn read_amount(text: Str) -> Int { text.to_int() else panic("that isn't an amount") }
+
+test "memory can be worked out from the lines alone" (session: Session) {
+  for calculator in session.moments() {
+    var memory: Int? = none
+    for line in calculator.lines().filter(line => line.error is none) {
+      match line.label {
+        "M" => memory = read_amount(line.amount)
+        "M+" => memory = (memory else 0) + read_amount(line.amount)
+        "M−" => memory = (memory else 0) - read_amount(line.amount)
+        "MC" => memory = none
+        else => if line.label.ends_with("MR") { expect read_amount(line.amount) == (memory else 0) }
+      }
+    }
+
+    expect calculator.memory() == memory
+  }
+}
+
+test "a tape's M line stays what memory held when it was begun" (session: Session) {
+  for tape in session.tapes() {
+    for calculator in tape.moments {
+      lines = calculator.lines()
+      expect lines.count(line => line.label == "M") == if tape.carried is none { 0 } else { 1 }
+      if tape.carried is some(carried) {
+        expect lines[0] == Line {
+          label: "M",
+          amount: "{carried}",
+          error: none,
+          operator_index: none,
+          number_index: none,
+        }
+      }
+    }
+  }
+}
+
+test "any other amount is what the calculation had come to at its line" (session: Session) {
+  for calculator in session.moments() {
+    entries = calculator.entries()
+    var expected = List<Text>()
+    for index, entry in entries {
+      number = recompute(SmallNumbers {}, session.order, entries[..index + 1]) catch error {
+        expected.push("{error}")
+        continue
+      }
+
+      if entry is not (:operator(_) | :open | :all_clear | :memory_clear | :memory_carried(_)) {
+        expected.push("{number}")
+      }
+    }
+
+    lines = calculator.lines().filter(line => line.label != "M" and line.amount != "")
+    expect lines.map(line => line.amount) == expected
+  }
+}
+
+test "a repeated equals names the operation that gave its amount" (session: Session) {
+  for moment in session.moments() {
+    before = pressed(moment, [:equals])
+    shown = before.value() catch _ { continue }
+    after = pressed(before, [:equals])
+    line = after.lines().last() else continue
+    [symbol, operand, "="] = line.label.words().list() else continue
+
+    var by_hand = Calculator.new(SmallNumbers {}, session.order)
+    by_hand.enter(shown)
+    press_all(edit by_hand, symbol)
+    by_hand.enter(Small(read_amount(operand.trim_suffix("%"))))
+    press_all(edit by_hand, if operand.ends_with("%") { "% =" } else { "=" })
+    expect line.amount == by_hand.display()
   }
 }
