@@ -39,17 +39,9 @@ fn line_for<A: Arithmetic>(tape: Tape<A>, index: Size) -> Line {
   arithmetic = tape.rules.arithmetic
   entry = tape.entries[index]
   after = tape.state_after(index + 1)
-  amount = if after.error is some(error) {
-    "{error}"
-  } else if entry is :operator(_) | :open | :all_clear | :memory_clear {
-    ""
-  } else {
-    arithmetic.format(after.current)
-  }
-
   Line {
     label: label_for(arithmetic, tape.state_after(index), entry),
-    amount,
+    amount: amount_for(arithmetic, entry, after),
     error: after.error,
     operator_index: if entry is :operator(_) { index } else { none },
     number_index: if entry is :number(_) | :memory_recall { index } else { none },
@@ -79,5 +71,20 @@ fn label_for<A: Arithmetic>(
     :memory_recall => "MR"
     :memory_clear => "MC"
     :memory_carried(_) => "M"
+  }
+}
+
+fn amount_for<A: Arithmetic>(
+  arithmetic: A,
+  entry: Entry<A.Number>,
+  after: State<A.Number>,
+) -> Text {
+  if after.error is some(error) { return "{error}" }
+  match entry {
+    // A carried amount goes straight into memory, and never onto the display.
+    :number(number) | :memory_carried(number) => arithmetic.format(number)
+    :negate | :percent | :close | :equals | :memory_add | :memory_subtract | :memory_recall =>
+      arithmetic.format(after.current)
+    :operator(_) | :open | :all_clear | :memory_clear => ""
   }
 }
