@@ -1,13 +1,7 @@
 # Notes
 
 ## Open questions
-SPEC.md leaves these open, and real calculators disagree. Each has the answer that holds today.
-- Should a correction reach memory? It does: M+ and MR are recomputed like any other line, or the
-  tape wouldn't add up. So a correction that would cause an arithmetic error is refused.
-- Should all-clear wipe the tape? It doesn't. The app starts a new tape when it wants one.
-- Should `12 + 5 + =` give 17 or 34? It gives 17, since a doubled bill is the worse surprise.
-- Should `2 + 3 = 10 =` repeat the `+ 3`? It does, and gives 13. An app's Done button should ask for
-  the total, which never repeats.
+None.
 
 ## Rules that must always hold
 1. Recomputing the tape always gives the result that I see, even after I correct it.
@@ -16,8 +10,14 @@ SPEC.md leaves these open, and real calculators disagree. Each has the answer th
 4. Clearing an entry keeps the calculation before it.
 5. A correction changes only the entry that I chose, and one that's refused changes nothing.
 6. The answer is the one that I'd get on paper, in the order of evaluation that the app chose.
+7. Each amount on the tape that's shown is the amount that its line stands for.
+8. I can work out what's in memory from the lines of the current tape alone.
 
 ## Other rules that a user would notice
+- A correction reaches memory, and one that would cause a new error is refused.
+- All-clear keeps the tape.
+- `12 + 5 + =` is 17.
+- `2 + 3 = 10 =` is 13, and the total never repeats an operation.
 - A number that's being typed always shows "." and "-", with no grouping, whatever `format` does.
 - ± begins a negative number after an operator, a "(" or a clear. Elsewhere it negates what's shown.
 - A digit after an MR or a percentage replaces it. After an answer, it begins a new calculation.

@@ -17,7 +17,10 @@ test "the operation that's repeated is the last that was carried out" {
   expect shown("(2 + 3) = =") == "8.00"
 }
 
-test "it's repeated on a new number too" { expect shown("2 × 3 = 10 =") == "30.00" }
+test "it's repeated on a new number too" {
+  expect shown("2 × 3 = 10 =") == "30.00"
+  expect shown("2 + 3 = 10 =", each(Order.all)) == "13.00"
+}
 
 test "a new calculation doesn't inherit the repeat" {
   expect shown(each("2 + 3 = AC 10 = =", "2 + 3 = (10) = =", "2 + 3 = 10 × 1 = =")) == "10.00"
