@@ -62,6 +62,8 @@ A key doesn't recompute the tape, so it stays fast on a long one. `lines`, `corr
 | `3 × 2 M+ 4 M+ MR` | 10 | M+ and M− finish the calculation first. |
 | `8 + 1 ÷ 0 = ⌫ 4 =` | 8.25 | Backspace takes back a key that caused an error. |
 
+A new tape's display is zero. Unless memory is empty, its first line is labeled M and shows what memory held when the tape was begun, so `3 × 2.5 M+` carries over as `M 7.50`. Later keys and corrections leave that line alone, and it can't be corrected.
+
 ## Your own number type
 `FixedPoint` serves any `Decimal` type. For another, implement `Arithmetic`:
 
@@ -109,4 +111,4 @@ These hold after any keys and corrections, in either order of evaluation. They'r
 - Clearing an entry shows zero, and keeps the tape up to its last operator, parenthesis, equals, M+ or M−.
 - A correction replaces only the chosen entry, and adds no error to the tape. One that's refused changes nothing.
 
-The rest is only tested: that the answers are the right ones (against a separate evaluator, on generated expressions), the table of keys above, how digits are spelled as they're typed, the highlight and the clear key's label, that a harmless correction is accepted, the layout of `lines()`, and `FixedPoint`.
+The rest is only tested: that the answers are the right ones (against a separate evaluator, on generated expressions), the table of keys above, how digits are spelled as they're typed, the highlight and the clear key's label, that a harmless correction is accepted, starting a new tape, the layout of `lines()`, and `FixedPoint`. That each line shows the right amount, and that memory can be worked out from the lines alone, are tested on generated sessions of several tapes.
