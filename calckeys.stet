@@ -75,7 +75,19 @@ pub fn Calculator.press(edit self, key: Key) {
 }
 
 // Puts in a number without typing it, such as a field's old amount or a scanned price.
-pub fn Calculator.enter(edit self, take number: A.Number) { @begin_entry(:number(number)) }
+pub fn Calculator.enter(edit self, take number: A.Number) {
+  // Memory is kept, even if the × that's implied after a ")" causes an error.
+  claim identical(@memory(), (old self).memory())
+
+  // Only that error, or one that was already showing, keeps the number off the display.
+  claim if @error() is none {
+    identical(@value(), old number)
+  } else {
+    (old self).error() is not none or @entries().last() is some(:operator(:multiply))
+  }
+
+  @begin_entry(:number(number))
+}
 
 // Replaces the number, MR or operator at an index of `entries()`, and works out all that follows it
 // again, including memory. It can mend an error, but is refused if it would cause a new one.
@@ -94,6 +106,16 @@ pub fn Calculator.correct(edit self, index: Int, entry: Entry<A.Number>) fails C
 
 // Drops the tape and the calculation, as for the next customer. Memory is carried over.
 pub fn Calculator.start_new_tape(edit self) {
+  claim identical(@memory(), (old self).memory()) and identical(@tape.rules, old @tape.rules)
+  claim identical(@value(), @tape.rules.arithmetic.zero())
+
+  // The new tape says what was carried over, and nothing else.
+  claim if @memory() is some(carried) {
+    identical(@tape.entries, [:memory_carried(carried)])
+  } else {
+    @tape.entries.is_empty()
+  }
+
   var fresh = Tape.new(@tape.rules)
   if @memory() is some(number) { fresh.push(:memory_carried(number)) }
   self = Calculator { tape: fresh }

@@ -27,6 +27,12 @@ test "an error in the calculation leaves memory alone" {
   expect calculator.memory() == 5
 }
 
+test "an error that an entered number brings to light leaves memory alone" {
+  var calculator = after("5 M+ 1 ÷ (0)")
+  calculator.enter(2)
+  expect calculator.error() == :division_by_zero and calculator.memory() == 5
+}
+
 test "an overflow of memory itself leaves it alone" {
   calculator = after("{largest} M+ 1 M+")
   expect calculator.error() == :overflow and calculator.memory() == Usd.read(largest)
