@@ -1,32 +1,8 @@
-// Compares the calculator with a plain evaluator of whole expressions. A "number" here is the text
-// of a formula, so two answers only match if they did the same operations with the same grouping.
+// Compares the calculator with a plain evaluator of whole expressions.
 
 import calckeys { Calculator, Digit, Key, Operator, Order }
-import codec
-import sha256
-import calckeys/arithmetic { Arithmetic }
 import ./helpers { press_all }
-
-// A long formula is replaced by its hash, since each "+ 5%" doubles its size.
-fn formula(left: Str, symbol: Str, right: Str) -> Text {
-  text = "({left} {symbol} {right})"
-  if text.size <= 200 { text } else { codec.hex(sha256.sha256(text)) }
-}
-
-data Formulas {}
-
-Formulas is Arithmetic {
-  Number = Text
-
-  fn zero(self) -> Text { "0" }
-  fn hundred(self) -> Text { "100" }
-  fn parse(self, digits: Str) -> Text? { digits }
-  fn format(self, number: Text) -> Text { number }
-  fn add(self, a: Text, b: Text) -> Text { formula(a, "+", b) }
-  fn subtract(self, a: Text, b: Text) -> Text { formula(a, "−", b) }
-  fn multiply(self, a: Text, b: Text) -> Text { formula(a, "×", b) }
-  fn divide(self, a: Text, b: Text) -> Text { formula(a, "÷", b) }
-}
+import ./number_types { Formulas, formula }
 
 type Operand = digit(Digit) | group(Operand, List<Link>) | negated_group(Operand, List<Link>)
 data Link { operator: Operator, operand: Operand, is_percent: Bool }

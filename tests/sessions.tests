@@ -1,30 +1,8 @@
 // Tries the rules in NOTES.md on generated sessions of keys, corrections and new tapes.
 
 import calckeys { Calculator, ClearMeaning, Digit, Entry, Key, Line, Operator, Order, recompute }
-import calckeys/arithmetic { Arithmetic, ArithmeticError }
 import ./helpers { press_all }
-
-// With so few numbers, errors are common.
-type Small = Int where -120 <= it <= 120
-data SmallNumbers {}
-
-SmallNumbers is Arithmetic {
-  Number = Small
-
-  fn zero(self) -> Small { 0 }
-  fn hundred(self) -> Small { 100 }
-  fn parse(self, digits: Str) -> Small? { Small.of(try digits.to_int()) }
-  fn format(self, number: Small) -> Text { "{number}" }
-  fn add(self, a: Small, b: Small) -> Small { Small.of(a + b) else fail :overflow }
-  fn subtract(self, a: Small, b: Small) -> Small { Small.of(a - b) else fail :overflow }
-  fn multiply(self, a: Small, b: Small) -> Small { Small.of(a * b) else fail :overflow }
-
-  fn divide(self, a: Small, b: Small) -> Small {
-    if b == 0 { fail :division_by_zero }
-    if a % b != 0 { fail :other("Not a whole number") }
-    a / b
-  }
-}
+import ./number_types { Small, SmallNumbers }
 
 type Pocket = Calculator<SmallNumbers>
 
