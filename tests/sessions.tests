@@ -3,6 +3,7 @@
 import calckeys { Calculator, ClearMeaning, Digit, Entry, Key, Line, Operator, Order, recompute }
 import ./helpers { press_all }
 import ./number_types { Small, SmallNumbers }
+import ./worksheet { work_out }
 
 type Pocket = Calculator<SmallNumbers>
 
@@ -96,6 +97,18 @@ test "the text on the display reads as the recomputed tape" (session: Session) {
     }
 
     expect calculator.display().trim_suffix(".").to_int() == recomputed
+  }
+}
+
+test "the tape comes to what it does on a worksheet" (session: Session) {
+  for calculator in session.moments() {
+    sheets = work_out(SmallNumbers {}, session.order, calculator.entries())
+    sheet = sheets[sheets.size - 1]
+    expect calculator.error() == sheet.error and calculator.memory() == sheet.memory
+    expect calculator.open_parentheses() == sheet.open_parentheses()
+    if sheet.error is none { expect calculator.value() == sheet.shown }
+    expect ("{calculator.total()}" catch error { "{error}" })
+      == ("{sheet.total()}" catch error { "{error}" })
   }
 }
 
