@@ -1,7 +1,10 @@
 # Notes
 
 ## Open questions
-None.
+- Should a second equals repeat anything after a last operator that was left out? Today
+  `2 + 3 + = =` is 8, but `(2 + 3) + = =` is 5, and `200 × 10 % + = =` is 20. That's because an
+  operator ends the repeat, and then may carry out an operation of its own. A user might expect all
+  three to repeat, or none.
 
 ## Rules that must always hold
 1. Recomputing the tape always gives the result that I see, even after I correct it.

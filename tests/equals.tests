@@ -35,6 +35,13 @@ test "equals straight after any other operator leaves it out" {
   expect shown("12 + 5 {each("+", "-", "÷")} =", each(Order.all)) == "17.00"
 }
 
+test "after a last operator, equals only repeats what was carried out from that key on" {
+  order = each(Order.all)
+  expect shown("2 + 3 + = =", order) == "8.00"
+  expect shown("(2 + 3) + = =", order) == "5.00"
+  expect shown("200 × 10 % + = =", order) == "20.00"
+}
+
 test "an equals with nothing to do leaves no mark" {
   expect after("= 5 = = =").entries() == [:number(5), :equals]
 }

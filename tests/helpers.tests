@@ -19,7 +19,7 @@ pub fn press_all<A: Arithmetic>(edit calculator: Calculator<A>, keys: Str) {
   }
 }
 
-fn keys_of(word: Str) -> List<Key> {
+pub fn keys_of(word: Str) -> List<Key> {
   match word {
     "AC" => [:all_clear]
     "CE" => [:clear_entry]

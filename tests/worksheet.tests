@@ -29,7 +29,8 @@ pub fn work_out<A: Arithmetic>(
   sheets
 }
 
-pub fn Worksheet.after(self, entry: Entry<A.Number>) -> Worksheet<A> {
+fn Worksheet.after(self, entry: Entry<A.Number>) -> Worksheet<A> {
+  if @error is not none and entry is not :all_clear { return self }
   var next = copy self
   next.write(entry) catch error { return Worksheet { ..self, error } }
   next
@@ -44,13 +45,13 @@ pub fn Worksheet.total(self) -> A.Number fails ArithmeticError {
   @value(@closed())
 }
 
+pub fn Worksheet.has_repeat(self) -> Bool { @repeat is not none }
+
 pub fn Worksheet.open_parentheses(self) -> Int {
   @written.count(entry => entry is :open) - @written.count(entry => entry is :close)
 }
 
 fn Worksheet.write(edit self, entry: Entry<A.Number>) fails ArithmeticError {
-  require @error is none or entry is :all_clear
-
   // An operand that nothing was waiting for begins a new calculation.
   is_awaited = @written.last() is some(:operator(_) | :open)
   if entry is :number(_) | :memory_recall | :open and not is_awaited { @written = [] }
@@ -221,6 +222,10 @@ fn Worksheet.last_operation(self, terms: [Entry<A.Number>]) -> Operation<A.Numbe
     return @last_operation(terms[1..signs_start(terms) - 1])
   }
 
-  if parts.right.is_empty() { return @last_operation(parts.left) }
-  @operation(@value(parts.left), parts)
+  if not parts.right.is_empty() { return @operation(@value(parts.left), parts) }
+
+  // A last operator ends the repeat of what a ")" or a % had carried out before it was pressed.
+  earlier = try split(parts.left, @order)
+  operation = @operation(@value(earlier.left), earlier)
+  if operation.is_percent { none } else { operation }
 }

@@ -1,0 +1,193 @@
+// A slow, plain calculator, which follows README.md and NOTES.md to say what each key writes on the
+// tape or rubs out. Its answers come from a worksheet. It must never call the real one's code.
+
+import calckeys { ClearMeaning, CorrectionError, Entry, Key, Operator, Order }
+import calckeys/arithmetic { Arithmetic }
+import ./worksheet { Worksheet, work_out }
+
+// What a tape ends in, apart from any MC.
+type Ending = nothing | number | operator(Operator) | open | close | answer
+
+fn ending_of<N: Owned + Copy>(entries: [Entry<N>]) -> Ending {
+  last = entries.last() else return :nothing
+  earlier = entries[..entries.size - 1]
+  match last {
+    :all_clear | :memory_carried(_) => :nothing
+    :number(_) | :memory_recall => :number
+    :operator(operator) => :operator(operator)
+    :open => :open
+    :close => :close
+    :equals | :memory_add | :memory_subtract => :answer
+    :percent if ending_of(earlier) is :operator(_) => :number
+    :percent | :negate | :memory_clear => ending_of(earlier)
+  }
+}
+
+pub type Keypad<A: Arithmetic> {
+  arithmetic: A,
+  order: Order,
+  pub readonly entries: List<Entry<A.Number>> = [],
+  typed: Text? = none,
+  is_cleared: Bool = false,
+}
+
+pub fn Keypad.new(take arithmetic: A, order: Order) -> Keypad<A> { Keypad { arithmetic, order } }
+
+pub fn Keypad.sheets(self) -> List<Worksheet<A>> { work_out(@arithmetic, @order, @entries) }
+pub fn Keypad.sheet(self) -> Worksheet<A> { @sheets()[@entries.size] }
+pub fn Keypad.display(self) -> Text { @typed else @sheet().display() }
+
+pub fn Keypad.pending_operator(self) -> Operator? {
+  end = if @is_cleared { @number_start() } else { @entries.size }
+  if ending_of(@entries[..end]) is :operator(operator) and not @has_error() {
+    operator
+  } else {
+    none
+  }
+}
+
+pub fn Keypad.clear_meaning(self) -> ClearMeaning {
+  if @has_number() and not @is_cleared { :entry } else { :everything }
+}
+
+pub fn Keypad.press(edit self, key: Key) {
+  if @has_error() { return @press_during_error(key) }
+  ending = ending_of(@entries)
+  digits = @typed else "0"
+  match key {
+    :digit(digit) => @type_in(
+      if digits is "0" | "-0" { "{digits.trim_suffix("0")}{digit}" } else { "{digits}{digit}" }
+    )
+    :point => @type_in(if digits.has('.') { digits } else { "{digits}." })
+    :backspace => if @typed is not none {
+      shorter = digits.first_bytes(digits.size - 1)
+      @type_in(if shorter is "" | "-" { "0" } else { shorter })
+    } else if ending is :open | :close {
+      @rub_out_last()
+    }
+    :negate => if @typed is not none or @is_cleared or ending is :nothing | :open | :operator(_) {
+      @type_in(digits.strip_prefix("-") else "-{digits}")
+    } else {
+      @write(:negate)
+    }
+    :percent => if ending is not (:nothing | :open) { @write(:percent) }
+    :operator(operator) => {
+      if @pending_operator() is not none {
+        @rub_out_number()
+        @rub_out_last()
+      }
+
+      if ending is :nothing | :open { @write(:number(@arithmetic.zero())) }
+      @write(:operator(operator))
+    }
+    :open => {
+      if @is_cleared { @rub_out_number() }
+      if ending_of(@entries) is :number | :close { @write(:operator(:multiply)) }
+      @write(:open)
+    }
+    :close => if @sheet().open_parentheses() > 0 { @write(:close) }
+    :equals => if ending is not (:nothing | :answer) or @sheet().has_repeat() { @write(:equals) }
+    :clear => if @clear_meaning() is :entry { @clear_entry() } else { @all_clear() }
+    :clear_entry => @clear_entry()
+    :all_clear => @all_clear()
+    :memory_add => @write(:memory_add)
+    :memory_subtract => @write(:memory_subtract)
+    :memory_recall => @write_operand(:memory_recall)
+    :memory_clear => if @entries.last() is not some(:memory_clear) { @entries.push(:memory_clear) }
+  }
+}
+
+pub fn Keypad.enter(edit self, take number: A.Number) { @write_operand(:number(number)) }
+
+pub fn Keypad.correct(edit self, index: Int, entry: Entry<A.Number>) fails CorrectionError {
+  match (@entries.get(index), entry) {
+    (none, _) => fail :no_such_entry
+    (some(:number(_) | :memory_recall), :number(_)) | (some(:operator(_)), :operator(_)) => {}
+    else => fail :wrong_kind
+  }
+
+  var corrected = copy self
+  corrected.entries[index] = entry
+  before = @sheets()
+  for count, sheet in corrected.sheets() {
+    if sheet.error is some(error) and before[count].error is none { fail :causes(error) }
+  }
+
+  if @has_number() and index == @number_start() { corrected.end_typing() }
+  self = corrected
+}
+
+pub fn Keypad.start_new_tape(edit self) {
+  memory = @sheet().memory
+  self = Keypad.new(@arithmetic, @order)
+  if memory is some(number) { @write(:memory_carried(number)) }
+}
+
+fn Keypad.press_during_error(edit self, key: Key) {
+  match key {
+    :clear | :all_clear => @all_clear()
+    :backspace => @rub_out_last()
+    :operator(operator) if @entries.last() is some(:operator(_)) => {
+      @rub_out_last()
+      @write(:operator(operator))
+    }
+    else => {}
+  }
+}
+
+fn Keypad.has_error(self) -> Bool { @sheet().error is not none }
+fn Keypad.has_number(self) -> Bool { ending_of(@entries) is :number and not @has_error() }
+
+// Where the number that the tape ends in begins.
+fn Keypad.number_start(self) -> Int {
+  var start = @entries.size
+  while ending_of(@entries[..start]) is :number { start -= 1 }
+  start
+}
+
+fn Keypad.type_in(edit self, take digits: Text) {
+  @enter(@arithmetic.parse(digits.trim_suffix(".")) else return)
+  if not @has_error() { @typed = digits }
+}
+
+fn Keypad.clear_entry(edit self) {
+  if not @has_number() { return }
+  @enter(@arithmetic.zero())
+  @is_cleared = true
+}
+
+fn Keypad.all_clear(edit self) {
+  @end_typing()
+  if ending_of(@entries) is not :nothing { @entries.push(:all_clear) }
+}
+
+fn Keypad.write_operand(edit self, take operand: Entry<A.Number>) {
+  @rub_out_number()
+  if ending_of(@entries) is :close { @write(:operator(:multiply)) }
+  @write(operand)
+}
+
+fn Keypad.write(edit self, take entry: Entry<A.Number>) {
+  @end_typing()
+  if not @has_error() { @entries.push(entry) }
+}
+
+fn Keypad.rub_out_number(edit self) {
+  if @has_number() { @rub_out_from(@number_start()) }
+}
+
+fn Keypad.rub_out_last(edit self) {
+  last = @entries.find_last_where(entry => entry is not :memory_clear)
+  @rub_out_from(last else panic("there's nothing to rub out"))
+}
+
+fn Keypad.rub_out_from(edit self, start: Int) {
+  @end_typing()
+  rubbed_out = @entries.split_off(start)
+  if rubbed_out.any(entry => entry is :memory_clear) { @entries.push(:memory_clear) }
+}
+
+fn Keypad.end_typing(edit self) {
+  @typed = none
+  @is_cleared = false
+}
