@@ -99,6 +99,9 @@ pub fn Calculator.correct(edit self, index: Int, entry: Entry<A.Number>) fails C
 
   claim @tape.has_no_new_error(old @tape)
 
+  // It's only refused for a reason that's true, so a harmless correction is always accepted.
+  claim if fails refusal { (old @tape).justifies(refusal, index, entry) }
+
   last_number = @entries().find_last_where(other => other is :number(_))
   @tape.correct(index, entry)
   if last_number == index { @input = :idle }

@@ -75,6 +75,29 @@ pub spec fn Tape.has_no_new_error(self, earlier: Tape<A>) -> Bool {
   }
 }
 
+// Whether this reason for refusing a correction is true. It checks `can_replace`, so it mustn't
+// call that.
+pub spec fn Tape.justifies(
+  self,
+  refusal: CorrectionError,
+  index: Int,
+  entry: Entry<A.Number>,
+) -> Bool {
+  mistaken = @entries.get(index) else return refusal is :no_such_entry
+  match refusal {
+    :no_such_entry => false
+    :wrong_kind => match mistaken {
+      :number(_) | :memory_recall => entry is not :number(_)
+      :operator(_) => entry is not :operator(_)
+      else => true
+    }
+    :causes(error) => any count in 0..=@entries.size {
+      @states[count].error is none
+        and @rules.state_after(@entries.with_item_at(index, entry)[..count]).error == error
+    }
+  }
+}
+
 pub fn Tape.push(edit self, take entry: Entry<A.Number>) {
   proved require @state().error is none or entry is :all_clear
   claim @extends(old self, old entry)
@@ -143,6 +166,7 @@ fn Tape.truncate(edit self, count: Size) {
 // would void the entries after it, along with what they had put in memory.
 pub fn Tape.correct(edit self, index: Int, entry: Entry<A.Number>) fails CorrectionError {
   claim if fails { identical(self, old self) }
+  claim if fails refusal { (old self).justifies(refusal, index, entry) }
   claim if succeeds {
     identical(@entries, (old @entries).with_item_at(index, entry))
   }
@@ -161,6 +185,7 @@ pub fn Tape.correct(edit self, index: Int, entry: Entry<A.Number>) fails Correct
 
     corrected.push(if at == index { entry } else { @entries[at] })
     if corrected.state().error is some(error) and @states[at + 1].error is none {
+      proof state_is_replayed(corrected, at + 1)
       fail :causes(error)
     }
   }
