@@ -10,7 +10,7 @@ import ./draft { Draft }
 import ./evaluation { Rules }
 import ./keys
 import ./paper
-import ./tape { Tape }
+import ./tape { Tape, last_operator }
 
 pub type Key = keys.Key
 pub type ClearMeaning = keys.ClearMeaning
@@ -53,6 +53,18 @@ pub fn Calculator.press(edit self, key: Key) {
 
   claim if clears_entry { identical(@value(), @tape.rules.arithmetic.zero()) }
   claim if clears_entry or key is :clear_entry { @tape.keeps_calculation(old @tape) }
+
+  // An operator lights up unless there's an error, and goes out at a key that moves on from it.
+  claim if key is :operator(operator) and @error() is none { @pending_operator() == operator }
+  claim if key is :percent | :open | :equals | :all_clear | :memory_add | :memory_subtract
+        | :memory_recall
+      or @input is :typing(_) {
+    @pending_operator() is none
+  }
+
+  claim if clears_entry {
+    @pending_operator() == last_operator(@entries(), skips_operand: true)
+  }
 
   match key {
     :digit(digit) => @set_draft(@draft().with_digit(digit))
@@ -152,6 +164,14 @@ pub fn Calculator.error(self) -> ArithmeticError? { @tape.state().error }
 // The operator to highlight, from when it's pressed until its right operand is begun, and again if
 // that operand is cleared.
 pub fn Calculator.pending_operator(self) -> Operator? {
+  claim result
+    == if @error() is none {
+      last_operator(@entries(), skips_operand: @input is :cleared)
+    } else {
+      none
+    }
+
+  proof tape.phase_has_last_operator(@tape, @entries().size)
   phase = if @input is :cleared { @tape.previous_phase() } else { @tape.state().phase }
   if @error() is none and phase is :operator(operator) { operator } else { none }
 }

@@ -31,6 +31,10 @@ pub type Entry<N: Owned + Copy> =
 // What came last. An `entry` is a number that the user gave, and hasn't yet used.
 pub type Phase = blank | entry | operator(Operator) | opened | closed | result
 
+pub spec fn Phase.waiting_operator(self) -> Operator? {
+  if self is :operator(operator) { operator } else { none }
+}
+
 // An operator with its right operand, such as "+ 3" or "× 5%", which is what equals repeats.
 pub data Operation<N: Owned + Copy> { operator: Operator, operand: N, is_percent: Bool = false }
 

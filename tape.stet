@@ -3,7 +3,7 @@
 part proofs/tape
 
 import ./arithmetic { Arithmetic, ArithmeticError }
-import ./evaluation { Entry, Phase, Rules, State, can_follow }
+import ./evaluation { Entry, Operator, Phase, Rules, State, can_follow }
 
 pub type CorrectionError =
   | no_such_entry
@@ -66,6 +66,19 @@ pub spec fn Tape.keeps_calculation(self, earlier: Tape<A>) -> Bool {
   every at, entry in earlier.entries {
     entry is :number(_) | :memory_recall | :negate | :percent | :memory_clear
       or (at < @entries.size and identical(@entries[..at + 1], earlier.entries[..at + 1]))
+  }
+}
+
+// The operator that these entries end in, apart from any MC. With `skips_operand`, it may also be
+// followed by a number and the changes to it.
+pub spec fn last_operator<N: Owned + Copy>(entries: [Entry<N>], skips_operand: Bool) -> Operator? {
+  last = try entries.last()
+  earlier = last_operator(entries[..entries.size - 1], skips_operand)
+  match last {
+    :operator(operator) => operator
+    :memory_clear => earlier
+    :number(_) | :memory_recall | :negate | :percent if skips_operand => earlier
+    else => none
   }
 }
 
@@ -133,7 +146,20 @@ pub fn Tape.undo_phase(edit self) {
   @rewind(@phase_start())
 }
 
-pub fn Tape.previous_phase(self) -> Phase { @states[@phase_start()].phase }
+pub fn Tape.previous_phase(self) -> Phase {
+  claim if @state().phase is :entry {
+    result.waiting_operator() == last_operator(@entries, skips_operand: true)
+  }
+
+  proof phase_has_last_operator(self, @phase_start())
+  prove if @state().phase is :entry {
+    last_operator(@entries, skips_operand: true) == @states[@phase_start()].phase.waiting_operator()
+  } by {
+    operand_follows_its_operator(self, @phase_start(), @entries.size)
+  }
+
+  @states[@phase_start()].phase
+}
 
 // The number of entries that came before the current phase.
 fn Tape.phase_start(self) -> Size {

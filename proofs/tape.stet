@@ -45,3 +45,24 @@ pub proof fn entries_decide_tape<A: Arithmetic>(a: Tape<A>, b: Tape<A>) {
     state_is_replayed(b, count)
   }
 }
+
+pub proof fn phase_has_last_operator<A: Arithmetic>(tape: Tape<A>, count: Size) {
+  require count <= tape.entries.size
+
+  spec phase = tape.state_after(count).phase
+
+  claim phase.waiting_operator() == last_operator(tape.entries[..count], skips_operand: false)
+  claim phase is :entry
+    or phase.waiting_operator() == last_operator(tape.entries[..count], skips_operand: true)
+
+  if count > 0 { phase_has_last_operator(tape, count - 1) }
+}
+
+proof fn operand_follows_its_operator<A: Arithmetic>(tape: Tape<A>, start: Size, end: Size) {
+  require start <= end <= tape.entries.size
+  require every at in start..end { tape.states[at + 1].phase is :entry }
+  claim last_operator(tape.entries[..end], skips_operand: true)
+    == last_operator(tape.entries[..start], skips_operand: true)
+
+  if start < end { operand_follows_its_operator(tape, start, end - 1) }
+}
