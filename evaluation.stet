@@ -1,5 +1,7 @@
 // What the entries on a tape mean. Each one takes the calculation from one State to the next.
 
+part proofs/evaluation
+
 import ./arithmetic { Arithmetic, ArithmeticError }
 
 pub table Operator | symbol: Str | is_additive: Bool {
@@ -43,12 +45,13 @@ data Waiting<N: Owned + Copy> { left: N, operator: Operator }
 
 // In 1 + 2 × 3, "1 +" is the sum and "2 ×" is the product. Immediate order never has both.
 // `outer` is what waits outside the innermost parenthesis. States share it, so each stays small.
-data Level<N: Owned + Copy> {
+type Level<N: Owned + Copy> {
   sum: Waiting<N>? = none,
   product: Waiting<N>? = none,
   outer: Frozen<Level<N>>? = none,
   depth: Int = 0,
 }
+  claim @depth >= 0 and @depth == if @outer is some(outer) { outer.depth + 1 } else { 0 }
 
 pub type State<N: Owned + Copy> {
   // The number on the display, unless there's an error.
@@ -96,6 +99,7 @@ pub spec fn Rules.state_after(self, entries: [Entry<A.Number>]) -> State<A.Numbe
 // An entry that fails leaves the numbers as they were, and its error stays until an all-clear.
 pub fn Rules.step(self, state: State<A.Number>, entry: Entry<A.Number>) -> State<A.Number> {
   claim can_follow(state, entry, result)
+  claim if state.answer_is_final() { result.answer_is_final() }
 
   if state.error is not none and entry is not :all_clear { return state }
   phase = phase_after(entry, state.phase)
@@ -106,6 +110,8 @@ pub fn Rules.step(self, state: State<A.Number>, entry: Entry<A.Number>) -> State
 
 // What the calculation comes to as it stands, with nothing repeated and no operand made up.
 pub fn Rules.total(self, state: State<A.Number>) -> A.Number fails ArithmeticError {
+  claim same as Rules.plain_total
+
   if state.error is some(error) { fail error }
   var finished = copy state
   @finish_all(edit finished)
@@ -205,7 +211,25 @@ fn Rules.accumulate(self, edit state: State<A.Number>, operator: Operator) {
 }
 
 fn Rules.finish_all(self, edit state: State<A.Number>) {
-  for _ in 0..=state.level.depth { @finish_level(edit state) }
+  spec whole = @comes_to((old state).level, (old state).current)
+
+  claim if succeeds {
+    identical(state.current, whole) and identical(state.level, Level {})
+  }
+
+  claim if fails error { whole fails error }
+  claim state.is_after_equals == (old state).is_after_equals
+  claim if identical((old state).level, Level {}) { identical(state, old state) }
+
+  for done in 0..=state.level.depth {
+    spec rest = @comes_to(state.level, state.current)
+
+    invariant state.level.depth == (old state).level.depth - done
+    invariant if rest succeeds { identical(rest, whole) }
+    invariant if rest fails error { whole fails error }
+
+    @finish_level(edit state)
+  }
 }
 
 fn Rules.finish_level(self, edit state: State<A.Number>) {
@@ -269,4 +293,35 @@ pub spec fn State.is_unfinished(self) -> Bool {
 // Whether two states agree in everything but memory.
 pub spec fn State.is_same_calculation(self, other: State<N>) -> Bool {
   identical(self, State { ..other, memory: @memory })
+}
+
+// Whether an answer has left nothing waiting. A state that's partway through a step may break this,
+// so it can't be a claim on the type.
+pub spec fn State.answer_is_final(self) -> Bool {
+  if @error is not none or not (@is_after_equals or @phase is :result) { return true }
+  @phase is not :operator(_) and identical(@level, Level {})
+}
+
+pub spec fn Rules.plain_total(self, state: State<A.Number>) -> A.Number fails ArithmeticError {
+  if state.error is some(error) { fail error }
+  @comes_to(state.level, state.current)
+}
+
+// Carries out all that waits for a number: a product before a sum, from the innermost level out.
+spec fn Rules.comes_to(self, level: Level<A.Number>, number: A.Number) -> A.Number
+    fails ArithmeticError {
+  inner = @completed(level.sum, @completed(level.product, number))
+  if level.outer is some(outer) { @comes_to(outer, inner) } else { inner }
+}
+
+// This checks `finish` and `apply`, so it mustn't call them.
+spec fn Rules.completed(self, waiting: Waiting<A.Number>?, right: A.Number) -> A.Number
+    fails ArithmeticError {
+  some(Waiting { left, operator }) = waiting else return right
+  match operator {
+    :add => @arithmetic.add(left, right)
+    :subtract => @arithmetic.subtract(left, right)
+    :multiply => @arithmetic.multiply(left, right)
+    :divide => @arithmetic.divide(left, right)
+  }
 }

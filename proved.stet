@@ -3,9 +3,18 @@
 
 import ./arithmetic { Arithmetic, ArithmeticError }
 import ./calckeys { Calculator, Operator, recompute }
+import ./evaluation
 import ./tape
 
 pub type Outcome<N: Owned + Copy> = number(N) | error(ArithmeticError)
+
+fn displayed_by<A: Arithmetic>(calculator: Calculator<A>) -> Outcome<A.Number> {
+  (:number(calculator.value())) catch error { :error(error) }
+}
+
+fn total_of<A: Arithmetic>(calculator: Calculator<A>) -> Outcome<A.Number> {
+  (:number(calculator.total())) catch error { :error(error) }
+}
 
 // Recomputing the tape gives the displayed number, or the displayed error.
 pub fn displayed_and_recomputed<A: Arithmetic>(
@@ -15,14 +24,13 @@ pub fn displayed_and_recomputed<A: Arithmetic>(
 
   proof tape.state_is_replayed(calculator.tape, calculator.entries().size)
   rules = calculator.tape.rules
-  displayed: Outcome<A.Number> = (:number(calculator.value())) catch error { :error(error) }
   recomputed: Outcome<A.Number> = (:number(
     recompute(rules.arithmetic, rules.order, calculator.entries())
   )) catch error {
     :error(error)
   }
 
-  (displayed, recomputed)
+  (displayed_by(calculator), recomputed)
 }
 
 // Two operators in a row leave the calculator exactly as the second alone does, tape and all.
@@ -56,4 +64,46 @@ pub fn with_both_and_with_second<A: Arithmetic>(
 
   proof tape.entries_decide_tape(both.tape, only_second.tape)
   (both, only_second)
+}
+
+// The total is the number or the error that equals would show, unless equals would square a number
+// or repeat an operation.
+pub fn total_and_answer<A: Arithmetic>(
+  calculator: Calculator<A>,
+) -> (Outcome<A.Number>, Outcome<A.Number>) {
+  spec state = calculator.tape.state()
+
+  claim if state.repeat() is none and state.phase is not (:blank | :operator(:multiply)) {
+    identical(result.0, result.1)
+  }
+
+  proof evaluation.equals_shows_total(calculator.tape.rules, state)
+  var finished = copy calculator
+  finished.press(:equals)
+  (total_of(calculator), displayed_by(finished))
+}
+
+// Where equals would repeat an operation, the total is just what's displayed.
+pub fn total_and_displayed<A: Arithmetic>(
+  calculator: Calculator<A>,
+) -> (Outcome<A.Number>, Outcome<A.Number>) {
+  claim if calculator.tape.state().repeat() is not none { identical(result.0, result.1) }
+
+  (total_of(calculator), displayed_by(calculator))
+}
+
+// An operator that has no operand yet is left out of the total.
+pub fn totals_around_operator<A: Arithmetic>(
+  calculator: Calculator<A>,
+  operator: Operator,
+) -> (Outcome<A.Number>, Outcome<A.Number>) {
+  claim if calculator.tape.state().phase is :entry | :closed | :result
+      and calculator.pending_operator() is none {
+    identical(result.0, result.1)
+  }
+
+  var continued = copy calculator
+  continued.press(:operator(operator))
+  proof evaluation.operator_keeps_total(calculator.tape.rules, calculator.tape.state(), operator)
+  (total_of(calculator), total_of(continued))
 }

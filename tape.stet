@@ -34,6 +34,7 @@ pub type Tape<A: Arithmetic> {
   claim every at, entry in @entries { can_follow(@states[at], entry, @states[at + 1]) }
   // Only an all-clear follows an error.
   claim every at, entry in @entries { @states[at].error is none or entry is :all_clear }
+  claim every state in @states { state.answer_is_final() }
 
 pub fn Tape.new(take rules: Rules<A>) -> Tape<A> {
   Tape { states: [rules.start()], entries: [], rules }

@@ -1,0 +1,24 @@
+// What single entries do to a calculation's total.
+
+part of evaluation
+
+pub proof fn equals_shows_total<A: Arithmetic>(rules: Rules<A>, state: State<A.Number>) {
+  require state.answer_is_final()
+
+  spec after = rules.step(state, :equals)
+  spec is_plain = state.repeat() is none and state.phase is not :operator(:multiply)
+
+  claim if is_plain and rules.plain_total(state) returns total { identical(after.value(), total) }
+  claim if is_plain and rules.plain_total(state) fails error { after.error == error }
+}
+
+pub proof fn operator_keeps_total<A: Arithmetic>(
+  rules: Rules<A>,
+  state: State<A.Number>,
+  operator: Operator,
+) {
+  spec after = rules.step(state, :operator(operator))
+
+  claim if rules.plain_total(state) returns total { identical(rules.plain_total(after), total) }
+  claim if rules.plain_total(state) fails error { rules.plain_total(after) fails error }
+}
