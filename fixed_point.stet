@@ -25,19 +25,104 @@ pub FixedPoint<D: Decimal> is Arithmetic {
     D.read(digits)
   }
 
-  fn format(self, number: D) -> Text { number.text() }
+  fn format(self, number: D) -> Text {
+    // No digit is hidden, so the amounts on a tape add up.
+    claim D.read(result) is some(found) and found.units == number.units
 
-  fn add(self, a: D, b: D) -> D { a.checked_add(b) else fail :overflow }
-  fn subtract(self, a: D, b: D) -> D { a.checked_sub(b) else fail :overflow }
-  fn multiply(self, a: D, b: D) -> D { a.mul(b, @rounding) else fail :overflow }
+    number.text()
+  }
+
+  fn add(self, a: D, b: D) -> D {
+    spec units = a.units + b.units
+
+    claim if fits(units) { succeeds and result.units == units } else { fails :overflow }
+
+    a.checked_add(b) else fail :overflow
+  }
+
+  fn subtract(self, a: D, b: D) -> D {
+    spec units = a.units - b.units
+
+    claim if fits(units) { succeeds and result.units == units } else { fails :overflow }
+
+    a.checked_sub(b) else fail :overflow
+  }
+
+  fn multiply(self, a: D, b: D) -> D {
+    spec units = rounded(a.units * b.units, 10.pow(D.places), @rounding)
+
+    claim if fits(units) { succeeds and result.units == units } else { fails :overflow }
+
+    a.mul(b, @rounding) else fail :overflow
+  }
 
   fn divide(self, a: D, b: D) -> D {
-    if b.units == 0 { fail :division_by_zero }
-    D.from_ratio(a.units, b.units, @rounding) else fail :overflow
+    spec units = rounded(a.units * 10.pow(D.places), b.units, @rounding)
+
+    claim if b.units == 0 {
+      fails :division_by_zero
+    } else if fits(units) {
+      succeeds and result.units == units
+    } else {
+      fails :overflow
+    }
+
+    D.units(scaled(a.units, 10.pow(D.places), b.units, @rounding))
   }
 
   fn scale(self, a: D, b: D, c: D) -> D {
-    if c.units == 0 { fail :division_by_zero }
-    a.mul_div_decimal(b, c, @rounding) else fail :overflow
+    spec units = rounded(a.units * b.units, c.units, @rounding)
+
+    claim if c.units == 0 {
+      fails :division_by_zero
+    } else if fits(units) {
+      succeeds and result.units == units
+    } else {
+      fails :overflow
+    }
+
+    D.units(scaled(a.units, b.units, c.units, @rounding))
   }
+}
+
+// Returns a × b ÷ c. So does `Int.mul_div`, but a proof can't tell what that does if c is negative.
+fn scaled(a: Int, b: Int, c: Int, rounding: Round) -> Int fails ArithmeticError {
+  spec units = rounded(a * b, c, rounding)
+
+  claim if c == 0 {
+    fails :division_by_zero
+  } else if fits(units) {
+    succeeds and result == units
+  } else {
+    fails :overflow
+  }
+
+  product = i128(a) * b
+  numerator = if c < 0 { -product } else { product }
+  quotient = numerator.div_round(i128(c).abs(), rounding) else fail :division_by_zero
+  Int.of(quotient) else fail :overflow
+}
+
+spec fn fits(units: Int) -> Bool { Int.min_value() <= units <= Int.max_value() }
+
+// The exact fraction, rounded once to a whole number.
+spec fn rounded(numerator: Int, denominator: Int, rounding: Round) -> Int {
+  if denominator == 0 { return 0 }
+  top = if denominator < 0 { -numerator } else { numerator }
+  bottom = if denominator < 0 { -denominator } else { denominator }
+  below = top.floor_div(bottom)
+  excess = top.floor_mod(bottom)
+  is_tie = 2 * excess == bottom
+  is_past_half = 2 * excess > bottom
+  goes_above = match rounding {
+    :floor => false
+    :ceiling => true
+    :up => top > 0
+    :down => top < 0
+    :half_up => is_past_half or (is_tie and top > 0)
+    :half_down => is_past_half or (is_tie and top < 0)
+    :half_even => is_past_half or (is_tie and below.floor_mod(2) == 1)
+  }
+
+  if excess > 0 and goes_above { below + 1 } else { below }
 }

@@ -31,3 +31,86 @@ test "a share is rounded once, and may pass through a product that wouldn't fit"
   expect dollars.scale(largest, 101, 100) fails :overflow
   expect dollars.scale(1, 100, 0) fails :division_by_zero
 }
+
+// Each way to halve an amount, all of which have to give the same answer.
+fn half_of(amount: Usd, rounding: Round) -> Usd {
+  money = FixedPoint<Usd> { rounding }
+  half = money.divide(amount, 2)
+  expect money.divide(-amount, -2) == half
+  expect money.multiply(amount, 0.5) == half and money.multiply(-amount, -0.5) == half
+  expect money.scale(amount, 50, 100) == half and money.scale(amount, -50, -100) == half
+  half
+}
+
+test half_of {
+  0.25, :half_up    => 0.13
+  -0.25, :half_up   => -0.13
+  0.25, :half_down  => 0.12
+  -0.25, :half_down => -0.12
+  0.25, :half_even  => 0.12
+  -0.25, :half_even => -0.12
+  0.27, :half_even  => 0.14
+  -0.27, :half_even => -0.14
+  0.25, :up         => 0.13
+  -0.25, :up        => -0.13
+  0.25, :down       => 0.12
+  -0.25, :down      => -0.12
+  0.25, :ceiling    => 0.13
+  -0.25, :ceiling   => -0.12
+  0.25, :floor      => 0.12
+  -0.25, :floor     => -0.13
+}
+
+test "by default, a refund is rounded as its sale was" {
+  expect dollars.multiply(-0.25, 0.5) == -0.13
+  expect dollars.format(dollars.multiply(-0.01, 0.49)) == "0.00"
+}
+
+test "the most negative amount fits, but its opposite doesn't" {
+  smallest = Usd.units(Int.min_value())
+  expect dollars.parse("-92233720368547758.08") == smallest
+  expect dollars.multiply(smallest, 1) == smallest and dollars.divide(smallest, 1) == smallest
+  expect dollars.divide(smallest, smallest) == 1
+  expect dollars.scale(smallest, smallest, smallest) == smallest
+  expect dollars.subtract(0, smallest) fails :overflow
+  expect dollars.multiply(smallest, -1) fails :overflow
+  expect dollars.divide(smallest, -1) fails :overflow
+}
+
+type Yen = Decimal(0)
+type Dinar = Decimal(3)
+type Ether = Decimal(18)
+
+test "other types keep to their own places" {
+  yen = FixedPoint<Yen> {}
+  expect yen.parse("1.0") is none and yen.divide(-5, 2) == -3 and yen.hundred() == 100
+
+  dinars = FixedPoint<Dinar> {}
+  expect dinars.parse("1.500") == 1.5 and dinars.parse("1.5000") is none
+  expect dinars.divide(2, 3) == 0.667 and dinars.hundred() == 100
+
+  ether = FixedPoint<Ether> {}
+  expect ether.format(ether.divide(2, 3)) == "0.666666666666666667"
+  expect ether.hundred() fails :overflow
+}
+
+fn expect_same_as_std<D: Decimal>(money: FixedPoint<D>, units: [Int; 3]) {
+  (a, b, c) = (D.units(units[0]), D.units(units[1]), D.units(units[2]))
+  quotient = some(money.divide(a, b).units) catch _ { none }
+  expect quotient == D.from_ratio(a.units, b.units, money.rounding)?.units
+  share = some(money.scale(a, b, c).units) catch _ { none }
+  expect share == a.mul_div_decimal(b, c, money.rounding)?.units
+}
+
+test "quotients and shares are those that an app's own Decimal calls give" (
+  units: [Int; 3],
+  rounding: Round,
+) {
+  expect_same_as_std(FixedPoint<Yen> { rounding }, units)
+  expect_same_as_std(FixedPoint<Usd> { rounding }, units)
+  expect_same_as_std(FixedPoint<Ether> { rounding }, units)
+}
+
+test "any amount that's shown can be typed" (amount: Usd) {
+  expect dollars.parse(dollars.format(amount)) == amount
+}
