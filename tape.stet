@@ -26,8 +26,7 @@ pub type Tape<A: Arithmetic> {
   pub readonly rules: Rules<A>,
   pub readonly entries: List<Entry<A.Number>>,
   states: List<State<A.Number>>,
-}
-  claim @states.size == @entries.size + 1
+} where states.size == entries.size + 1
   // No saved state is ever out of date.
   claim identical(@states[0], @rules.start())
   claim every at, entry in @entries { identical(@states[at + 1], @rules.step(@states[at], entry)) }
@@ -164,6 +163,8 @@ pub fn Tape.previous_phase(self) -> Phase {
 
 // The number of entries that came before the current phase.
 fn Tape.phase_start(self) -> Size {
+  claim result <= @entries.size
+
   phase = @state().phase
   @states.find_last_where(state => state.phase != phase) else 0
 }
