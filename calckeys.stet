@@ -54,6 +54,12 @@ pub fn Calculator.press(edit self, key: Key) {
   claim if clears_entry { identical(@value(), @tape.rules.arithmetic.zero()) }
   claim if clears_entry or key is :clear_entry { @tape.keeps_calculation(old @tape) }
 
+  // Nor does it add anything that would end that calculation, such as an all-clear.
+  claim if clears_entry or key is :clear_entry { (old @tape).keeps_calculation(@tape) }
+
+  // While a number is being typed, the clear key never means all-clear.
+  claim if @input is :typing(_) { @clear_meaning() is :entry }
+
   // An operator lights up unless there's an error, and goes out at a key that moves on from it.
   claim if key is :operator(operator) and @error() is none { @pending_operator() == operator }
   claim if key is :percent | :open | :equals | :all_clear | :memory_add | :memory_subtract

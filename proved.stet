@@ -66,6 +66,22 @@ pub fn with_both_and_with_second<A: Arithmetic>(
   (both, only_second)
 }
 
+// A number that's entered after a clear leaves the calculator exactly as if it had been entered in
+// place of the cleared one.
+pub fn with_clear_and_without<A: Arithmetic>(
+  calculator: Calculator<A>,
+  number: A.Number,
+) -> (Calculator<A>, Calculator<A>) {
+  claim identical(result.0, result.1)
+
+  var cleared = copy calculator, replaced = copy calculator
+  cleared.press(:clear_entry)
+  cleared.enter(number)
+  replaced.enter(number)
+  proof tape.entries_decide_tape(cleared.tape, replaced.tape)
+  (cleared, replaced)
+}
+
 // The total is the number or the error that equals would show, unless equals would square a number
 // or repeat an operation.
 pub fn total_and_answer<A: Arithmetic>(

@@ -141,6 +141,7 @@ pub fn Tape.undo(edit self) {
 pub fn Tape.undo_phase(edit self) {
   proved require @state().phase is :entry
   claim @state().error is none and @keeps_calculation(old self)
+  claim (old self).keeps_calculation(self) and @state().phase is not :entry
   claim identical(@state().memory, (old self).state().memory)
 
   @rewind(@phase_start())
