@@ -193,7 +193,11 @@ pub fn Calculator.memory(self) -> A.Number? { @tape.state().memory }
 pub fn Calculator.open_parentheses(self) -> Int { @tape.state().open_parentheses() }
 
 // The tape, laid out for showing. This takes time in proportion to its length.
-pub fn Calculator.lines(self) -> List<Line> { paper.lay_out(@tape) }
+pub fn Calculator.lines(self) -> List<Line> {
+  claim paper.are_lines_of(result, @tape, @entries().size)
+
+  paper.lay_out(@tape)
+}
 
 // What's on the tape, including the pending operator and the number that's being typed.
 pub fn Calculator.entries(self) -> [Entry<A.Number>] { @tape.entries }

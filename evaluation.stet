@@ -100,6 +100,7 @@ pub spec fn Rules.state_after(self, entries: [Entry<A.Number>]) -> State<A.Numbe
 pub fn Rules.step(self, state: State<A.Number>, entry: Entry<A.Number>) -> State<A.Number> {
   claim can_follow(state, entry, result)
   claim if state.answer_is_final() { result.answer_is_final() }
+  claim @accounts_for_memory(state, entry, result)
 
   if state.error is not none and entry is not :all_clear { return state }
   phase = phase_after(entry, state.phase)
@@ -300,6 +301,28 @@ pub spec fn State.is_same_calculation(self, other: State<N>) -> Bool {
 pub spec fn State.answer_is_final(self) -> Bool {
   if @error is not none or not (@is_after_equals or @phase is :result) { return true }
   @phase is not :operator(_) and identical(@level, Level {})
+}
+
+// Whether memory changed by just the amount on an entry's line, and an MR shows what memory held.
+pub spec fn Rules.accounts_for_memory(
+  self,
+  before: State<A.Number>,
+  entry: Entry<A.Number>,
+  after: State<A.Number>,
+) -> Bool {
+  is_kept = identical(after.memory, before.memory)
+  if after.error is not none { return is_kept }
+  held = before.memory else @arithmetic.zero()
+  match entry {
+    :memory_add =>
+      @arithmetic.add(held, after.current) returns sum and identical(after.memory, some(sum))
+    :memory_subtract =>
+      @arithmetic.subtract(held, after.current) returns rest and identical(after.memory, some(rest))
+    :memory_recall => is_kept and identical(after.current, held)
+    :memory_clear => after.memory is none
+    :memory_carried(number) => identical(after.memory, some(number))
+    else => is_kept
+  }
 }
 
 pub spec fn Rules.plain_total(self, state: State<A.Number>) -> A.Number fails ArithmeticError {

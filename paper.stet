@@ -16,8 +16,12 @@ pub data Line {
 }
 
 pub fn lay_out<A: Arithmetic>(tape: Tape<A>) -> List<Line> {
+  claim are_lines_of(result, tape, tape.entries.size)
+
   var lines = List<Line>()
   for index, entry in tape.entries {
+    invariant are_lines_of(lines, tape, index)
+
     var line = line_for(tape, index)
     follows_operator = tape.entries.get(index - 1) is some(:operator(_))
     if follows_operator
@@ -87,4 +91,62 @@ fn amount_for<A: Arithmetic>(
       arithmetic.format(after.current)
     :operator(_) | :open | :all_clear | :memory_clear => ""
   }
+}
+
+// Whether these are the lines for a tape's first `count` entries, in order and with none left out.
+// The spec functions below check the code above, so they mustn't call it.
+pub spec fn are_lines_of<A: Arithmetic>(lines: [Line], tape: Tape<A>, count: Int) -> Bool {
+  ends = line_ends(tape.entries, count)
+  lines.size == ends.size and every n, at in ends { stands_for(lines[n], tape, at) }
+}
+
+// The index of each line's last entry. Only an operator and its operand share a line.
+spec fn line_ends<N: Owned + Copy>(entries: [Entry<N>], count: Int) -> [Int] {
+  claim if count > 0 { result.last() == count - 1 }
+  claim every at in result { 0 <= at < count }
+
+  if count <= 0 { return [] }
+  earlier = line_ends(entries, count - 1)
+  if is_operand(entries, count - 1) {
+    earlier[..earlier.size - 1] + [count - 1]
+  } else {
+    earlier + [count - 1]
+  }
+}
+
+spec fn is_operand<N: Owned + Copy>(entries: [Entry<N>], at: Int) -> Bool {
+  1 <= at < entries.size
+    and entries[at - 1] is :operator(_)
+    and entries[at] is :number(_) | :memory_recall | :open
+}
+
+spec fn stands_for<A: Arithmetic>(line: Line, tape: Tape<A>, at: Int) -> Bool {
+  if not 0 <= at < tape.entries.size { return false }
+  entry = tape.entries[at]
+  after = tape.state_after(at + 1)
+  has_amount = if after.error is some(error) {
+    line.amount == "{error}"
+  } else if entry is :number(number) | :memory_carried(number) {
+    line.amount == tape.rules.arithmetic.format(number)
+  } else if entry is :operator(_) | :open | :all_clear | :memory_clear {
+    line.amount == ""
+  } else {
+    line.amount == tape.rules.arithmetic.format(after.current)
+  }
+
+  has_operator = if entry is :operator(_) {
+    line.operator_index == at
+  } else if is_operand(tape.entries, at) {
+    line.operator_index == at - 1
+  } else {
+    line.operator_index is none
+  }
+
+  has_number = if entry is :number(_) | :memory_recall {
+    line.number_index == at
+  } else {
+    line.number_index is none
+  }
+
+  has_amount and has_operator and has_number and line.error == after.error
 }

@@ -33,6 +33,22 @@ pub fn displayed_and_recomputed<A: Arithmetic>(
   (displayed_by(calculator), recomputed)
 }
 
+// Memory is empty where a tape begins, and each entry accounts for what becomes of it.
+pub proof fn tape_accounts_for_memory<A: Arithmetic>(calculator: Calculator<A>) {
+  spec recorded = calculator.tape
+
+  claim recorded.state_after(0).memory is none
+  claim every at, entry in recorded.entries {
+    recorded.rules.accounts_for_memory(
+      recorded.state_after(at),
+      entry,
+      recorded.state_after(at + 1),
+    )
+  }
+
+  claim identical(calculator.memory(), recorded.state_after(recorded.entries.size).memory)
+}
+
 // Two operators in a row leave the calculator exactly as the second alone does, tape and all.
 pub fn with_both_and_with_second<A: Arithmetic>(
   calculator: Calculator<A>,
