@@ -1,5 +1,5 @@
 import calckeys { Entry }
-import ./helpers { Till, Usd, after, press_all }
+import ./helpers { Till, Usd, after, largest, press_all }
 
 fn corrected(keys: Str, index: Int, entry: Entry<Usd>) -> Till {
   var calculator = after(keys)
@@ -39,6 +39,11 @@ test "a correction can mend an error" {
 test "an error that's already on the tape doesn't block a correction" {
   expect corrected("8 ÷ 0 =", 0, :number(9)).error() == :division_by_zero
   expect corrected("5 M+ 8 ÷ 0 = AC MR", 0, :number(6)).display() == "6.00"
+}
+
+test "a correction may change an entry's error, but not bring one up sooner" {
+  expect corrected("{largest} ÷ 0 =", 2, :number(0.5)).error() == :overflow
+  expect corrected("8 ÷ 2 + 1 ÷ 0 =", 2, :number(0)) fails :causes(:division_by_zero)
 }
 
 test "mending an M+ doesn't get past a later MC" {

@@ -15,6 +15,7 @@ test "a percentage and a change of sign show what they came to" {
 test "a repeated equals says what it repeated" {
   expect printed("2 + 3 = =") == "2.00 | + 3.00 | = 5.00 | + 3.00 = 8.00"
   expect printed("200 × 10 % = =").ends_with("= 20.00 | × 10.00% = 2.00")
+  expect printed("2 ÷ 10 % = =").ends_with("= 20.00 | ÷ 10.00% = 200.00")
 }
 
 test "memory keys and all-clear have lines" {

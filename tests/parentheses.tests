@@ -39,6 +39,10 @@ test "backspace takes back a parenthesis" {
   expect shown("2 × (3 ) ⌫ + 4 =") == "14.00"
 }
 
+test "backspace takes back a sign after a parenthesis first" {
+  expect after("2 × (3) {each("±", "%")} ⌫").entries() == after("2 × (3)").entries()
+}
+
 test "parentheses nest to any depth" {
   expect shown("{"1 + (".repeat(100_000)} 1 =") == "100001.00"
 }
