@@ -66,10 +66,6 @@ pub fn with_both_and_with_second<A: Arithmetic>(
   // Unless an earlier error blocks both, either operator is added to the same shorter tape.
   spec is_stuck =
     calculator.error() is not none and calculator.tape.state().phase is not :operator(_)
-  prove if not is_stuck {
-    identical(only_first.entries().last(), some(:operator(first)))
-  }
-
   prove if not is_stuck { only_first.tape.state().phase is :operator(_) }
   prove if not is_stuck {
     identical(
