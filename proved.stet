@@ -4,6 +4,7 @@
 import ./arithmetic { Arithmetic, ArithmeticError }
 import ./calckeys { Calculator, Operator, recompute }
 import ./evaluation
+import ./fixed_point { FixedPoint, TwoPlaces }
 import ./tape
 
 pub type Outcome<N: Owned + Copy> = number(N) | error(ArithmeticError)
@@ -134,4 +135,26 @@ pub fn totals_around_operator<A: Arithmetic>(
   continued.press(:operator(operator))
   proof evaluation.operator_keeps_total(calculator.tape.rules, calculator.tape.state(), operator)
   (total_of(calculator), total_of(continued))
+}
+
+type NoPlaces = Decimal(0)
+type ThreePlaces = Decimal(3)
+type MostPlaces = Decimal(18)
+
+// FixedPoint's claims are only proved for the Decimal types that some code uses it with.
+pub fn use_fixed_point() fails ArithmeticError {
+  use_arithmetic(FixedPoint<NoPlaces> {})
+  use_arithmetic(FixedPoint<TwoPlaces> {})
+  use_arithmetic(FixedPoint<ThreePlaces> {})
+  use_arithmetic(FixedPoint<MostPlaces> {})
+}
+
+fn use_arithmetic<A: Arithmetic>(arithmetic: A) fails ArithmeticError {
+  one = arithmetic.parse("1") else arithmetic.zero()
+  _ = arithmetic.format(one)
+  _ = arithmetic.add(one, one)
+  _ = arithmetic.subtract(one, one)
+  _ = arithmetic.multiply(one, one)
+  _ = arithmetic.divide(one, one)
+  _ = arithmetic.scale(one, one, arithmetic.hundred())
 }
