@@ -17,7 +17,8 @@
 8. I can work out what's in memory from the lines of the current tape alone.
 
 ## Other rules that a user would notice
-- A correction reaches memory, and one that would cause a new error is refused.
+- A correction reaches memory, and one that would cause a new error is refused. An entry that
+  already failed may fail in another way.
 - All-clear keeps the tape.
 - `12 + 5 + =` is 17.
 - `2 + 3 = 10 =` is 13, and the total never repeats an operation.
@@ -26,7 +27,8 @@
 - A digit after an MR or a percentage replaces it. After an answer, it begins a new calculation.
 - A cleared entry counts as the zero that's shown, so `12 × 99 C =` is 0. But the × is highlighted
   again, and another operator replaces it.
-- Backspace also takes back a parenthesis. It leaves an answer or an operator alone.
+- Backspace also takes back a parenthesis, or a ± or % that follows a ")". It leaves an answer or an
+  operator alone.
 - An empty parenthesis counts as zero, and a ")" that closes nothing is ignored.
 - ")", M+, M− and the total leave out a last operator, even a ×.
 - Percent straight after an operator takes the displayed number as its rate.

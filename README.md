@@ -105,10 +105,23 @@ A percentage multiplies and then divides. To round only once, as `FixedPoint` do
 
 ## What's proved
 These hold after any keys and corrections, in either order of evaluation. They're proved with a stand-in for your arithmetic, which is assumed not to panic or hang.
-- Recomputing `entries()` gives the displayed number, or the displayed error. A half-typed number parses to that number.
-- Two operators in a row leave the calculator exactly as the second alone does, even if the first caused an error.
-- A key that causes an error, or is pressed during one, leaves memory as it was. So does every key but M+, M− and MC.
-- Clearing an entry shows zero, and keeps the tape up to its last operator, parenthesis, equals, M+ or M−.
-- A correction replaces only the chosen entry, and adds no error to the tape. One that's refused changes nothing.
 
-The rest is only tested: that the answers are the right ones (against a separate evaluator, on generated expressions), the table of keys above, how digits are spelled as they're typed, the highlight and the clear key's label, that a harmless correction is accepted, starting a new tape, the layout of `lines()`, and `FixedPoint`. That each line shows the right amount, and that memory can be worked out from the lines alone, are tested on generated sessions of several tapes.
+| | Proved | Only tested |
+|-|-|-|
+| The display | Recomputing `entries()` gives the displayed number, or the displayed error. A half-typed number parses to that number. | That it's the right answer, the table of keys above, and how digits are spelled as they're typed. |
+| Operators | Two in a row leave the calculator exactly as the second alone does, even if the first caused an error. | Which operations each one carries out. |
+| The highlight | Pressing an operator highlights it. The highlighted one is always the operator that the tape ends in, apart from an MC or a cleared entry, and there's none during an error. | How long an entry goes on counting as cleared. |
+| Memory | A key that causes an error, or is pressed during one, leaves memory as it was. So do `enter`, `start_new_tape`, and every key but M+, M− and MC. | What those three keys put on the tape. |
+| Clearing | Clearing an entry shows zero, and keeps the tape up to its last operator, parenthesis, equals, M+ or M−. A number that's then put in by `enter` acts just as if it had replaced the cleared one. While a number is being typed, the clear key means C. | What the clear key means at other times, and backspace. |
+| Corrections | One replaces only the chosen entry, and makes no entry fail that didn't before. It's refused only if it would, if there's no such entry, or if it's of the wrong kind. The reason given is true, and nothing changes. | Whether typing carries on after one. |
+| `total()` | Once a calculation is begun, it's the number or the error that equals would show, unless equals would square or repeat. Where equals would repeat, it's the displayed number. An operator that's pressed after a number, a ")" or an answer doesn't change it. | That it's zero before anything is entered. |
+| `lines()` | Every entry has its line, in order, with the right indexes and error. A number or an M line shows its own amount, and any other amount is what the calculation had come to there. Memory is just what the amounts on the M, M+, M− and MC lines make it, and an MR line shows it. | The labels that tell a reader which line is which, and the operand in a repeated equals' label. |
+| A new tape | It shows zero, and holds nothing but what memory carried over. | |
+| `FixedPoint` | Sums and differences are exact. Products, quotients and shares are rounded once, in the way that you chose, whatever their signs. It fails just when the divisor is zero or the answer doesn't fit. `format` hides no digit. These are proved for 0, 2, 3 and 18 places. | `parse`, `zero` and `hundred`. |
+
+Every index and sum in the package is proved safe. Its one `panic`, which is checked at run time, would take 2^63 open parentheses.
+
+## How the rest is tested
+- tests/side_by_side.tests gives the calculator and a slow, plain one the same keys, and compares their entries, display, highlight, clear key, memory and total after each. It tries every run of three keys from a dozen starting points, with two of the ten digits, and long generated sessions that also have corrections and new tapes. The plain one (keypad.tests and worksheet.tests) shares none of the calculator's logic.
+- tests/model.tests compares generated expressions with a separate evaluator, and tests/sessions.tests tries each rule in NOTES.md on generated sessions, such as working memory out from the lines' labels and amounts.
+- test/release_an_app.sh checks that an app which adds this package can be released. `stet test --scripts` runs it.
