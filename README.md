@@ -114,7 +114,7 @@ These hold after any keys and corrections, in either order of evaluation. They'r
 | Memory | A key that causes an error, or is pressed during one, leaves memory as it was. So do `enter`, `start_new_tape`, and every key but M+, M− and MC. | What those three keys put on the tape. |
 | Clearing | Clearing an entry shows zero, and keeps the tape up to its last operator, parenthesis, equals, M+ or M−. A number that's then put in by `enter` acts just as if it had replaced the cleared one. While a number is being typed, the clear key means C. | What the clear key means at other times, and backspace. |
 | Corrections | One replaces only the chosen entry, and makes no entry fail that didn't before. It's refused only if it would, if there's no such entry, or if it's of the wrong kind. The reason given is true, and nothing changes. | Whether typing carries on after one. |
-| `total()` | Once a calculation is begun, it's the number or the error that equals would show, unless equals would square or repeat. Where equals would repeat, it's the displayed number. An operator that's pressed after a number, a ")" or an answer doesn't change it. | That it's zero before anything is entered. |
+| `total()` | Once a calculation is begun, it's the number or the error that equals would show, unless equals would square or repeat. Where equals would repeat, it's the displayed number. An operator that's pressed after a ")", an answer or a number that wasn't cleared doesn't change it. | That it's zero before anything is entered. |
 | `lines()` | Every entry has its line, in order, with the right indexes and error. A number or an M line shows its own amount, and any other amount is what the calculation had come to there. Memory is just what the amounts on the M, M+, M− and MC lines make it, and an MR line shows it. | The labels that tell a reader which line is which, and the operand in a repeated equals' label. |
 | A new tape | It shows zero, and holds nothing but what memory carried over. | |
 | `FixedPoint` | Sums and differences are exact. Products, quotients and shares are rounded once, in the way that you chose, whatever their signs. It fails just when the divisor is zero or the answer doesn't fit. `format` hides no digit. These are proved for 0, 2, 3 and 18 places. | `parse`, `zero` and `hundred`. |
