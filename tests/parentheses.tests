@@ -39,6 +39,12 @@ test "backspace takes back a parenthesis" {
   expect shown("2 × (3 ) ⌫ + 4 =") == "14.00"
 }
 
+test "backspace takes back the × that a parenthesis implied" {
+  order = each(Order.all)
+  expect shown("12 ( ⌫ =", order) == "12.00"
+  expect shown(each("12 + 5 ( ⌫ =", "(12 + 5) ( ⌫ =", "12 + 5 ( ( ) ⌫ ⌫ ⌫ ="), order) == "17.00"
+}
+
 test "backspace takes back a sign after a parenthesis first" {
   expect after("2 × (3) {each("±", "%")} ⌫").entries() == after("2 × (3)").entries()
 }
