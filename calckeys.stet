@@ -208,6 +208,8 @@ pub fn recompute<A: Arithmetic>(arithmetic: A, order: Order, entries: [Entry<A.N
   Rules { arithmetic, order }.replay(entries).value()
 }
 
+internal spec fn Calculator.is_cleared(self) -> Bool { @input is :cleared }
+
 fn Calculator.has_entry(self) -> Bool { @error() is none and @tape.state().phase is :entry }
 
 // A new entry takes the place of one that hasn't been used.

@@ -95,6 +95,19 @@ pub fn with_clear_and_without<A: Arithmetic>(
   (cleared, replaced)
 }
 
+// Backspace straight after a "(" leaves the tape as it was, unless the "(" took the place of a
+// cleared entry, or was ignored during an error.
+pub fn with_open_taken_back<A: Arithmetic>(calculator: Calculator<A>) -> Calculator<A> {
+  claim if calculator.error() is none and not calculator.is_cleared() {
+    identical(result.tape, calculator.tape)
+  }
+
+  var slipped = copy calculator
+  slipped.press(:open)
+  slipped.press(:backspace)
+  slipped
+}
+
 // The total is the number or the error that equals would show, unless equals would square a number
 // or repeat an operation.
 pub fn total_and_answer<A: Arithmetic>(

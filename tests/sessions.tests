@@ -150,6 +150,32 @@ test "a number that's typed and cleared leaves no trace" (
   }
 }
 
+type Parenthesis = open | close
+
+test "parentheses that are taken back leave no trace" (session: Session, slips: List<Parenthesis>) {
+  for moment in session.moments() {
+    // A "(" takes the place of a cleared entry, which doesn't come back.
+    var calculator = copy moment
+    if is_cleared(calculator) { calculator.press(:digit(0)) }
+
+    var earlier = List<Pocket>()
+    for slip in slips {
+      after = pressed(calculator, [if slip is :open { Key.open } else { Key.close }])
+      if after.entries() != calculator.entries() { earlier.push(replace(edit calculator, after)) }
+    }
+
+    for before in reverse earlier {
+      calculator.press(:backspace)
+      expect calculator.entries() == before.entries()
+    }
+  }
+}
+
+fn is_cleared(calculator: Pocket) -> Bool {
+  last = calculator.entries().last_where(entry => entry is not :memory_clear)
+  last is some(:number(_)) and calculator.clear_meaning() is :everything
+}
+
 test "the clear key does what its label says" (session: Session) {
   for calculator in session.moments() {
     meant: Key = if calculator.clear_meaning() is :entry { :clear_entry } else { :all_clear }
