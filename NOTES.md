@@ -27,8 +27,9 @@
 - A digit after an MR or a percentage replaces it. After an answer, it begins a new calculation.
 - A cleared entry counts as the zero that's shown, so `12 × 99 C =` is 0. But the × is highlighted
   again, and another operator replaces it.
-- Backspace also takes back a parenthesis, or a ± or % that follows a ")". It leaves an answer or an
-  operator alone.
+- Backspace also takes back a parenthesis, or a ± or % that follows a ")". The × that a "(" implied
+  goes with it, unless it's been corrected. Typing doesn't carry on, so a digit then replaces the
+  number before it. Backspace leaves an answer or any other operator alone.
 - An empty parenthesis counts as zero, and a ")" that closes nothing is ignored.
 - ")", M+, M− and the total leave out a last operator, even a ×.
 - Percent straight after an operator takes the displayed number as its rate.

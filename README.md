@@ -60,6 +60,7 @@ A key doesn't recompute the tape, so it stays fast on a long one. `lines`, `corr
 | `2 + 99 C 3 =` | 5 | Clear takes out the entry. A second clear ends the calculation. |
 | `2 ( 3 + 4 =` | 14 | A number beside a parenthesis multiplies, and equals closes what's open. |
 | `3 × 2 M+ 4 M+ MR` | 10 | M+ and M− finish the calculation first. |
+| `12 ( ⌫ =` | 12 | Backspace takes back a parenthesis, and the × that it implied. |
 | `8 + 1 ÷ 0 = ⌫ 4 =` | 8.25 | Backspace takes back a key that caused an error. |
 
 A new tape's display is zero. Unless memory is empty, its first line is labeled M and shows what memory held when the tape was begun, so `3 × 2.5 M+` carries over as `M 7.50`. Later keys and corrections leave that line alone, and it can't be corrected.
@@ -112,7 +113,8 @@ These hold after any keys and corrections, in either order of evaluation. They'r
 | Operators | Two in a row leave the calculator exactly as the second alone does, even if the first caused an error. | Which operations each one carries out. |
 | The highlight | Pressing an operator highlights it. The highlighted one is always the operator that the tape ends in, apart from an MC or a cleared entry, and there's none during an error. | How long an entry goes on counting as cleared. |
 | Memory | A key that causes an error, or is pressed during one, leaves memory as it was. So do `enter`, `start_new_tape`, and every key but M+, M− and MC. | What those three keys put on the tape. |
-| Clearing | Clearing an entry shows zero, and keeps the tape up to its last operator, parenthesis, equals, M+ or M−. A number that's then put in by `enter` acts just as if it had replaced the cleared one. While a number is being typed, the clear key means C. | What the clear key means at other times, and backspace. |
+| Clearing | Clearing an entry shows zero, and keeps the tape up to its last operator, parenthesis, equals, M+ or M−. A number that's then put in by `enter` acts just as if it had replaced the cleared one. While a number is being typed, the clear key means C. | What the clear key means at other times. |
+| Backspace | Straight after a "(", it leaves the tape as it was, unless the "(" replaced a cleared entry or was pressed during an error. | Everything else that it takes back. |
 | Corrections | One replaces only the chosen entry, and makes no entry fail that didn't before. It's refused only if it would, if there's no such entry, or if it's of the wrong kind. The reason given is true, and nothing changes. | Whether typing carries on after one. |
 | `total()` | Once a calculation is begun, it's the number or the error that equals would show, unless equals would square or repeat. Where equals would repeat, it's the displayed number. An operator that's pressed after a ")", an answer or a number that wasn't cleared doesn't change it. | That it's zero before anything is entered. |
 | `lines()` | Every entry has its line, in order, with the right indexes and error. A number or an M line shows its own amount, and any other amount is what the calculation had come to there. Memory is just what the amounts on the M, M+, M− and MC lines make it, and an MR line shows it. | The labels that tell a reader which line is which, and the operand in a repeated equals' label. |

@@ -25,12 +25,22 @@ pub type Entry<N: Owned + Copy> = evaluation.Entry<N>
 // or that it's the zero which holds the place of a cleared entry.
 type Input = idle | typing(Draft) | cleared
 
-pub type Calculator<A: Arithmetic> { internal readonly tape: Tape<A>, input: Input = :idle }
+pub type Calculator<A: Arithmetic> {
+  internal readonly tape: Tape<A>,
+  input: Input = :idle,
+  // The index of each × that a "(" implied, which the tape shows as if it had been pressed.
+  implied_times: Set<Int> = Set(),
+}
   // The digits on the display are the number on the tape.
   claim if @input is :typing(typed) {
     @tape.rules.arithmetic.parse(typed.digits()) is some(number) and @tape.ends_with(number)
   }
   claim if @input is :cleared { @tape.ends_with(@tape.rules.arithmetic.zero()) }
+  claim every at in @implied_times {
+    0 <= at < @tape.entries.size - 1
+      and @tape.entries[at] is :operator(_)
+      and @tape.entries[at + 1] is :open
+  }
 
 pub fn Calculator.new(take arithmetic: A, order: Order) -> Calculator<A> {
   Calculator { tape: Tape.new(Rules { arithmetic, order }) }
@@ -123,6 +133,9 @@ pub fn Calculator.correct(edit self, index: Int, entry: Entry<A.Number>) fails C
   last_number = @entries().find_last_where(other => other is :number(_))
   @tape.correct(index, entry)
   if last_number == index { @input = :idle }
+
+  // The user has now chosen that operator, so backspace leaves it alone.
+  @implied_times.swap_remove(index)
 }
 
 // Drops the tape and the calculation, as for the next customer. Memory is carried over.
@@ -251,7 +264,10 @@ fn Calculator.backspace(edit self) {
   if @input is :typing(typed) {
     @set_draft(typed.shortened())
   } else if @error() is not none or @tape.state().phase is :opened | :closed {
+    // A × that a "(" implied goes with it, or an equals would then square the number before it.
+    has_times = @tape.last_in_calculation() is some(at) and @implied_times.swap_remove(at - 1)
     @tape.undo()
+    if has_times { @tape.undo() }
   }
 }
 
@@ -284,8 +300,10 @@ fn Calculator.open(edit self) {
   claim identical(@memory(), (old self).memory())
 
   if @input is :cleared { @drop_entry() }
-  if @tape.state().phase is :entry | :closed { @record(:operator(:multiply)) }
+  implies_times = @tape.state().phase is :entry | :closed
+  if implies_times { @record(:operator(:multiply)) }
   @record(:open)
+  if implies_times and @error() is none { @implied_times.add(@entries().size - 2) }
 }
 
 // An equals with nothing to work out is kept off the tape.

@@ -98,13 +98,38 @@ pub fn with_clear_and_without<A: Arithmetic>(
 // Backspace straight after a "(" leaves the tape as it was, unless the "(" took the place of a
 // cleared entry, or was ignored during an error.
 pub fn with_open_taken_back<A: Arithmetic>(calculator: Calculator<A>) -> Calculator<A> {
-  claim if calculator.error() is none and not calculator.is_cleared() {
-    identical(result.tape, calculator.tape)
-  }
+  spec is_plain = calculator.error() is none and not calculator.is_cleared()
+
+  claim if is_plain { identical(result.tape, calculator.tape) }
 
   var slipped = copy calculator
   slipped.press(:open)
+  spec opened = slipped
   slipped.press(:backspace)
+
+  spec implies_times = calculator.tape.state().phase is :entry | :closed
+  prove if is_plain and not implies_times { opened.tape.extends(calculator.tape, :open) }
+  prove if is_plain and not implies_times { identical(slipped.entries(), calculator.entries()) }
+  prove if is_plain and implies_times and opened.error() is not none {
+    opened.tape.extends(calculator.tape, :operator(:multiply))
+  }
+
+  prove if is_plain and implies_times and opened.error() is not none {
+    identical(slipped.entries(), calculator.entries())
+  }
+
+  prove if is_plain and implies_times and opened.error() is none {
+    identical(opened.entries(), calculator.entries() + [:operator(:multiply), :open])
+  }
+
+  prove if is_plain and implies_times and opened.error() is none {
+    identical(slipped.entries(), calculator.entries())
+  }
+
+  prove if is_plain { identical(slipped.tape, calculator.tape) } by {
+    tape.entries_decide_tape(slipped.tape, calculator.tape)
+  }
+
   slipped
 }
 

@@ -121,7 +121,14 @@ pub fn Tape.push(edit self, take entry: Entry<A.Number>) {
   @entries.push(entry)
 }
 
-// Takes back the calculation's last entry. An MC isn't part of the calculation, so it stays.
+// The index of the calculation's last entry. An MC isn't part of the calculation.
+pub fn Tape.last_in_calculation(self) -> Size? {
+  claim if result is some(last) { last < @entries.size }
+
+  @entries.find_last_where(entry => entry is not :memory_clear)
+}
+
+// Takes back the calculation's last entry, and keeps an MC that came after it.
 pub fn Tape.undo(edit self) {
   proved require @state().is_unfinished()
   claim @state().error is none
@@ -129,9 +136,19 @@ pub fn Tape.undo(edit self) {
     (old self).extends(self, last)
   }
 
+  claim if (old self).last_in_calculation() is some(last) {
+    @state().phase == (old self).state_after(last).phase
+  }
+
+  claim every at, entry in old @entries {
+    (old self).last_in_calculation() == at
+      or entry is :memory_clear
+      or identical(@entries.get(at), some(entry))
+  }
+
   claim identical(@state().memory, (old self).state().memory)
 
-  if @entries.find_last_where(entry => entry is not :memory_clear) is some(last) {
+  if @last_in_calculation() is some(last) {
     proof memory_clears_change_only_memory(self, last + 1, @entries.size)
     @rewind(last)
   }

@@ -29,6 +29,8 @@ pub type Keypad<A: Arithmetic> {
   pub readonly entries: List<Entry<A.Number>> = [],
   typed: Text? = none,
   is_cleared: Bool = false,
+  // Where a "(" wrote a × of its own.
+  unpressed: Set<Int> = Set(),
 }
 
 pub fn Keypad.new(take arithmetic: A, order: Order) -> Keypad<A> { Keypad { arithmetic, order } }
@@ -64,6 +66,9 @@ pub fn Keypad.press(edit self, key: Key) {
       @type_in(if shorter is "" | "-" { "0" } else { shorter })
     } else if ending is :open | :close {
       @rub_out_last()
+      if @unpressed.has(@entries.find_last_where(entry => entry is not :memory_clear) else return) {
+        @rub_out_last()
+      }
     }
     :negate => if @typed is not none or @is_cleared or ending is :nothing | :open | :operator(_) {
       @type_in(digits.strip_prefix("-") else "-{digits}")
@@ -82,7 +87,11 @@ pub fn Keypad.press(edit self, key: Key) {
     }
     :open => {
       if @is_cleared { @rub_out_number() }
-      if ending_of(@entries) is :number | :close { @write(:operator(:multiply)) }
+      if ending_of(@entries) is :number | :close {
+        @unpressed.add(@entries.size)
+        @write(:operator(:multiply))
+      }
+
       @write(:open)
     }
     :close => if @sheet().open_parentheses() > 0 { @write(:close) }
@@ -108,6 +117,7 @@ pub fn Keypad.correct(edit self, index: Int, entry: Entry<A.Number>) fails Corre
 
   var corrected = copy self
   corrected.entries[index] = entry
+  corrected.unpressed.retain(at => at != index)
   before = @sheets()
   for count, sheet in corrected.sheets() {
     if sheet.error is some(error) and before[count].error is none { fail :causes(error) }
@@ -184,6 +194,7 @@ fn Keypad.rub_out_last(edit self) {
 fn Keypad.rub_out_from(edit self, start: Int) {
   @end_typing()
   rubbed_out = @entries.split_off(start)
+  @unpressed.retain(at => at < start)
   if rubbed_out.any(entry => entry is :memory_clear) { @entries.push(:memory_clear) }
 }
 

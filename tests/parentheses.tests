@@ -1,4 +1,4 @@
-import calckeys { Order }
+import calckeys { Operator, Order }
 import ./helpers { after, shown }
 
 test "parentheses come first in either order" {
@@ -43,6 +43,22 @@ test "backspace takes back the × that a parenthesis implied" {
   order = each(Order.all)
   expect shown("12 ( ⌫ =", order) == "12.00"
   expect shown(each("12 + 5 ( ⌫ =", "(12 + 5) ( ⌫ =", "12 + 5 ( ( ) ⌫ ⌫ ⌫ ="), order) == "17.00"
+}
+
+test "backspace keeps a × that was pressed or corrected, and an MC" {
+  expect after("2 ( ⌫ × ( ⌫").entries() == after("2 ×").entries()
+  expect after("2 ( 3 × ( ⌫").entries() == after("2 ( 3 ×").entries()
+  expect after("2 ( MC ⌫").entries() == after("2 MC").entries()
+
+  var calculator = after("2 (")
+  calculator.correct(1, :operator(each(Operator.all)))
+  corrected = copy calculator.entries()[..2]
+  calculator.press(:backspace)
+  expect calculator.entries() == corrected
+}
+
+test "a digit replaces the number before a parenthesis that was taken back" {
+  expect shown(each("10 + 2 ( ⌫ 5 =", "(10 + 2 ) ⌫ 5 =")) == "15.00"
 }
 
 test "backspace takes back a sign after a parenthesis first" {
