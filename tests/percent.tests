@@ -1,5 +1,6 @@
-import calckeys { Order }
-import ./helpers { after, shown }
+import calckeys { Calculator, Order }
+import calckeys/fixed_point { FixedPoint }
+import ./helpers { after, press_all, shown }
 
 test "after plus or minus, a percentage is of what came before" {
   order = each(Order.all)
@@ -38,4 +39,19 @@ test "a percentage is cleared or typed over together with its number" {
 
 test "percent with no number to work on leaves no mark" {
   expect after("% ( %").entries() == [:open]
+}
+
+type Ether = Decimal(18)
+
+fn in_ether(keys: Str) -> Ether {
+  var calculator = Calculator.new(FixedPoint<Ether> {}, :precedence)
+  press_all(edit calculator, keys)
+  calculator.value()
+}
+
+test "percent works in a type that can't hold 100" {
+  expect in_ether("5 %") == 0.05 and in_ether("0 %") == 0
+  expect in_ether("2 + 5 % =") == 2.1
+  expect in_ether("2 × 5 %") == 0.1
+  expect in_ether("0.1 ÷ 5 %") == 2
 }
