@@ -1,6 +1,6 @@
 import calckeys { Calculator, Order }
 import calckeys/fixed_point { FixedPoint }
-import ./helpers { after, press_all, shown }
+import ./helpers { Usd, after, press_all, shown }
 
 test "after plus or minus, a percentage is of what came before" {
   order = each(Order.all)
@@ -41,6 +41,7 @@ test "percent with no number to work on leaves no mark" {
   expect after("% ( %").entries() == [:open]
 }
 
+type Yen = Decimal(0)
 type Ether = Decimal(18)
 
 fn in_ether(keys: Str) -> Ether {
@@ -54,4 +55,53 @@ test "percent works in a type that can't hold 100" {
   expect in_ether("2 + 5 % =") == 2.1
   expect in_ether("2 × 5 %") == 0.1
   expect in_ether("0.1 ÷ 5 %") == 2
+}
+
+// The units that are shown after the amount, the keys, the rate and a percent sign, or the error.
+fn percent_key<D: Decimal>(money: FixedPoint<D>, amount: Int, keys: Str, rate: Int) -> Text {
+  var calculator = Calculator.new(money, :precedence)
+  calculator.enter(D.units(amount))
+  press_all(edit calculator, keys)
+  calculator.enter(D.units(rate))
+  calculator.press(:percent)
+  "{calculator.value().units}" catch error { "{error}" }
+}
+
+// a × b ÷ c, worked out exactly and then rounded, or the error that should be shown.
+fn exactly(a: i128, b: i128, c: i128, rounding: Round) -> Text {
+  if c == 0 { return "Can't divide by zero" }
+  answer = a.mul_div(b, c, rounding) else return "Number too large"
+  if Int.of(answer) is none { "Number too large" } else { "{answer}" }
+}
+
+fn expect_exact_percentages<D: Decimal>(money: FixedPoint<D>, amount: Int, rate: Int) {
+  hundred = i128(10.pow(D.places)) * 100
+  share = exactly(amount, rate, hundred, money.rounding)
+  for operator in ["+", "-", "×"] { expect percent_key(money, amount, operator, rate) == share }
+  expect percent_key(money, amount, "÷", rate) == exactly(amount, hundred, rate, money.rounding)
+  expect percent_key(money, amount, "AC", rate) == exactly(rate, 1, 100, money.rounding)
+}
+
+type SixteenPlaces = Decimal(16)
+type SeventeenPlaces = Decimal(17)
+
+fn expect_exact_at_any_places(amount: Int, rate: Int, rounding: Round) {
+  expect_exact_percentages(FixedPoint<Yen> { rounding }, amount, rate)
+  expect_exact_percentages(FixedPoint<Usd> { rounding }, amount, rate)
+  expect_exact_percentages(FixedPoint<SixteenPlaces> { rounding }, amount, rate)
+  expect_exact_percentages(FixedPoint<SeventeenPlaces> { rounding }, amount, rate)
+  expect_exact_percentages(FixedPoint<Ether> { rounding }, amount, rate)
+}
+
+test "a percentage is rounded once, and only fails if it doesn't exist or doesn't fit" (
+  amount: Int,
+  rate: Int,
+  rounding: Round,
+) {
+  expect_exact_at_any_places(amount, rate, rounding)
+}
+
+test "that holds for ties, and at the ends of the range" {
+  edges = [Int.min_value(), -(10.pow(18)), -50, -1, 0, 1, 50, 10.pow(18), Int.max_value()]
+  expect_exact_at_any_places(each(edges), each(edges), each(Round.all))
 }
