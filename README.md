@@ -102,7 +102,7 @@ test "an eighth" {
   expect calculator.display() == "0.125"
 }
 ```
-A percentage multiplies and then divides. To round only once, as `FixedPoint` does, supply `scale` too.
+A percentage multiplies and then divides. To round only once, as `FixedPoint` does, supply `scale` too. If your type can't hold 100, supply `hundredth`, `multiply_by_percent` and `divide_by_percent` instead.
 
 ## What's proved
 These hold after any keys and corrections, in either order of evaluation. They're proved with a stand-in for your arithmetic, which is assumed not to panic or hang.
@@ -119,7 +119,7 @@ These hold after any keys and corrections, in either order of evaluation. They'r
 | `total()` | Once a calculation is begun, it's the number or the error that equals would show, unless equals would square or repeat. Where equals would repeat, it's the displayed number. An operator that's pressed after a ")", an answer or a number that wasn't cleared doesn't change it. | That it's zero before anything is entered. |
 | `lines()` | Every entry has its line, in order, with the right indexes and error. A number or an M line shows its own amount, and any other amount is what the calculation had come to there. Memory is just what the amounts on the M, M+, M− and MC lines make it, and an MR line shows it. | The labels that tell a reader which line is which, and the operand in a repeated equals' label. |
 | A new tape | It shows zero, and holds nothing but what memory carried over. | |
-| `FixedPoint` | Sums and differences are exact. Products, quotients and shares are rounded once, in the way that you chose, whatever their signs. It fails just when the divisor is zero or the answer doesn't fit. `format` hides no digit. These are proved for 0, 2, 3 and 18 places. | `parse`, `zero` and `hundred`. |
+| `FixedPoint` | Sums and differences are exact. Products, quotients and percentages are rounded once, in the way that you chose, whatever their signs. It fails just when the divisor is zero or the answer doesn't fit. `format` hides no digit. These are proved for 0, 2, 3 and 18 places. | `parse`, `zero` and `hundred`. |
 
 Every index and sum in the package is proved safe. Its one `panic`, which is checked at run time, would take 2^63 open parentheses.
 

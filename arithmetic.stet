@@ -39,4 +39,19 @@ pub trait Arithmetic: Owned + Copy {
       fails ArithmeticError uses nothing {
     @divide(@multiply(a, b), c)
   }
+
+  // The three uses of the percent key. Replace them if your type can't hold 100.
+  hundredth(self, rate: Self.Number) -> Self.Number fails ArithmeticError uses nothing {
+    @divide(rate, @hundred())
+  }
+
+  multiply_by_percent(self, a: Self.Number, rate: Self.Number) -> Self.Number
+      fails ArithmeticError uses nothing {
+    @scale(a, rate, @hundred())
+  }
+
+  divide_by_percent(self, a: Self.Number, rate: Self.Number) -> Self.Number
+      fails ArithmeticError uses nothing {
+    @scale(a, @hundred(), rate)
+  }
 }

@@ -197,9 +197,9 @@ fn Rules.take_percent(self, edit state: State<A.Number>) {
   if state.level.product.take() is some(product) {
     @finish(edit state, product, is_percent: true)
   } else if state.level.sum is some(sum) {
-    state.current = @arithmetic.scale(sum.left, state.current, @arithmetic.hundred())
+    state.current = @arithmetic.multiply_by_percent(sum.left, state.current)
   } else {
-    state.current = @arithmetic.divide(state.current, @arithmetic.hundred())
+    state.current = @arithmetic.hundredth(state.current)
   }
 }
 
@@ -263,9 +263,9 @@ fn Rules.apply(self, left: A.Number, operation: Operation<A.Number>) -> A.Number
   match operator {
     :add => @arithmetic.add(left, operand)
     :subtract => @arithmetic.subtract(left, operand)
-    :multiply if is_percent => @arithmetic.scale(left, operand, @arithmetic.hundred())
+    :multiply if is_percent => @arithmetic.multiply_by_percent(left, operand)
     :multiply => @arithmetic.multiply(left, operand)
-    :divide if is_percent => @arithmetic.scale(left, @arithmetic.hundred(), operand)
+    :divide if is_percent => @arithmetic.divide_by_percent(left, operand)
     :divide => @arithmetic.divide(left, operand)
   }
 }

@@ -16,7 +16,7 @@ pub FixedPoint<D: Decimal> is Arithmetic {
 
   fn zero(self) -> D { D.units(0) }
 
-  // A Decimal with 17 or 18 places can't hold 100.
+  // A Decimal with 17 or 18 places can't hold 100, so the percentages below do without this.
   fn hundred(self) -> D { D.read("100") else fail :overflow }
 
   // A zero past the last place is refused too, so that nobody can type 1.500 dollars.
@@ -67,7 +67,7 @@ pub FixedPoint<D: Decimal> is Arithmetic {
       fails :overflow
     }
 
-    D.units(scaled(a.units, 10.pow(D.places), b.units, @rounding))
+    D.units(ratio(i128(a.units) * 10.pow(D.places), b.units, @rounding))
   }
 
   fn scale(self, a: D, b: D, c: D) -> D {
@@ -81,15 +81,51 @@ pub FixedPoint<D: Decimal> is Arithmetic {
       fails :overflow
     }
 
-    D.units(scaled(a.units, b.units, c.units, @rounding))
+    D.units(ratio(i128(a.units) * b.units, c.units, @rounding))
+  }
+
+  fn hundredth(self, rate: D) -> D {
+    claim succeeds and result.units == rounded(rate.units, 100, @rounding)
+
+    D.units(ratio(rate.units, 100, @rounding))
+  }
+
+  fn multiply_by_percent(self, a: D, rate: D) -> D {
+    spec units = rounded(a.units * rate.units, 100 * 10.pow(D.places), @rounding)
+
+    claim if fits(units) { succeeds and result.units == units } else { fails :overflow }
+
+    D.units(ratio(i128(a.units) * rate.units, i128(10.pow(D.places)) * 100, @rounding))
+  }
+
+  fn divide_by_percent(self, a: D, rate: D) -> D {
+    spec units = rounded(a.units * 100 * 10.pow(D.places), rate.units, @rounding)
+
+    claim if rate.units == 0 {
+      fails :division_by_zero
+    } else if fits(units) {
+      succeeds and result.units == units
+    } else {
+      fails :overflow
+    }
+
+    if rate.units == 0 { fail :division_by_zero }
+
+    // No rate is large enough to bring a product that isn't even Wide back into range.
+    product = (i128(a.units) * 100).checked_mul(10.pow(D.places)) else fail :overflow
+    D.units(ratio(Wide.of(product) else fail :overflow, rate.units, @rounding))
   }
 }
 
-// Returns a × b ÷ c. So does `Int.mul_div`, but a proof can't tell what that does if c is negative.
-fn scaled(a: Int, b: Int, c: Int, rounding: Round) -> Int fails ArithmeticError {
-  spec units = rounded(a * b, c, rounding)
+// An i128 that can be negated.
+type Wide = i128 where it >= -0x7fff_ffff_ffff_ffff_ffff_ffff_ffff_ffff
 
-  claim if c == 0 {
+// Returns top ÷ bottom. The sign is moved off the bottom, since a proof can't tell what `div_round`
+// does if that's negative.
+fn ratio(top: Wide, bottom: Wide, rounding: Round) -> Int fails ArithmeticError {
+  spec units = rounded(top, bottom, rounding)
+
+  claim if bottom == 0 {
     fails :division_by_zero
   } else if fits(units) {
     succeeds and result == units
@@ -97,9 +133,16 @@ fn scaled(a: Int, b: Int, c: Int, rounding: Round) -> Int fails ArithmeticError 
     fails :overflow
   }
 
-  product = i128(a) * b
-  numerator = if c < 0 { -product } else { product }
-  quotient = numerator.div_round(i128(c).abs(), rounding) else fail :division_by_zero
+  numerator = if bottom < 0 { -top } else { top }
+  quotient = numerator.div_round(bottom.abs(), rounding) else fail :division_by_zero
+
+  // An app's release proves this again without our saved proofs, so keep these steps.
+  spec divisor = if bottom < 0 { -bottom } else { bottom }
+  spec below = numerator.floor_div(divisor)
+  prove quotient == below or quotient == below + 1
+  prove quotient == rounded(numerator, divisor, rounding) by { cases rounding }
+  prove quotient == units
+
   Int.of(quotient) else fail :overflow
 }
 

@@ -194,5 +194,8 @@ fn use_arithmetic<A: Arithmetic>(arithmetic: A) fails ArithmeticError {
   _ = arithmetic.subtract(one, one)
   _ = arithmetic.multiply(one, one)
   _ = arithmetic.divide(one, one)
+  _ = arithmetic.hundredth(one)
+  _ = arithmetic.multiply_by_percent(one, one)
+  _ = arithmetic.divide_by_percent(one, one)
   _ = arithmetic.scale(one, one, arithmetic.hundred())
 }
