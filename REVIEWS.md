@@ -4,6 +4,7 @@
 I read the spec, the code and the claims, and called the package from a separate app. I tried:
 - every gap that README.md, NOTES.md or a comment names, and slips that are cleared or taken back
 - both of README.md's examples, and `FixedPoint` at 0, 2, 16, 17 and 18 places
+- releasing an app with each number of places from 0 to 18
 - ten patterns of keys, each repeated 100,000 and a million times, including nested parentheses,
   repeats, errors and MCs. Time grew in proportion, and nothing crashed
 - `stet test --for 4m`, which found nothing, and the two guards, which no input can make fail
@@ -12,10 +13,13 @@ I read the spec, the code and the claims, and called the package from a separate
 1. **Taking back a "(" leaves a × that nobody pressed, and equals then squares.** `12 ( ⌫ =` should
    be 12, since backspace takes back a parenthesis. It gave 144. `12 + 5 ( ⌫ =` should be 17, and
    gave 37 by precedence and 289 in immediate order.
-2. **Percent never works with 17 or 18 places.** With `FixedPoint<Decimal(18)>`, `5 %` should be
+2. **An app with 12 or 13 places can't be released.** README.md says that `FixedPoint` serves any
+   Decimal, but with `Decimal(12)`, the app's `stet release` ends in "the claim at
+   deps/local.calckeys/fixed_point.stet:54 isn't proved".
+3. **Percent never works with 17 or 18 places.** With `FixedPoint<Decimal(18)>`, `5 %` should be
    0.05 and `2 + 5 % =` should be 2.1, since README.md says that it serves any Decimal, and only
    fails if the answer doesn't fit. Both gave "Number too large", and so did `0 %`.
-3. **README.md's `Floats`, which apps will copy, ignores ± on a number of full length.**
+4. **README.md's `Floats`, which apps will copy, ignores ± on a number of full length.**
    `0.3333333333 ± =` should be negative, and stayed positive. `± 123456789012 =` should be
    -123456789012, since that many digits can be typed, and gave -12345678901.
 
