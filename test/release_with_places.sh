@@ -1,0 +1,31 @@
+#!/bin/sh
+# Releases an app whose Decimal has this many places, or else 12. An app's release proves
+# FixedPoint's claims again for its own type, and a proof that passes at 2 places may not at 12.
+set -eu
+
+places=${1:-12}
+package=$PWD
+scratch=$(mktemp -d)
+trap 'rm -rf "$scratch"' EXIT
+
+stet new "$scratch/app" tool empty
+cd "$scratch/app"
+stet add "$package" local/calckeys
+rm -f src/main.tests
+cat > src/main.stet <<END
+import local/calckeys { Calculator, Key }
+import local/calckeys/fixed_point { FixedPoint }
+
+type Amount = Decimal($places)
+
+fn main() {
+  var calculator = Calculator.new(FixedPoint<Amount> {}, :precedence)
+  for char in "2*4/2+0%=".chars {
+    if Key.from_char(char) is some(key) { calculator.press(key) }
+  }
+
+  Console.print("{calculator.total() == 4}")
+}
+END
+stet release
+test "$(out/main)" = true
