@@ -126,4 +126,4 @@ Every index and sum in the package is proved safe. Its one `panic`, which is che
 ## How the rest is tested
 - tests/side_by_side.tests gives the calculator and a slow, plain one the same keys, and compares their entries, display, highlight, clear key, memory and total after each. It tries every run of three keys from a dozen starting points, with two of the ten digits, and long generated sessions that also have corrections and new tapes. The plain one (keypad.tests and worksheet.tests) shares none of the calculator's logic.
 - tests/model.tests compares generated expressions with a separate evaluator, and tests/sessions.tests tries each rule in NOTES.md on generated sessions, such as working memory out from the lines' labels and amounts.
-- test/release_an_app.sh checks that an app which adds this package can be released. `stet test --scripts` runs it.
+- The scripts in test/ check that an app which adds this package can be released, and `stet test --scripts` runs them. slow/release_with_any_places.sh tries that for every number of places, and is run by hand.

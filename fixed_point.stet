@@ -53,7 +53,8 @@ pub FixedPoint<D: Decimal> is Arithmetic {
 
     claim if fits(units) { succeeds and result.units == units } else { fails :overflow }
 
-    a.mul(b, @rounding) else fail :overflow
+    // With `a.mul`, the claim isn't proved at 12 or 13 places, which stops an app's release.
+    D.units(ratio(i128(a.units) * b.units, 10.pow(D.places), @rounding))
   }
 
   fn divide(self, a: D, b: D) -> D {

@@ -96,13 +96,15 @@ test "other types keep to their own places" {
 
 fn expect_same_as_std<D: Decimal>(money: FixedPoint<D>, units: [Int; 3]) {
   (a, b, c) = (D.units(units[0]), D.units(units[1]), D.units(units[2]))
+  product = some(money.multiply(a, b).units) catch _ { none }
+  expect product == a.mul(b, money.rounding)?.units
   quotient = some(money.divide(a, b).units) catch _ { none }
   expect quotient == D.from_ratio(a.units, b.units, money.rounding)?.units
   share = some(money.scale(a, b, c).units) catch _ { none }
   expect share == a.mul_div_decimal(b, c, money.rounding)?.units
 }
 
-test "quotients and shares are those that an app's own Decimal calls give" (
+test "products, quotients and shares are those that an app's own Decimal calls give" (
   units: [Int; 3],
   rounding: Round,
 ) {
