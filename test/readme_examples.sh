@@ -1,0 +1,28 @@
+#!/bin/sh
+# Tests README.md's examples in an app of their own, since other apps will begin by copying them.
+set -eu
+
+package=$PWD
+scratch=$(mktemp -d)
+trap 'rm -rf "$scratch"' EXIT
+
+stet new "$scratch/app" tool empty
+cd "$scratch/app"
+stet add "$package" local/calckeys
+awk '/^```/ { n += /stet/; inside = /stet/; next } inside { print > ("src/example_" n ".stet") }' \
+  "$package/README.md"
+
+# The second example is the one that declares Floats.
+cat > src/example_2.tests <<'END'
+fn value_after(keys: Str) -> F64 {
+  var calculator = Calculator.new(Floats {}, :immediate)
+  for char in keys.chars { calculator.press(Key.from_char(char) else panic("that isn't a key")) }
+  calculator.value()
+}
+
+test "a number of full length can be negative" {
+  expect value_after("0.3333333333±") == -0.3333333333
+  expect value_after("±123456789012") == -123456789012.0
+}
+END
+stet test src
