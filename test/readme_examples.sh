@@ -24,5 +24,12 @@ test "a number of full length can be negative" {
   expect value_after("0.3333333333±") == -0.3333333333
   expect value_after("±123456789012") == -123456789012.0
 }
+
+test "± negates whatever is typed, whenever it's pressed" (typed: [u8; 16], length: u8, at: u8) {
+  var plain = ""
+  for pick in typed[..Int(length) % 17] { plain.push("0123456789."[Int(pick) % 11]) }
+  cut = Int(at) % (plain.size + 1)
+  expect value_after("{plain[..cut]}±{plain[cut..]}") == -value_after(plain)
+}
 END
 stet test src
