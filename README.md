@@ -81,7 +81,11 @@ Floats is Arithmetic {
   fn hundred(self) -> F64 { 100.0 }
 
   // A key is ignored if this refuses the digits, so it's the place to limit their length.
-  fn parse(self, digits: Str) -> F64? { if digits.size <= 12 { digits.to_float() } else { none } }
+  // Don't count the sign, or ± would be ignored on a number of full length.
+  fn parse(self, digits: Str) -> F64? {
+    if digits.trim_prefix("-").size <= 12 { digits.to_float() } else { none }
+  }
+
   fn format(self, number: F64) -> Text { "{number}" }
 
   fn add(self, a: F64, b: F64) -> F64 { finite(a + b) }
@@ -126,4 +130,4 @@ Every index and sum in the package is proved safe. Its one `panic`, which is che
 ## How the rest is tested
 - tests/side_by_side.tests gives the calculator and a slow, plain one the same keys, and compares their entries, display, highlight, clear key, memory and total after each. It tries every run of three keys from a dozen starting points, with two of the ten digits, and long generated sessions that also have corrections and new tapes. The plain one (keypad.tests and worksheet.tests) shares none of the calculator's logic.
 - tests/model.tests compares generated expressions with a separate evaluator, and tests/sessions.tests tries each rule in NOTES.md on generated sessions, such as working memory out from the lines' labels and amounts.
-- The scripts in test/ check that an app which adds this package can be released, and `stet test --scripts` runs them. slow/release_with_any_places.sh tries that for every number of places, and is run by hand.
+- The scripts in test/ run this page's examples, and check that an app which adds this package can be released. `stet test --scripts` runs them. slow/release_with_any_places.sh tries a release for every number of places, and is run by hand.

@@ -24,7 +24,8 @@ pub trait Arithmetic: Owned + Copy {
   hundred(self) -> Self.Number fails ArithmeticError uses nothing
 
   // Reads typed digits, such as "7", "-0" or "12.50". A point always has a digit on each side.
-  // Return none for a number that's too long or too precise, and the key is ignored.
+  // Return none for a number that's too long or too precise, and the key is ignored. That
+  // includes ±, so don't count the sign in a limit on length.
   parse(self, digits: Str) -> Self.Number? uses nothing
 
   format(self, number: Self.Number) -> Text uses nothing
