@@ -41,8 +41,12 @@ pub type Calculator<A: Arithmetic> {
       and @tape.entries[at] is :operator(_)
       and @tape.entries[at + 1] is :open
   }
+  // The arithmetic and the order stay the ones that the app chose.
+  claim every pub method { identical(@tape.rules, (old self).tape.rules) }
 
 pub fn Calculator.new(take arithmetic: A, order: Order) -> Calculator<A> {
+  claim identical(result.tape.rules, Rules { arithmetic: old arithmetic, order })
+
   Calculator { tape: Tape.new(Rules { arithmetic, order }) }
 }
 
@@ -160,7 +164,8 @@ pub fn Calculator.display(self) -> Text {
   spec arithmetic = @tape.rules.arithmetic
 
   claim if @input is :typing(typed) {
-    result == typed.as_typed() and identical(arithmetic.parse(typed.digits()), some(@value()))
+    result == typed.as_typed()
+      and identical(arithmetic.parse(result.trim_suffix(".")), some(@value()))
   } else if @error() is some(error) {
     result == "{error}"
   } else {
