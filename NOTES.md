@@ -5,6 +5,16 @@
   `2 + 3 + = =` is 8, but `(2 + 3) + = =` is 5, and `200 × 10 % + = =` is 20. That's because an
   operator ends the repeat, and then may carry out an operation of its own. A user might expect all
   three to repeat, or none.
+- Should the total and equals leave out a × or ÷ whose operand was cleared? Today the zero counts,
+  so the total of `12 × 99 C` is 0, and so is `(12 + 5) 9 C =`.
+- Should a rate that comes first keep its digits? With two places, `7.5 % × 200 =` is 16, but
+  `200 × 7.5 %` is 15.
+- Should typing carry on after backspace takes back a parenthesis or an error? Today `12 ( ⌫ 3`
+  shows 3, and not 123.
+- Should C during an error clear just the entry that caused it? Today it ends the calculation.
+- Once a digit is refused, should later ones be too? With 18 places, `12.5` is typed as 1.5.
+
+REVIEWS.md says more about each.
 
 ## Rules that must always hold
 1. Recomputing the tape always gives the result that I see, even after I correct it.

@@ -66,7 +66,7 @@ A key doesn't recompute the tape, so it stays fast on a long one. `lines`, `corr
 A new tape's display is zero. Unless memory is empty, its first line is labeled M and shows what memory held when the tape was begun, so `3 × 2.5 M+` carries over as `M 7.50`. Later keys and corrections leave that line alone, and it can't be corrected.
 
 ## Your own number type
-`FixedPoint` serves any `Decimal` type. For another, implement `Arithmetic`:
+`FixedPoint` serves any `Decimal` type that has no `where`. For another, implement `Arithmetic`:
 
 ```stet
 import local/calckeys { Calculator, Key }
@@ -113,17 +113,17 @@ These hold after any keys and corrections, in either order of evaluation. They'r
 
 | | Proved | Only tested |
 |-|-|-|
-| The display | Recomputing `entries()` gives the displayed number, or the displayed error. A half-typed number parses to that number. | That it's the right answer, the table of keys above, and how digits are spelled as they're typed. |
+| The display | Recomputing `entries()` gives the displayed number, or the displayed error. A half-typed number parses to that number, once a trailing point is dropped. | That it's the right answer, the table of keys above, and how digits are spelled as they're typed. |
 | Operators | Two in a row leave the calculator exactly as the second alone does, even if the first caused an error. | Which operations each one carries out. |
 | The highlight | Pressing an operator highlights it. The highlighted one is always the operator that the tape ends in, apart from an MC or a cleared entry, and there's none during an error. | How long an entry goes on counting as cleared. |
 | Memory | A key that causes an error, or is pressed during one, leaves memory as it was. So do `enter`, `start_new_tape`, and every key but M+, M− and MC. | What those three keys put on the tape. |
-| Clearing | Clearing an entry shows zero, and keeps the tape up to its last operator, parenthesis, equals, M+ or M−. A number that's then put in by `enter` acts just as if it had replaced the cleared one. While a number is being typed, the clear key means C. | What the clear key means at other times. |
+| Clearing | Clearing an entry shows zero, and keeps the tape up to its last operator, parenthesis, equals, M+ or M−. A number that's then put in by `enter` acts just as if it had replaced the cleared one. While a number is being typed, the clear key means C. | Typing in place of a cleared entry, and what the clear key means at other times. If the zero isn't replaced, it counts, so `12 × 99 C =` is 0. |
 | Backspace | Straight after a "(", it leaves the tape as it was, unless the "(" replaced a cleared entry or was pressed during an error. | Everything else that it takes back. |
-| Corrections | One replaces only the chosen entry, and makes no entry fail that didn't before. It's refused only if it would, if there's no such entry, or if it's of the wrong kind. The reason given is true, and nothing changes. | Whether typing carries on after one. |
+| Corrections | A correction replaces only the chosen entry, and causes no new error. It's only refused if it would cause one, if there's no such entry, or if it's of the wrong kind. A refusal gives a true reason, and changes nothing. | Whether typing carries on after one. |
 | `total()` | Once a calculation is begun, it's the number or the error that equals would show, unless equals would square or repeat. Where equals would repeat, it's the displayed number. An operator that's pressed after a ")", an answer or a number that wasn't cleared doesn't change it. | That it's zero before anything is entered. |
 | `lines()` | Every entry has its line, in order, with the right indexes and error. A number or an M line shows its own amount, and any other amount is what the calculation had come to there. Memory is just what the amounts on the M, M+, M− and MC lines make it, and an MR line shows it. | The labels that tell a reader which line is which, and the operand in a repeated equals' label. |
 | A new tape | It shows zero, and holds nothing but what memory carried over. | |
-| `FixedPoint` | Sums and differences are exact. Products, quotients and percentages are rounded once, in the way that you chose, whatever their signs. It fails just when the divisor is zero or the answer doesn't fit. `format` hides no digit. These are proved for 0, 2, 3 and 18 places. | `parse`, `zero` and `hundred`. |
+| `FixedPoint` | Sums and differences are exact. Each product, quotient and percentage is rounded once, in the way that you chose, whatever its sign. Each fails just when the divisor is zero or the answer doesn't fit. `format` hides no digit. These are proved here for 0, 2, 3 and 18 places, and your app's release proves them for its own type. | `parse`, `zero` and `hundred`, and that the percent key asks for the right percentage. |
 
 Every index and sum in the package is proved safe. Its one `panic`, which is checked at run time, would take 2^63 open parentheses.
 

@@ -10,6 +10,7 @@ I read the spec, the code and the claims, and called the package from a separate
 - `stet test --for 4m`, which found nothing, and the two guards, which no input can make fail
 
 ### Bugs
+All four have been fixed.
 1. **Taking back a "(" leaves a × that nobody pressed, and equals then squares.** `12 ( ⌫ =` should
    be 12, since backspace takes back a parenthesis. It gave 144. `12 + 5 ( ⌫ =` should be 17, and
    gave 37 by precedence and 289 in immediate order.
