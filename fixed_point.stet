@@ -141,7 +141,11 @@ fn ratio(top: Wide, bottom: Wide, rounding: Round) -> Int fails ArithmeticError 
   spec divisor = if bottom < 0 { -bottom } else { bottom }
   spec below = numerator.floor_div(divisor)
   prove quotient == below or quotient == below + 1
+
+  // Each rounding picks the same one of those two as the spec does.
   prove quotient == rounded(numerator, divisor, rounding) by { cases rounding }
+
+  // Moving the sign didn't change the answer.
   prove quotient == units
 
   Int.of(quotient) else fail :overflow
