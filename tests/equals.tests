@@ -3,6 +3,7 @@ import ./helpers { after, shown }
 
 test "equals again repeats the last operation" {
   order = each(Order.all)
+  expect shown("2 + 3 = =", order) == "8.00"
   expect shown("2 + 3 = = =", order) == "11.00"
   expect shown("10 - 3 = =", order) == "4.00"
   expect shown("2 × 3 = =", order) == "18.00"
@@ -27,19 +28,24 @@ test "a new calculation doesn't inherit the repeat" {
 }
 
 test "equals straight after times squares the displayed number" {
-  expect shown("5 × =") == "25.00"
-  expect shown("5 × = =") == "125.00"
+  order = each(Order.all)
+  expect shown("5 × =", order) == "25.00"
+  expect shown("5 × = =", order) == "125.00"
 }
 
 test "equals straight after any other operator leaves it out" {
   expect shown("12 + 5 {each("+", "-", "÷")} =", each(Order.all)) == "17.00"
 }
 
-test "after a last operator, equals only repeats what was carried out from that key on" {
+test "after an equals that left out an operator, there's nothing to repeat" {
   order = each(Order.all)
-  expect shown("2 + 3 + = =", order) == "8.00"
-  expect shown("(2 + 3) + = =", order) == "5.00"
+  expect shown(each("12 + 5 + = =", "12 + 5 ÷ = =", "(12 + 5) + = ="), order) == "17.00"
   expect shown("200 × 10 % + = =", order) == "20.00"
+  expect shown("12 + 5 + = 10 =", order) == "10.00"
+}
+
+test "an operator that a parenthesis left out doesn't stop a later repeat" {
+  expect shown("(2 + 3 +) = =", each(Order.all)) == "8.00"
 }
 
 test "an equals with nothing to do leaves no mark" {
