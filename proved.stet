@@ -159,6 +159,23 @@ pub fn total_and_displayed<A: Arithmetic>(
   (total_of(calculator), displayed_by(calculator))
 }
 
+// After an equals that left out an operator, another changes nothing, even on a new number.
+pub fn around_second_equals<A: Arithmetic>(
+  calculator: Calculator<A>,
+  new_number: A.Number?,
+) -> (Outcome<A.Number>, Outcome<A.Number>) {
+  claim if calculator.tape.state().phase is :operator(:add | :subtract | :divide) {
+    identical(result.0, result.1)
+  }
+
+  var finished = copy calculator
+  finished.press(:equals)
+  if new_number is some(number) { finished.enter(number) }
+  before = displayed_by(finished)
+  finished.press(:equals)
+  (before, displayed_by(finished))
+}
+
 // An operator that has no operand yet is left out of the total.
 pub fn totals_around_operator<A: Arithmetic>(
   calculator: Calculator<A>,

@@ -176,6 +176,26 @@ fn is_cleared(calculator: Pocket) -> Bool {
   last is some(:number(_)) and calculator.clear_meaning() is :everything
 }
 
+fn expect_nothing_to_repeat(finished: Pocket, new_number: Small) {
+  if finished.error() is not none { return }
+  expect face(pressed(finished, [:equals])) == face(finished)
+
+  var continued = copy finished
+  continued.enter(new_number)
+  expect pressed(continued, [:equals, :equals]).value() == new_number
+}
+
+test "an equals that leaves out a last operator leaves nothing to repeat" (
+  session: Session,
+  new_number: Small,
+) {
+  for moment in session.moments() {
+    for operator in [Operator.add, Operator.subtract, Operator.divide] {
+      expect_nothing_to_repeat(pressed(moment, [:operator(operator), :equals]), new_number)
+    }
+  }
+}
+
 test "the clear key does what its label says" (session: Session) {
   for calculator in session.moments() {
     meant: Key = if calculator.clear_meaning() is :entry { :clear_entry } else { :all_clear }
