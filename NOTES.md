@@ -1,10 +1,6 @@
 # Notes
 
 ## Open questions
-- Should a second equals repeat anything after a last operator that was left out? Today
-  `2 + 3 + = =` is 8, but `(2 + 3) + = =` is 5, and `200 × 10 % + = =` is 20. That's because an
-  operator ends the repeat, and then may carry out an operation of its own. A user might expect all
-  three to repeat, or none.
 - Should the total and equals leave out a × or ÷ whose operand was cleared? Today the zero counts,
   so the total of `12 × 99 C` is 0, and so is `(12 + 5) 9 C =`.
 - Should a rate that comes first keep its digits? With two places, `7.5 % × 200 =` is 16, but

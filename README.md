@@ -52,7 +52,8 @@ A key doesn't recompute the tape, so it stays fast on a long one. `lines`, `corr
 | `2 + 3 = =` | 8 | Equals repeats the last operation that was carried out, |
 | `2 × 3 = 10 =` | 30 | even on a new number. |
 | `5 × =` | 25 | Times and then equals squares. |
-| `12 + 5 + =` | 17 | Any other last operator is left out. |
+| `12 + 5 + =` | 17 | Any other last operator is left out, |
+| `12 + 5 + = =` | 17 | and then there's nothing to repeat, even on a new number. |
 | `2 + × 4 =` | 8 | A second operator replaces the first. |
 | `200 + 10 % =` | 220 | After + or −, a percentage is of what came before. |
 | `200 × 7.5 %` | 15 | After × or ÷, it finishes the product, so the rate isn't rounded first. |

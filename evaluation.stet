@@ -165,6 +165,7 @@ fn Rules.carry_out(self, edit state: State<A.Number>, entry: Entry<A.Number>) {
       @finish_all(edit state)
       if state.repeat() is some(operation) { state.current = @apply(state.current, operation) }
       state.is_after_equals = true
+      if state.phase is :operator(:add | :subtract | :divide) { state.forget_repeat() }
     }
     :all_clear => state = State { ..@start(), memory: state.memory }
     :memory_add => @accumulate(edit state, :add)

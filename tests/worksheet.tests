@@ -88,7 +88,7 @@ fn Worksheet.write_answer(edit self) fails ArithmeticError {
   var answer = @total()
   if @repeat is some(operation) {
     answer = @apply(answer, operation)
-  } else {
+  } else if @written.last() is not some(:operator(_)) {
     @repeat = @last_operation(@closed())
   }
 
