@@ -15,7 +15,7 @@ test "clearing an entry shows zero, and highlights the operator before it again"
   expect shown("2 × 99 C ± 4 =") == "-8.00"
 }
 
-test "a cleared entry that isn't replaced counts as the zero that's shown" {
+test "a cleared entry that isn't replaced adds nothing" {
   expect shown("12 + 5 + 99 C =") == "17.00"
   expect shown("2 + 3 = 99 C + 1 =") == "1.00"
 }

@@ -1,0 +1,108 @@
+// An operator that has no operand yet, because that was cleared or never given.
+
+import calckeys { Operator, Order }
+import ./helpers { after, largest, paper, shown }
+
+test "a cleared slip doesn't wipe out the bill" {
+  var calculator = after("12 × 99 C", each(Order.all))
+  expect calculator.display() == "0.00" and calculator.pending_operator() == :multiply
+  expect calculator.total() == 12
+  for _ in 0..2 {
+    calculator.press(:equals)
+    expect calculator.display() == "12.00"
+  }
+
+  expect paper(calculator) == "12.00 | = 12.00"
+  calculator.correct(0, :number(20))
+  expect calculator.display() == "20.00"
+}
+
+test "an implied × is left out too, unless it gets a number" {
+  order = each(Order.all)
+  expect shown("(12 + 5) 9 C =", order) == "17.00"
+  expect shown("(12 + 5) 9 C 3 =", order) == "51.00"
+}
+
+test "a closing parenthesis leaves out an operator and its cleared entry" {
+  order = each(Order.all)
+  expect shown("(12 × 99 C) + 1 =", order) == "13.00"
+  expect paper(after("(12 ÷ 99 C)", order)) == "( | 12.00 | ) 12.00"
+  expect shown("12 × 99 C ) 3 =", order) == "36.00"
+}
+
+test "M+ and M- leave it out, and an MC makes no difference" {
+  order = each(Order.all)
+  calculator = after("4.50 × 3 M+ 12 ÷ 99 C M+", order)
+  expect calculator.display() == "12.00" and calculator.error() is none
+  expect calculator.memory() == 25.5
+  expect after("4.50 × 3 M+ 12 ÷ 99 C MC M+", order).memory() == 12
+  expect after("4.50 × 3 M+ 12 ( M-", order).memory() == 1.5
+}
+
+test "parentheses that are still open aren't an operand" {
+  keys = each("12 (", "12 × ( (", "12 ÷ ( 7 C", "12 ÷ MC ( MC ( 7 MC C MC", "(2 + (10 × (")
+  var calculator = after(keys, each(Order.all))
+  expect calculator.total() == 12
+  calculator.press(:equals)
+  expect calculator.display() == "12.00" and calculator.open_parentheses() == 0
+}
+
+test "the equals that leaves it out repeats nothing, and nor does the next" {
+  order = each(Order.all)
+  expect shown(each("2 + 3 × 99 C = =", "2 + 3 = × 99 C = =", "2 + 3 ( = ="), order) == "5.00"
+  expect shown("2 + 3 × 99 C = 10 =", order) == "10.00"
+}
+
+test "any other zero still counts" {
+  keys = each(
+    "12 × 0 =",
+    "12 × 9 ⌫ =",
+    "12 × 99 C % =",
+    "12 ( ) =",
+    "12 × ( 7 C ) =",
+    "99 C =",
+    "12 × MR =",
+    "12 × 99 C ± =",
+    "12 × ( 7 C ) ⌫ =",
+    "12 × ( 7 C + =",
+  )
+  expect shown(keys, each(Order.all)) == "0.00"
+}
+
+test "a zero that's entered in place of a cleared entry counts" {
+  var calculator = after("12 × 99 C", each(Order.all))
+  calculator.enter(0)
+  expect calculator.total() == 0
+}
+
+test "a cleared entry that's corrected counts" {
+  var calculator = after("12 × 99 C", each(Order.all))
+  calculator.correct(2, :number(3))
+  expect calculator.total() == 36
+  calculator.press(:equals)
+  expect calculator.display() == "36.00"
+}
+
+test "correcting anything else doesn't make a cleared entry count" {
+  var calculator = after("12 + 99 C", each(Order.all))
+  calculator.correct(0, :number(20))
+  calculator.correct(1, :operator(each(Operator.all)))
+  expect calculator.total() == 20
+  calculator.press(:equals)
+  expect calculator.display() == "20.00"
+}
+
+test "taking back the key that left it out doesn't bring it back" {
+  order = each(Order.all)
+  expect shown(each("(12 × 99 C ) ⌫ =", "((12) 9 C ) ⌫ ="), order) == "12.00"
+  expect shown("{largest} M+ 12 {each("× 99 C", "(")} M+ ⌫ =", order) == "12.00"
+}
+
+test "an error in what's left still shows, and leaves memory alone" {
+  calculator = after("5 M+ {largest} + 1 × 9 C {each("=", "M+")}", :precedence)
+  expect calculator.error() == :overflow and calculator.memory() == 5
+}
+
+test "a × that's pressed where an implied one was left out isn't taken for it" {
+  expect after("{largest} M+ 2 ( M+ ⌫ × ( ⌫").pending_operator() == :multiply
+}
