@@ -159,12 +159,86 @@ pub fn total_and_displayed<A: Arithmetic>(
   (total_of(calculator), displayed_by(calculator))
 }
 
+// Whether there's an operator at this index, and nothing after it but open parentheses, MCs and a
+// cleared entry. This checks the calculator's own search, so it mustn't call that.
+spec fn has_no_operand<A: Arithmetic>(calculator: Calculator<A>, at: Int) -> Bool {
+  entries = calculator.entries()
+  entries.get(at) is some(:operator(_)) and every later in at + 1..entries.size {
+    entries[later] is :open | :memory_clear
+      or (calculator.is_cleared() and calculator.tape.last_in_calculation() == later)
+  }
+}
+
+fn total_after<A: Arithmetic>(calculator: Calculator<A>, count: Size) -> Outcome<A.Number> {
+  require count <= calculator.entries().size
+
+  recorded = calculator.tape
+  (:number(recorded.rules.total(recorded.state_after(count)))) catch error { :error(error) }
+}
+
+// The total is what the tape came to before an operator that has no operand yet. If there's no such
+// operator, it's what the whole tape comes to.
+pub fn total_as_it_stands<A: Arithmetic>(calculator: Calculator<A>, at: Size) -> Outcome<A.Number> {
+  spec size = calculator.entries().size
+
+  claim if has_no_operand(calculator, at) { identical(result, total_after(calculator, at)) }
+  claim if every index in 0..size { not has_no_operand(calculator, index) } {
+    identical(result, total_after(calculator, size))
+  }
+
+  total_of(calculator)
+}
+
+// M+ and M− show the total, and change memory by just that. Or else they show an error.
+pub fn after_memory_key<A: Arithmetic>(calculator: Calculator<A>, adds: Bool) -> Calculator<A> {
+  spec arithmetic = calculator.tape.rules.arithmetic
+  spec held = calculator.memory() else arithmetic.zero()
+
+  claim if calculator.total() returns total {
+    if adds and arithmetic.add(held, total) returns sum {
+      identical(result.memory(), some(sum)) and identical(result.value(), total)
+    } else if not adds and arithmetic.subtract(held, total) returns rest {
+      identical(result.memory(), some(rest)) and identical(result.value(), total)
+    } else {
+      result.error() is not none
+    }
+  } else {
+    result.error() is not none
+  }
+
+  var stored = copy calculator
+  stored.press(if adds { :memory_add } else { :memory_subtract })
+  stored
+}
+
+// Neither an operator nor a number that's then cleared changes the total.
+pub fn totals_around_slip<A: Arithmetic>(
+  calculator: Calculator<A>,
+  operator: Operator,
+  slip: A.Number,
+) -> (Outcome<A.Number>, Outcome<A.Number>) {
+  claim if calculator.tape.state().phase is :entry | :closed | :result
+      and not calculator.is_cleared() {
+    identical(result.0, result.1)
+  }
+
+  var slipped = copy calculator
+  slipped.press(:operator(operator))
+  slipped.enter(slip)
+  slipped.press(:clear_entry)
+  (total_of(calculator), total_of(slipped))
+}
+
 // After an equals that left out an operator, another changes nothing, even on a new number.
 pub fn around_second_equals<A: Arithmetic>(
   calculator: Calculator<A>,
+  at: Size,
   new_number: A.Number?,
 ) -> (Outcome<A.Number>, Outcome<A.Number>) {
-  claim if calculator.tape.state().phase is :operator(:add | :subtract | :divide) {
+  spec phase = calculator.tape.state().phase
+
+  claim if phase is :operator(:add | :subtract | :divide) { identical(result.0, result.1) }
+  claim if phase is not :operator(_) and has_no_operand(calculator, at) {
     identical(result.0, result.1)
   }
 

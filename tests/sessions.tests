@@ -196,6 +196,69 @@ test "an equals that leaves out a last operator leaves nothing to repeat" (
   }
 }
 
+type Slip = open | cleared(Digit) | memory_clear
+
+fn Slip.keys(self) -> List<Key> {
+  match self {
+    :open => [:open]
+    :cleared(digit) => [:digit(digit), :clear]
+    :memory_clear => [:memory_clear]
+  }
+}
+
+fn total_text(calculator: Pocket) -> Text {
+  "{calculator.total()}" catch error { "{error}" }
+}
+
+fn amounts(calculator: Pocket) -> List<Text> {
+  calculator.lines().map(line => line.amount).filter(amount => amount != "")
+}
+
+test "an operator that's followed only by slips is left out, whatever is corrected later" (
+  session: Session,
+  operator: Operator?,
+  digit: Digit,
+  slips: List<Slip>,
+  pick: u8,
+  number: Small,
+  other: Operator,
+) {
+  for moment in session.moments() {
+    var before = copy moment
+    last = before.entries().last_where(entry => entry is not :memory_clear)
+    if last is not some(:close | :equals | :memory_add) { before.enter(number) }
+
+    // With no operator, a × is implied.
+    lead: List<Key> = match (operator, last) {
+      (some(chosen), _) => [:operator(chosen), :digit(digit), :clear]
+      (none, some(:close)) => [:digit(digit), :clear]
+      (none, some(:equals | :memory_add)) => continue
+      (none, _) => [:open]
+    }
+
+    if pressed(before, lead[..1]).error() is not none { continue }
+    slipped = pressed(before, lead + slips.flat_map(slip => slip.keys()))
+    if slips.has(:memory_clear) { before.press(:memory_clear) }
+    expect total_text(slipped) == total_text(before)
+
+    answered = pressed(slipped, [:equals])
+    expect answered.display() == total_text(before)
+    expect amounts(answered) == amounts(before) + [total_text(before)]
+    expect_nothing_to_repeat(answered, number)
+
+    for key in [Key.memory_add, Key.memory_subtract] {
+      expect pressed(slipped, [key]).memory() == pressed(before, [key]).memory()
+      expect amounts(pressed(slipped, [key])) == amounts(pressed(before, [key]))
+    }
+
+    var corrected = copy answered
+    (index, entry) = correction(corrected, pick, number, other)
+    corrected.correct(index, entry) catch _ { continue }
+    before.correct(index, entry) catch _ {}  // It has no such entry if that was left out.
+    expect corrected.display() == total_text(before)
+  }
+}
+
 test "the clear key does what its label says" (session: Session) {
   for calculator in session.moments() {
     meant: Key = if calculator.clear_meaning() is :entry { :clear_entry } else { :all_clear }
