@@ -1,8 +1,6 @@
 # Notes
 
 ## Open questions
-- Should the total and equals leave out a × or ÷ whose operand was cleared? Today the zero counts,
-  so the total of `12 × 99 C` is 0, and so is `(12 + 5) 9 C =`.
 - Should a rate that comes first keep its digits? With two places, `7.5 % × 200 =` is 16, but
   `200 × 7.5 %` is 15.
 - Should typing carry on after backspace takes back a parenthesis or an error? Today `12 ( ⌫ 3`
@@ -21,6 +19,7 @@ REVIEWS.md says more about each.
 6. The answer is the one that I'd get on paper, in the order of evaluation that the app chose.
 7. Each amount on the tape that's shown is the amount that its line stands for.
 8. I can work out what's in memory from the lines of the current tape alone.
+9. The total, and what M+ or M− puts into memory, never count an operator that has no operand yet.
 
 ## Other rules that a user would notice
 - A correction reaches memory, and one that would cause a new error is refused. An entry that
@@ -31,13 +30,17 @@ REVIEWS.md says more about each.
 - A number that's being typed always shows "." and "-", with no grouping, whatever `format` does.
 - ± begins a negative number after an operator, a "(" or a clear. Elsewhere it negates what's shown.
 - A digit after an MR or a percentage replaces it. After an answer, it begins a new calculation.
-- A cleared entry counts as the zero that's shown, so `12 × 99 C =` is 0. But the × is highlighted
-  again, and another operator replaces it.
+- After `12 × 99 C`, the display shows zero, the × is highlighted again, and another operator
+  replaces it. A "(" replaces the cleared entry.
+- An operator that's left out with a cleared entry or a "(" comes off the tape too, and backspace
+  doesn't bring it back. So `(12 × 99 C ) ⌫` leaves `(12`. One with nothing after it stays there.
+- A cleared entry counts as zero once ± is pressed on it, or a ")" after it is taken back.
 - Backspace also takes back a parenthesis, or a ± or % that follows a ")". The × that a "(" implied
   goes with it, unless it's been corrected. Typing doesn't carry on, so a digit then replaces the
   number before it. Backspace leaves an answer or any other operator alone.
-- An empty parenthesis counts as zero, and a ")" that closes nothing is ignored.
-- ")", M+, M− and the total leave out a last operator, even a ×.
+- A ")" that closes nothing is ignored.
+- ")", M+, M− and the total leave out a last operator, even a ×. After a ")" that did so, equals
+  still repeats, so `(2 + 3 +) = =` and `(2 + 3 × 9 C) = =` are 8.
 - Percent straight after an operator takes the displayed number as its rate.
 - By precedence, `2 + 3 × 4 = =` repeats `+ 12`. `200 + 10 % = =` repeats `+ 20`, and
   `200 × 10 % = =` repeats `× 10%`. An operator, a "(", M+, M− or all-clear ends the repeat.

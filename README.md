@@ -38,9 +38,9 @@ demo/main.stet is a whole program, which prints each key's effect and the tape. 
 | `pending_operator()` | The operator to highlight, if any. |
 | `clear_meaning()` | Whether `:clear` now clears the `:entry` (C) or `:everything` (AC). |
 | `memory()`, `open_parentheses()` | For the display's indicators. |
-| `total()` | The amount for a Done button. It finishes `12 + 5` without an equals, and never repeats an operation. |
+| `total()` | The amount for a Done button. It finishes `12 + 5` without an equals, never repeats an operation, and leaves out an operator that has no operand yet. |
 | `lines()` | The tape to show. Each line has a label, an amount and the indexes that can be corrected. |
-| `entries()` | The tape as data, which `recompute(arithmetic, order, entries)` works out from scratch. |
+| `entries()` | The tape as data, which `recompute(arithmetic, order, entries)` works out from scratch. An equals that took an operator off the tape is the entry `:total`. |
 | `correct(index, entry)` | Replaces a number or an operator, and recomputes what follows, including memory. It fails if that would cause a new error. |
 | `start_new_tape()` | Drops the tape and the calculation, and keeps memory. The tape grows until you call this. |
 
@@ -59,10 +59,19 @@ A key doesn't recompute the tape, so it stays fast on a long one. `lines`, `corr
 | `200 × 7.5 %` | 15 | After × or ÷, it finishes the product, so the rate isn't rounded first. |
 | `50 %` | 0.5 | Alone, it divides by 100, and rounds as your type does. |
 | `2 + 99 C 3 =` | 5 | Clear takes out the entry. A second clear ends the calculation. |
+| `12 × 99 C =` | 12 | An operator that's followed only by a cleared entry is left out, and nothing is squared or repeated. |
+| `12 × ( ( 7 C =` | 12 | So is one that's followed only by open parentheses, with or without a cleared entry. |
+| `(12 + 5) 9 C M+` | 17 | M+, M− and `total()` leave it out too, even if it's an implied ×. |
+| `(12 × 99 C)` | 12 | A ")" leaves out an operator and its cleared entry inside that parenthesis. |
+| `12 × 9 ⌫ =` | 0 | A zero counts if it was typed, entered, recalled or left by backspace. |
+| `12 × 99 C % =` | 0 | So does a cleared entry that % is pressed on, or that has no operator before it. |
+| `12 × ( 7 C ) =` | 0 | A parenthesis that's closed with nothing in it, or only a cleared entry, is zero. |
 | `2 ( 3 + 4 =` | 14 | A number beside a parenthesis multiplies, and equals closes what's open. |
 | `3 × 2 M+ 4 M+ MR` | 10 | M+ and M− finish the calculation first. |
 | `12 ( ⌫ =` | 12 | Backspace takes back a parenthesis, and the × that it implied. |
 | `8 + 1 ÷ 0 = ⌫ 4 =` | 8.25 | Backspace takes back a key that caused an error. |
+
+A cleared entry can be typed over or corrected, and then counts, until a key leaves it out. That key takes it off the tape, with its operator and any open parentheses between them, so no correction brings it back. An MC makes no difference.
 
 A new tape's display is zero. Unless memory is empty, its first line is labeled M and shows what memory held when the tape was begun, so `3 × 2.5 M+` carries over as `M 7.50`. Later keys and corrections leave that line alone, and it can't be corrected.
 
@@ -117,11 +126,12 @@ These hold after any keys and corrections, in either order of evaluation. They'r
 | The display | Recomputing `entries()` gives the displayed number, or the displayed error. A half-typed number parses to that number, once a trailing point is dropped. | That it's the right answer, the table of keys above, and how digits are spelled as they're typed. |
 | Operators | Two in a row leave the calculator exactly as the second alone does, even if the first caused an error. | Which operations each one carries out. |
 | The highlight | Pressing an operator highlights it. The highlighted one is always the operator that the tape ends in, apart from an MC or a cleared entry, and there's none during an error. | How long an entry goes on counting as cleared. |
-| Memory | A key that causes an error, or is pressed during one, leaves memory as it was. So do `enter`, `start_new_tape`, and every key but M+, M− and MC. | What those three keys put on the tape. |
-| Clearing | Clearing an entry shows zero, and keeps the tape up to its last operator, parenthesis, equals, M+ or M−. A number that's then put in by `enter` acts just as if it had replaced the cleared one. While a number is being typed, the clear key means C. | Typing in place of a cleared entry, and what the clear key means at other times. If the zero isn't replaced, it counts, so `12 × 99 C =` is 0. |
+| Memory | A key that causes an error, or is pressed during one, leaves memory as it was. So do `enter`, `start_new_tape`, and every key but M+, M− and MC. M+ and M− show `total()` and change memory by just that, unless it or the new memory is an error. | What those three keys put on the tape. |
+| Clearing | Clearing an entry shows zero, and keeps the tape up to its last operator, parenthesis, equals, M+ or M−. A number that's then put in by `enter` acts just as if it had replaced the cleared one. While a number is being typed, the clear key means C. | Typing in place of a cleared entry, and what the clear key means at other times. |
 | Backspace | Straight after a "(", it leaves the tape as it was, unless the "(" replaced a cleared entry or was pressed during an error. | Everything else that it takes back. |
 | Corrections | A correction replaces only the chosen entry, and causes no new error. It's only refused if it would cause one, if there's no such entry, or if it's of the wrong kind. A refusal gives a true reason, and changes nothing. | Whether typing carries on after one. |
 | `total()` | Once a calculation is begun, it's the number or the error that equals would show, unless equals would square or repeat. Where equals would repeat, it's the displayed number. An operator that's pressed after a ")", an answer or a number that wasn't cleared doesn't change it. | That it's zero before anything is entered. |
+| An operator with no operand | If only open parentheses, MCs and a cleared entry follow an operator, the total is what the tape came to before it. Otherwise it's what the whole tape comes to. After a ")", an answer or a number that wasn't cleared, pressing an operator, putting in a number by `enter` and clearing that leaves the total as it was. After an equals that left out an operator, another changes nothing on the display, even on a number that's put in by `enter`. | Which other keys make an entry count as cleared or stop it, what a ")" leaves out, and that what's left out stays off the tape. |
 | `lines()` | Every entry has its line, in order, with the right indexes and error. A number or an M line shows its own amount, and any other amount is what the calculation had come to there. Memory is just what the amounts on the M, M+, M− and MC lines make it, and an MR line shows it. | The labels that tell a reader which line is which, and the operand in a repeated equals' label. |
 | A new tape | It shows zero, and holds nothing but what memory carried over. | |
 | `FixedPoint` | Sums and differences are exact. Each product, quotient and percentage is rounded once, in the way that you chose, whatever its sign. Each fails just when the divisor is zero or the answer doesn't fit. `format` hides no digit. These are proved here for 0, 2, 3 and 18 places, and your app's release proves them for its own type. | `parse`, `zero` and `hundred`, and that the percent key asks for the right percentage. |
@@ -129,6 +139,6 @@ These hold after any keys and corrections, in either order of evaluation. They'r
 Every index and sum in the package is proved safe. Its one `panic`, which is checked at run time, would take 2^63 open parentheses.
 
 ## How the rest is tested
-- tests/side_by_side.tests gives the calculator and a slow, plain one the same keys, and compares their entries, display, highlight, clear key, memory and total after each. It tries every run of three keys from a dozen starting points, with two of the ten digits, and long generated sessions that also have corrections and new tapes. The plain one (keypad.tests and worksheet.tests) shares none of the calculator's logic.
+- tests/side_by_side.tests gives the calculator and a slow, plain one the same keys, and compares their entries, display, highlight, clear key, memory and total after each. It tries every run of three keys from fifteen starting points, with two of the ten digits, and long generated sessions that also have corrections and new tapes. The plain one (keypad.tests and worksheet.tests) shares none of the calculator's logic.
 - tests/model.tests compares generated expressions with a separate evaluator, and tests/sessions.tests tries each rule in NOTES.md on generated sessions, such as working memory out from the lines' labels and amounts.
 - The scripts in test/ run this page's examples, and check that an app which adds this package can be released. `stet test --scripts` runs them. slow/release_with_any_places.sh tries a release for every number of places, and is run by hand.

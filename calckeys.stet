@@ -94,13 +94,13 @@ pub fn Calculator.press(edit self, key: Key) {
     :percent => if @tape.state().phase is not (:blank | :opened) { @record(:percent) }
     :operator(operator) => @choose_operator(operator)
     :open => @open()
-    :close => if @open_parentheses() > 0 { @record(:close) }
+    :close => @close()
     :equals => @equals()
     :clear => if @clear_meaning() is :entry { @clear_entry() } else { @all_clear() }
     :clear_entry => @clear_entry()
     :all_clear => @all_clear()
-    :memory_add => @record(:memory_add)
-    :memory_subtract => @record(:memory_subtract)
+    :memory_add => @accumulate(:memory_add)
+    :memory_subtract => @accumulate(:memory_subtract)
     :memory_recall => @begin_entry(:memory_recall)
     :memory_clear => @clear_memory()
   }
@@ -181,7 +181,9 @@ pub fn Calculator.value(self) -> A.Number fails ArithmeticError { @tape.state().
 
 // The amount for a Done button to take: what the calculation comes to as it stands. Unlike equals,
 // this never repeats an operation, and it leaves out an operator that has no operand yet.
-pub fn Calculator.total(self) -> A.Number fails ArithmeticError { @tape.rules.total(@tape.state()) }
+pub fn Calculator.total(self) -> A.Number fails ArithmeticError {
+  @tape.rules.total(@tape.state_after(@abandoned_operator() else @entries().size))
+}
 
 pub fn Calculator.error(self) -> ArithmeticError? { @tape.state().error }
 
@@ -311,10 +313,61 @@ fn Calculator.open(edit self) {
   if implies_times and @error() is none { @implied_times.add(@entries().size - 2) }
 }
 
+// An operator outside this parenthesis stays, since even an empty one is its operand once closed.
+fn Calculator.close(edit self) {
+  claim identical(@memory(), (old self).memory())
+
+  if @open_parentheses() == 0 { return }
+  if @pending_operator() is not none { @drop_abandoned_operator() }
+  @record(:close)
+}
+
 // An equals with nothing to work out is kept off the tape.
 fn Calculator.equals(edit self) {
+  claim identical(@memory(), (old self).memory())
+
   if @tape.state().phase is :blank | :result and @tape.state().repeat() is none { return }
-  @record(:equals)
+  entry: Entry<A.Number> = if @abandoned_operator() is none { :equals } else { :total }
+  @drop_abandoned_operator()
+  @record(entry)
+}
+
+fn Calculator.accumulate(edit self, take entry: Entry<A.Number>) {
+  proved require entry is :memory_add | :memory_subtract
+  claim if @error() is not none or (old self).error() is not none {
+    identical(@memory(), (old self).memory())
+  }
+
+  @drop_abandoned_operator()
+  @record(entry)
+}
+
+// The index of an operator whose operand was begun but never given: it's followed only by open
+// parentheses, a cleared entry or both. One with nothing after it is left out by `Rules`.
+internal fn Calculator.abandoned_operator(self) -> Size? {
+  claim if result is some(at) { at + 1 < @tape.entries.size }
+  claim if result is some(at) { @tape.is_unused_operator(at) }
+  claim if result is not none {
+    @error() is none
+      and (@tape.state().phase is :opened or (@input is :cleared and @tape.state().phase is :entry))
+  }
+
+  proof tape.last_entry_decides_calculation(@tape)
+  last = try @tape.last_in_calculation()
+  if @input is not :cleared and @entries()[last] is not :open { return none }
+  at = try @tape.operator_before(last)
+  proof tape.unused_operator_is_quiet(@tape, at, @entries().size)
+  at
+}
+
+// The operator goes too, so that no correction or backspace can leave a × for equals to square.
+fn Calculator.drop_abandoned_operator(edit self) {
+  claim identical(@memory(), (old self).memory())
+
+  at = @abandoned_operator() else return
+  @input = :idle
+  @implied_times.swap_remove(at)
+  @tape.undo_operator(at)
 }
 
 fn Calculator.clear_entry(edit self) {

@@ -22,6 +22,9 @@ pub type Entry<N: Owned + Copy> =
   | open
   | close
   | equals
+  // An equals that took an operator with no operand off the tape. It repeats nothing, and leaves
+  // nothing to repeat.
+  | total
   | all_clear
   | memory_add
   | memory_subtract
@@ -126,7 +129,7 @@ fn phase_after<N: Owned + Copy>(entry: Entry<N>, before: Phase) -> Phase {
     :operator(operator) => :operator(operator)
     :open => :opened
     :close => :closed
-    :equals | :memory_add | :memory_subtract => :result
+    :equals | :total | :memory_add | :memory_subtract => :result
     :all_clear | :memory_carried(_) => :blank
     :memory_clear => before
   }
@@ -166,6 +169,10 @@ fn Rules.carry_out(self, edit state: State<A.Number>, entry: Entry<A.Number>) {
       if state.repeat() is some(operation) { state.current = @apply(state.current, operation) }
       state.is_after_equals = true
       if state.phase is :operator(:add | :subtract | :divide) { state.forget_repeat() }
+    }
+    :total => {
+      @finish_all(edit state)
+      state.forget_repeat()
     }
     :all_clear => state = State { ..@start(), memory: state.memory }
     :memory_add => @accumulate(edit state, :add)
@@ -280,7 +287,12 @@ pub spec fn can_follow<N: Owned + Copy>(
   if before.error is not none and entry is not :all_clear { return identical(after, before) }
   keeps_memory = identical(after.memory, before.memory)
   after.phase == phase_after(entry, before.phase) and match entry {
-    :number(number) => keeps_memory and after.error is none and identical(after.current, number)
+    :number(number) => keeps_memory
+      and after.error is none
+      and identical(after.current, number)
+      and after.is_after_equals == before.is_after_equals
+    :operator(_) => keeps_memory and (after.error is not none or not after.is_after_equals)
+    :open => keeps_memory and after.error is none and not after.is_after_equals
     :memory_clear => after.memory is none and after.is_same_calculation(before)
     :memory_add | :memory_subtract | :memory_carried(_) => keeps_memory or after.error is none
     else => keeps_memory
@@ -291,6 +303,8 @@ pub spec fn can_follow<N: Owned + Copy>(
 pub spec fn State.is_unfinished(self) -> Bool {
   @error is not none or @phase is not (:blank | :result)
 }
+
+pub spec fn State.follows_equals(self) -> Bool { @is_after_equals }
 
 // Whether two states agree in everything but memory.
 pub spec fn State.is_same_calculation(self, other: State<N>) -> Bool {

@@ -69,6 +69,7 @@ fn label_for<A: Arithmetic>(
       unit = if repeat.is_percent { "%" } else { "" }
       "{repeat.operator.symbol} {arithmetic.format(repeat.operand)}{unit} ="
     }
+    :total => "="
     :all_clear => "AC"
     :memory_add => "M+"
     :memory_subtract => "M−"
@@ -87,8 +88,8 @@ fn amount_for<A: Arithmetic>(
   match entry {
     // A carried amount goes straight into memory, and never onto the display.
     :number(number) | :memory_carried(number) => arithmetic.format(number)
-    :negate | :percent | :close | :equals | :memory_add | :memory_subtract | :memory_recall =>
-      arithmetic.format(after.current)
+    :negate | :percent | :close | :equals | :total | :memory_add | :memory_subtract
+      | :memory_recall => arithmetic.format(after.current)
     :operator(_) | :open | :all_clear | :memory_clear => ""
   }
 }

@@ -133,6 +133,47 @@ pub fn with_open_taken_back<A: Arithmetic>(calculator: Calculator<A>) -> Calcula
   slipped
 }
 
+// Whether there's an operator at this index, and nothing after it but open parentheses, MCs and a
+// cleared entry. This checks the calculator's own search, so it mustn't call that.
+spec fn has_no_operand<A: Arithmetic>(calculator: Calculator<A>, at: Int) -> Bool {
+  entries = calculator.entries()
+  entries.get(at) is some(:operator(_)) and every later in at + 1..entries.size {
+    entries[later] is :open | :memory_clear
+      or (calculator.is_cleared() and calculator.tape.last_in_calculation() == later)
+  }
+}
+
+spec fn lacks_operand<A: Arithmetic>(calculator: Calculator<A>) -> Bool {
+  any at in 0..calculator.entries().size { has_no_operand(calculator, at) }
+}
+
+// The calculator finds such an operator, unless only MCs follow it.
+proof fn operator_is_found<A: Arithmetic>(calculator: Calculator<A>, at: Size) {
+  claim if has_no_operand(calculator, at) and calculator.tape.last_in_calculation() != at {
+    calculator.abandoned_operator() == at
+  }
+
+  claim if has_no_operand(calculator, at) and calculator.tape.last_in_calculation() == at {
+    calculator.abandoned_operator() is none
+      and calculator.tape.state().is_same_calculation(calculator.tape.state_after(at + 1))
+      and calculator.tape.state().phase is :operator(_)
+  }
+
+  tape.last_entry_decides_calculation(calculator.tape)
+}
+
+proof fn found_operator_has_no_operand<A: Arithmetic>(calculator: Calculator<A>) {
+  claim if calculator.abandoned_operator() is some(at) {
+    has_no_operand(calculator, at)
+      and calculator.error() is none
+      and calculator.tape.state().repeat() is none
+  }
+
+  if calculator.abandoned_operator() is some(at) {
+    tape.unused_operator_is_quiet(calculator.tape, at, calculator.entries().size)
+  }
+}
+
 // The total is the number or the error that equals would show, unless equals would square a number
 // or repeat an operation.
 pub fn total_and_answer<A: Arithmetic>(
@@ -145,6 +186,7 @@ pub fn total_and_answer<A: Arithmetic>(
   }
 
   proof evaluation.equals_shows_total(calculator.tape.rules, state)
+  proof found_operator_has_no_operand(calculator)
   var finished = copy calculator
   finished.press(:equals)
   (total_of(calculator), displayed_by(finished))
@@ -156,17 +198,8 @@ pub fn total_and_displayed<A: Arithmetic>(
 ) -> (Outcome<A.Number>, Outcome<A.Number>) {
   claim if calculator.tape.state().repeat() is not none { identical(result.0, result.1) }
 
+  proof found_operator_has_no_operand(calculator)
   (total_of(calculator), displayed_by(calculator))
-}
-
-// Whether there's an operator at this index, and nothing after it but open parentheses, MCs and a
-// cleared entry. This checks the calculator's own search, so it mustn't call that.
-spec fn has_no_operand<A: Arithmetic>(calculator: Calculator<A>, at: Int) -> Bool {
-  entries = calculator.entries()
-  entries.get(at) is some(:operator(_)) and every later in at + 1..entries.size {
-    entries[later] is :open | :memory_clear
-      or (calculator.is_cleared() and calculator.tape.last_in_calculation() == later)
-  }
 }
 
 fn total_after<A: Arithmetic>(calculator: Calculator<A>, count: Size) -> Outcome<A.Number> {
@@ -176,16 +209,31 @@ fn total_after<A: Arithmetic>(calculator: Calculator<A>, count: Size) -> Outcome
   (:number(recorded.rules.total(recorded.state_after(count)))) catch error { :error(error) }
 }
 
+proof fn operator_adds_nothing<A: Arithmetic>(calculator: Calculator<A>, at: Size) {
+  claim if calculator.entries().get(at) is some(:operator(_)) {
+    identical(total_after(calculator, at), total_after(calculator, at + 1))
+  }
+
+  if calculator.entries().get(at) is some(:operator(operator)) {
+    evaluation.operator_keeps_total(
+      calculator.tape.rules,
+      calculator.tape.state_after(at),
+      operator,
+    )
+  }
+}
+
 // The total is what the tape came to before an operator that has no operand yet. If there's no such
 // operator, it's what the whole tape comes to.
 pub fn total_as_it_stands<A: Arithmetic>(calculator: Calculator<A>, at: Size) -> Outcome<A.Number> {
   spec size = calculator.entries().size
 
   claim if has_no_operand(calculator, at) { identical(result, total_after(calculator, at)) }
-  claim if every index in 0..size { not has_no_operand(calculator, index) } {
-    identical(result, total_after(calculator, size))
-  }
+  claim if not lacks_operand(calculator) { identical(result, total_after(calculator, size)) }
 
+  proof operator_is_found(calculator, at)
+  proof found_operator_has_no_operand(calculator)
+  proof operator_adds_nothing(calculator, at)
   total_of(calculator)
 }
 
@@ -217,15 +265,39 @@ pub fn totals_around_slip<A: Arithmetic>(
   operator: Operator,
   slip: A.Number,
 ) -> (Outcome<A.Number>, Outcome<A.Number>) {
-  claim if calculator.tape.state().phase is :entry | :closed | :result
-      and not calculator.is_cleared() {
-    identical(result.0, result.1)
-  }
+  spec has_number =
+    calculator.tape.state().phase is :entry | :closed | :result and not calculator.is_cleared()
 
+  claim if has_number { identical(result.0, result.1) }
+
+  spec at = calculator.entries().size
   var slipped = copy calculator
   slipped.press(:operator(operator))
+  spec waiting = slipped
+  spec is_waiting = has_number and waiting.error() is none
+  prove if has_number and calculator.error() is none {
+    waiting.tape.extends(calculator.tape, :operator(operator))
+  }
+
+  prove if has_number and calculator.error() is not none {
+    identical(waiting.tape, calculator.tape)
+  }
+
+  prove if has_number { identical(total_of(calculator), total_after(waiting, at)) }
   slipped.enter(slip)
+  prove if is_waiting { slipped.tape.extends(waiting.tape, :number(slip)) }
+  prove if has_number and not is_waiting { identical(slipped.tape, waiting.tape) }
   slipped.press(:clear_entry)
+  prove if has_number and not is_waiting { identical(slipped.tape, waiting.tape) }
+  prove if is_waiting {
+    slipped.is_cleared()
+      and slipped.tape.extends(waiting.tape, :number(calculator.tape.rules.arithmetic.zero()))
+  }
+
+  prove if is_waiting { slipped.abandoned_operator() == at }
+  proof found_operator_has_no_operand(slipped)
+  proof operator_adds_nothing(waiting, at)
+  prove if is_waiting { identical(total_of(slipped), total_after(waiting, at)) }
   (total_of(calculator), total_of(slipped))
 }
 
@@ -242,24 +314,56 @@ pub fn around_second_equals<A: Arithmetic>(
     identical(result.0, result.1)
   }
 
+  proof operator_is_found(calculator, at)
+  proof found_operator_has_no_operand(calculator)
   var finished = copy calculator
   finished.press(:equals)
-  if new_number is some(number) { finished.enter(number) }
-  before = displayed_by(finished)
-  finished.press(:equals)
-  (before, displayed_by(finished))
+  around_equals(finished, new_number)
 }
 
-// An operator that has no operand yet is left out of the total.
+fn around_equals<A: Arithmetic>(
+  calculator: Calculator<A>,
+  new_number: A.Number?,
+) -> (Outcome<A.Number>, Outcome<A.Number>) {
+  spec state = calculator.tape.state()
+  spec is_settled = state.error is none and state.phase is :result and state.repeat() is none
+
+  claim if state.error is not none { identical(result.0, result.1) }
+  claim if is_settled { identical(result.0, result.1) }
+
+  var continued = copy calculator
+  if new_number is some(number) { continued.enter(number) }
+  prove if state.error is not none { identical(continued.tape, calculator.tape) }
+  prove if is_settled and new_number is some(number) {
+    continued.tape.extends(calculator.tape, :number(number))
+  }
+
+  prove if is_settled and new_number is some(number) {
+    identical(continued.tape.state(), calculator.tape.rules.step(state, :number(number)))
+  }
+
+  prove if is_settled { continued.abandoned_operator() is none }
+  prove if is_settled { continued.tape.state().repeat() is none }
+  prove if is_settled { identical(total_of(continued), displayed_by(continued)) }
+  proof evaluation.equals_shows_total(continued.tape.rules, continued.tape.state())
+  proof found_operator_has_no_operand(continued)
+  before = displayed_by(continued)
+  continued.press(:equals)
+  (before, displayed_by(continued))
+}
+
+// Pressing an operator doesn't change the total, unless an earlier one still has no operand.
 pub fn totals_around_operator<A: Arithmetic>(
   calculator: Calculator<A>,
   operator: Operator,
 ) -> (Outcome<A.Number>, Outcome<A.Number>) {
   claim if calculator.tape.state().phase is :entry | :closed | :result
-      and calculator.pending_operator() is none {
+      and calculator.pending_operator() is none
+      and not lacks_operand(calculator) {
     identical(result.0, result.1)
   }
 
+  proof found_operator_has_no_operand(calculator)
   var continued = copy calculator
   continued.press(:operator(operator))
   proof evaluation.operator_keeps_total(calculator.tape.rules, calculator.tape.state(), operator)

@@ -164,6 +164,35 @@ pub fn Tape.undo_phase(edit self) {
   @rewind(@phase_start())
 }
 
+// Whether there's an operator at this index, and nothing after it has carried anything out.
+pub spec fn Tape.is_unused_operator(self, at: Int) -> Bool {
+  @entries.get(at) is some(:operator(_)) and every later in at + 1..@entries.size {
+    @entries[later] is :open | :number(_) | :memory_clear
+  }
+}
+
+// Takes back an operator and what follows it, and keeps an MC that came after it.
+pub fn Tape.undo_operator(edit self, at: Size) {
+  require at <= @entries.size
+
+  proved require @is_unused_operator(at)
+  claim @state().error is none and @state().is_same_calculation((old self).state_after(at))
+  claim identical(@state().memory, (old self).state().memory)
+  claim identical(@rules, old @rules)
+  claim at <= @entries.size and identical(@entries[..at], (old @entries)[..at])
+
+  @rewind(at)
+}
+
+// The index of the operator that the first `count` entries end in, apart from any "(" or MC.
+pub fn Tape.operator_before(self, count: Size) -> Size? {
+  require count <= @entries.size
+  claim if result is some(at) { at < count }
+
+  at = try @entries[..count].find_last_where(entry => entry is not (:open | :memory_clear))
+  if @entries[at] is :operator(_) { at } else { none }
+}
+
 pub fn Tape.previous_phase(self) -> Phase {
   claim if @state().phase is :entry {
     result.waiting_operator() == last_operator(@entries, skips_operand: true)

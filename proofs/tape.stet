@@ -66,3 +66,21 @@ proof fn operand_follows_its_operator<A: Arithmetic>(tape: Tape<A>, start: Size,
 
   if start < end { operand_follows_its_operator(tape, start, end - 1) }
 }
+
+pub proof fn last_entry_decides_calculation<A: Arithmetic>(tape: Tape<A>) {
+  claim if tape.last_in_calculation() is some(last) {
+    tape.state().is_same_calculation(tape.states[last + 1])
+  }
+
+  if tape.last_in_calculation() is some(last) {
+    memory_clears_change_only_memory(tape, last + 1, tape.entries.size)
+  }
+}
+
+// What follows an unused operator causes no error, and has nothing to repeat.
+pub proof fn unused_operator_is_quiet<A: Arithmetic>(tape: Tape<A>, at: Size, count: Size) {
+  require tape.is_unused_operator(at), at + 1 < count <= tape.entries.size
+  claim tape.states[count].error is none and not tape.states[count].follows_equals()
+
+  if count > at + 2 { unused_operator_is_quiet(tape, at, count - 1) }
+}

@@ -2,7 +2,7 @@
 // tape or rubs out. Its answers come from a worksheet. It must never call the real one's code.
 
 import calckeys { ClearMeaning, CorrectionError, Entry, Key, Operator, Order }
-import calckeys/arithmetic { Arithmetic }
+import calckeys/arithmetic { Arithmetic, ArithmeticError }
 import ./worksheet { Worksheet, work_out }
 
 // What a tape ends in, apart from any MC.
@@ -17,7 +17,7 @@ fn ending_of<N: Owned + Copy>(entries: [Entry<N>]) -> Ending {
     :operator(operator) => :operator(operator)
     :open => :open
     :close => :close
-    :equals | :memory_add | :memory_subtract => :answer
+    :equals | :total | :memory_add | :memory_subtract => :answer
     :percent if ending_of(earlier) is :operator(_) => :number
     :percent | :negate | :memory_clear => ending_of(earlier)
   }
@@ -38,6 +38,12 @@ pub fn Keypad.new(take arithmetic: A, order: Order) -> Keypad<A> { Keypad { arit
 pub fn Keypad.sheets(self) -> List<Worksheet<A>> { work_out(@arithmetic, @order, @entries) }
 pub fn Keypad.sheet(self) -> Worksheet<A> { @sheets()[@entries.size] }
 pub fn Keypad.display(self) -> Text { @typed else @sheet().display() }
+
+pub fn Keypad.total(self) -> A.Number fails ArithmeticError {
+  var finished = copy self
+  if @lacks_operand() { finished.leave_out() }
+  finished.sheet().total()
+}
 
 pub fn Keypad.pending_operator(self) -> Operator? {
   end = if @is_cleared { @number_start() } else { @entries.size }
@@ -94,13 +100,23 @@ pub fn Keypad.press(edit self, key: Key) {
 
       @write(:open)
     }
-    :close => if @sheet().open_parentheses() > 0 { @write(:close) }
-    :equals => if ending is not (:nothing | :answer) or @sheet().has_repeat() { @write(:equals) }
+    :close => if @sheet().open_parentheses() > 0 {
+      if @is_cleared and ending_of(@entries[..@number_start()]) is :operator(_) { @leave_out() }
+      @write(:close)
+    }
+    :equals => if @lacks_operand() {
+      @leave_out()
+      @write(:total)
+    } else if ending is not (:nothing | :answer) or @sheet().has_repeat() {
+      @write(:equals)
+    }
     :clear => if @clear_meaning() is :entry { @clear_entry() } else { @all_clear() }
     :clear_entry => @clear_entry()
     :all_clear => @all_clear()
-    :memory_add => @write(:memory_add)
-    :memory_subtract => @write(:memory_subtract)
+    :memory_add | :memory_subtract => {
+      if @lacks_operand() { @leave_out() }
+      @write(if key is :memory_add { :memory_add } else { :memory_subtract })
+    }
     :memory_recall => @write_operand(:memory_recall)
     :memory_clear => if @entries.last() is not some(:memory_clear) { @entries.push(:memory_clear) }
   }
@@ -147,6 +163,20 @@ fn Keypad.press_during_error(edit self, key: Key) {
 
 fn Keypad.has_error(self) -> Bool { @sheet().error is not none }
 fn Keypad.has_number(self) -> Bool { ending_of(@entries) is :number and not @has_error() }
+
+// Whether an operator is followed only by a cleared entry, open parentheses or both.
+fn Keypad.lacks_operand(self) -> Bool {
+  if @has_error() or ending_of(@entries) is :operator(_) { return false }
+  var end = if @is_cleared { @number_start() } else { @entries.size }
+  while ending_of(@entries[..end]) is :open { end -= 1 }
+  ending_of(@entries[..end]) is :operator(_)
+}
+
+// Rubs out the last operator, and all that follows it.
+fn Keypad.leave_out(edit self) {
+  last = @entries.find_last_where(entry => entry is :operator(_))
+  @rub_out_from(last else panic("there's no operator to leave out"))
+}
 
 // Where the number that the tape ends in begins.
 fn Keypad.number_start(self) -> Int {

@@ -107,9 +107,18 @@ test "the tape comes to what it does on a worksheet" (session: Session) {
     expect calculator.error() == sheet.error and calculator.memory() == sheet.memory
     expect calculator.open_parentheses() == sheet.open_parentheses()
     if sheet.error is none { expect calculator.value() == sheet.shown }
-    expect ("{calculator.total()}" catch error { "{error}" })
-      == ("{sheet.total()}" catch error { "{error}" })
+    counted = sheets[counted_size(calculator)]
+    expect total_text(calculator) == ("{counted.total()}" catch error { "{error}" })
   }
+}
+
+// How many entries there are, without an operator that has no operand yet and what follows it.
+fn counted_size(calculator: Pocket) -> Int {
+  entries = calculator.entries()
+  at = entries.find_last_where(entry => entry is :operator(_)) else return entries.size
+  var rest = entries[at + 1..].filter(entry => entry is not :memory_clear)
+  if is_cleared(calculator) { rest.truncate(rest.size - 1) }
+  if rest.all(entry => entry is :open) { at } else { entries.size }
 }
 
 test "only the second of two operators counts" (
@@ -236,7 +245,7 @@ test "an operator that's followed only by slips is left out, whatever is correct
       (none, _) => [:open]
     }
 
-    if pressed(before, lead[..1]).error() is not none { continue }
+    if before.error() is not none or pressed(before, lead[..1]).error() is not none { continue }
     slipped = pressed(before, lead + slips.flat_map(slip => slip.keys()))
     if slips.has(:memory_clear) { before.press(:memory_clear) }
     expect total_text(slipped) == total_text(before)

@@ -74,7 +74,7 @@ fn Pair.compare(self) {
   @expect_same("parentheses", "{@real.open_parentheses()}", "{sheet.open_parentheses()}")
   @expect_same("memory", @amount(@real.memory()), @amount(sheet.memory))
   real_total = @amount(@real.total()) catch error { "{error}" }
-  @expect_same("total", real_total, @amount(sheet.total()) catch error { "{error}" })
+  @expect_same("total", real_total, @amount(@plain.total()) catch error { "{error}" })
 }
 
 fn Pair.expect_same(self, what: Str, real: Str, plain: Str) {
@@ -92,6 +92,7 @@ fn Pair.spell(self, entry: Entry<A.Number>) -> Text {
     :open => "("
     :close => ")"
     :equals => "="
+    :total => "total"
     :all_clear => "AC"
     :memory_add => "M+"
     :memory_subtract => "M-"
@@ -104,7 +105,7 @@ fn Pair.spell(self, entry: Entry<A.Number>) -> Text {
 const every_key = "0 7 . ⌫ ± % + - × ÷ ( ) = C CE AC M+ M- MR MC"
 
 // Keys that were picked evenly would seldom build a long calculation.
-const common_keys = "+2 -3 ×4 ÷5 +8 ×2 ÷0 -60 ×(6 +(9 (1 ) ) % = = ⌫"
+const common_keys = "+2 -3 ×4 ÷5 +8 ×2 ÷0 -60 ×(6 +(9 (1 ) ) % = = ⌫ ×7C ÷("
 
 fn pick<T: Copy>(edit rng: random.Rng, choices: [T]) -> T { choices[rng.below(choices.size)] }
 
@@ -158,6 +159,9 @@ const beginnings: List<Text> = [
   "2+3=",
   "9+200×10%",
   "2+3×9 C",
+  "(2+3)9 C",
+  "2+3= ÷(9 C",
+  "(2+3×9 C",
   "5 M+ 2+ MR",
   "5 M+ 1÷(0)",
   "5 M+ 8+1÷0=",

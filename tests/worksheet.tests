@@ -55,13 +55,17 @@ fn Worksheet.write(edit self, entry: Entry<A.Number>) fails ArithmeticError {
   // An operand that nothing was waiting for begins a new calculation.
   is_awaited = @written.last() is some(:operator(_) | :open)
   if entry is :number(_) | :memory_recall | :open and not is_awaited { @written = [] }
-  if entry is :operator(_) | :open | :memory_add | :memory_subtract | :all_clear { @repeat = none }
+  if entry is :operator(_) | :open | :total | :memory_add | :memory_subtract | :all_clear {
+    @repeat = none
+  }
+
   if entry is :percent and is_awaited { @written.push(:number(@shown)) }
 
   held = @memory else @arithmetic.zero()
   match entry {
     :number(_) | :negate | :percent | :operator(_) | :open | :close => @written.push(entry)
     :equals => @write_answer()
+    :total => @written = [:number(@total())]
     :all_clear => {
       @written = []
       @error = none
