@@ -1,14 +1,10 @@
 # Notes
 
 ## Open questions
-- Should a rate that comes first keep its digits? With two places, `7.5 % × 200 =` is 16, but
-  `200 × 7.5 %` is 15.
-- Should typing carry on after backspace takes back a parenthesis or an error? Today `12 ( ⌫ 3`
-  shows 3, and not 123.
-- Should C during an error clear just the entry that caused it? Today it ends the calculation.
-- Once a digit is refused, should later ones be too? With 18 places, `12.5` is typed as 1.5.
-
-REVIEWS.md says more about each.
+- Should an operator straight after a "(" still give it a zero? Today the totals of `12 × ( −` and
+  `12 × ( 7 C +` are 0, since more than parentheses and a cleared entry follows the ×.
+- Should equals square once a "(" that replaced a cleared entry is taken back? Today
+  `12 × 99 C ( ⌫` leaves a plain `12 ×`, so its total is 12, but equals shows 144.
 
 ## Rules that must always hold
 1. Recomputing the tape always gives the result that I see, even after I correct it.
@@ -37,7 +33,8 @@ REVIEWS.md says more about each.
 - A cleared entry counts as zero once ± is pressed on it, or a ")" after it is taken back.
 - Backspace also takes back a parenthesis, or a ± or % that follows a ")". The × that a "(" implied
   goes with it, unless it's been corrected. Typing doesn't carry on, so a digit then replaces the
-  number before it. Backspace leaves an answer or any other operator alone.
+  number before it, as it does once an error is taken back. Backspace leaves an answer or any other
+  operator alone.
 - A ")" that closes nothing is ignored.
 - ")", M+, M− and the total leave out a last operator, even a ×. After a ")" that did so, equals
   still repeats, so `(2 + 3 +) = =` and `(2 + 3 × 9 C) = =` are 8.

@@ -75,6 +75,10 @@ A cleared entry can be typed over or corrected, and then counts, until a key lea
 
 A new tape's display is zero. Unless memory is empty, its first line is labeled M and shows what memory held when the tape was begun, so `3 × 2.5 M+` carries over as `M 7.50`. Later keys and corrections leave that line alone, and it can't be corrected.
 
+## Limits
+- A rate that comes first is rounded to your type's places. With two, `7.5 % × 200 =` is 16, though `200 × 7.5 %` is 15.
+- A digit that doesn't fit is ignored, and later ones are still tried. With 18 places, the largest number is about 9.22, so `12.5` is typed as 1.5.
+
 ## Your own number type
 `FixedPoint` serves any `Decimal` type that has no `where`. For another, implement `Arithmetic`:
 

@@ -26,6 +26,7 @@ All four have been fixed.
 
 ### For the owner to decide
 SPEC.md doesn't settle these, and most look deliberate, but each could cost a user money.
+The owner has since decided: 1 and 3 now follow README.md's table of keys, and the rest stay.
 1. **A cleared entry counts as zero, even after × or ÷.** `12 × 99 C` highlights the × as `12 ×`
    does, but its total is 0 and not 12. After `12 ÷ 99 C`, the total is an error. A stray digit
    after a ")" brings its own ×, so `(12 + 5) 9 C =` is 0. So is the total of `12 (`. Equals and the

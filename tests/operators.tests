@@ -41,4 +41,5 @@ test "an error stays until it's cleared or taken back" {
   expect after("1 ÷ 0 =").value() fails :division_by_zero
   expect shown("1 ÷ 0 = AC 5 + 2 =") == "7.00"
   expect shown("8 + 1 ÷ 0 = ⌫ 4 =") == "8.25"
+  expect shown("8 + 1 ÷ 0. = ⌫ 4") == "4"
 }

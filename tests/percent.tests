@@ -17,6 +17,10 @@ test "after times or divide, a rate keeps digits that the number type couldn't h
   expect shown("15 ÷ 0 %") == "Can't divide by zero"
 }
 
+test "a rate that comes first is rounded to the type's places" {
+  expect shown("7.5 % × 200 =", each(Order.all)) == "16.00"
+}
+
 test "a percentage belongs to the nearest operator" {
   expect shown("100 + 50 × 10 % =", :precedence) == "105.00"
   expect shown("100 + 50 × 10 % =", :immediate) == "15.00"

@@ -1,4 +1,6 @@
-import ./helpers { after, largest, shown }
+import calckeys { Calculator }
+import calckeys/fixed_point { FixedPoint }
+import ./helpers { after, largest, press_all, shown }
 
 test "a number is shown as it's typed, until it's used" {
   expect shown("") == "0.00"
@@ -18,6 +20,14 @@ test "a digit that the number type can't hold is ignored" {
   expect shown("1.259") == "1.25"
   expect shown("{largest} 1") == largest
   expect shown("99999999999999999999") == "9999999999999999"
+}
+
+type Ether = Decimal(18)
+
+test "later digits are still tried after one that's ignored" {
+  var calculator = Calculator.new(FixedPoint<Ether> {}, :precedence)
+  press_all(edit calculator, "12.5")
+  expect calculator.display() == "1.5"
 }
 
 test "backspace edits what's being typed, and leaves an answer alone" {
