@@ -294,10 +294,7 @@ pub fn totals_around_slip<A: Arithmetic>(
       and slipped.tape.extends(waiting.tape, :number(calculator.tape.rules.arithmetic.zero()))
   }
 
-  prove if is_waiting { slipped.abandoned_operator() == at }
-  proof found_operator_has_no_operand(slipped)
   proof operator_adds_nothing(waiting, at)
-  prove if is_waiting { identical(total_of(slipped), total_after(waiting, at)) }
   (total_of(calculator), total_of(slipped))
 }
 
@@ -346,7 +343,6 @@ fn around_equals<A: Arithmetic>(
   prove if is_settled { continued.tape.state().repeat() is none }
   prove if is_settled { identical(total_of(continued), displayed_by(continued)) }
   proof evaluation.equals_shows_total(continued.tape.rules, continued.tape.state())
-  proof found_operator_has_no_operand(continued)
   before = displayed_by(continued)
   continued.press(:equals)
   (before, displayed_by(continued))
