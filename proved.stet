@@ -139,7 +139,8 @@ spec fn has_no_operand<A: Arithmetic>(calculator: Calculator<A>, at: Int) -> Boo
   entries = calculator.entries()
   entries.get(at) is some(:operator(_)) and every later in at + 1..entries.size {
     entries[later] is :open | :memory_clear
-      or (calculator.is_cleared() and calculator.tape.last_in_calculation() == later)
+      or (calculator.is_cleared()
+        and every rest in later + 1..entries.size { entries[rest] is :memory_clear })
   }
 }
 
