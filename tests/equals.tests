@@ -45,7 +45,7 @@ test "after an equals that left out an operator, there's nothing to repeat" {
 }
 
 test "an operator that a parenthesis left out doesn't stop a later repeat" {
-  expect shown("(2 + 3 +) = =", each(Order.all)) == "8.00"
+  expect shown(each("(2 + 3 +) = =", "(2 + 3 × 9 C) = ="), each(Order.all)) == "8.00"
 }
 
 test "an equals with nothing to do leaves no mark" {
