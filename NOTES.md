@@ -1,21 +1,23 @@
 # Notes
 
 ## Open questions
-- Should an operator straight after a "(" still give it a zero? Today the totals of `12 × ( −` and
-  `12 × ( 7 C +` are 0, since more than parentheses and a cleared entry follows the ×.
-- Should equals square once a "(" that replaced a cleared entry is taken back? Today
-  `12 × 99 C ( ⌫` leaves a plain `12 ×`, so its total is 12, but equals shows 144.
+None.
 
 ## Rules that must always hold
-1. Recomputing the tape always gives the result that I see, even after I correct it.
+1. Recomputing the tape with the same choice of rounding always gives the result that I see, even
+   after I correct it.
 2. If I press a second operator in a row, it's as if I had pressed only the second.
 3. An arithmetic error never changes what I have in memory.
 4. Clearing an entry keeps the calculation before it.
 5. A correction changes only the entry that I chose, and one that's refused changes nothing.
-6. The answer is the one that I'd get on paper, in the order of evaluation that the app chose.
+6. The answer is the one that I'd get on paper, in the order of evaluation and with the rounding
+   that the app chose.
 7. Each amount on the tape that's shown is the amount that its line stands for.
 8. I can work out what's in memory from the lines of the current tape alone.
 9. The total, and what M+ or M− puts into memory, never count an operator that has no operand yet.
+10. With money rounding, the total, memory and whatever equals, M+ or M− shows are whole amounts of
+    money, never a fraction of a cent.
+11. Rounding never changes a number that I gave: the tape keeps every digit of it.
 
 ## Other rules that a user would notice
 - A correction reaches memory, and one that would cause a new error is refused. An entry that
@@ -35,6 +37,9 @@
   goes with it, unless it's been corrected. Typing doesn't carry on, so a digit then replaces the
   number before it, as it does once an error is taken back. Backspace leaves an answer or any other
   operator alone.
+- An operator straight after a "(" gives it a zero, so the totals of `12 × ( −` and `12 × ( 7 C +`
+  are 0.
+- `12 × 99 C ( ⌫` leaves a plain `12 ×`, so its total is 12, but equals squares.
 - A ")" that closes nothing is ignored.
 - ")", M+, M− and the total leave out a last operator, even a ×. After a ")" that did so, equals
   still repeats, so `(2 + 3 +) = =` and `(2 + 3 × 9 C) = =` are 8.
@@ -46,3 +51,21 @@
 - MC doesn't interrupt typing, and isn't undone when an entry is cleared.
 - An MR can be corrected to a number. Entries can't be inserted or deleted.
 - `recompute` accepts lists that no keys would make. There, a number that follows another replaces it.
+
+With money rounding:
+- Money has from no places up to the number type's own. Other numbers of places are refused.
+- Equals, M+, M− and the total round their answer, and what comes next goes on from that.
+- Outside parentheses, + and − round each side first, and show the rounded amount so far.
+- Outside parentheses, a percentage that follows an operator is rounded as % is pressed.
+- Nothing else is rounded to money, and a rounding goes when the key that caused it does.
+- A repeated equals works as its operation would outside parentheses. A repeated + or − names the
+  rounded operand on its line.
+- A rounded amount that doesn't fit is the error "Number too large".
+- The ready-made arithmetic shows the money's places, and any more up to the last that isn't zero.
+- If a repeated operand is too large to round, the line of that error names it unrounded.
+- An equals after a ± or % on an answer gets a line, even if it has nothing to repeat and rounding
+  changes nothing, since a correction may yet give it something to round.
+- A percentage is rounded even if a × or ÷ follows it, so `19.99 × 8.875 % × 100 =` is 177.00.
+- A second % on a finished product is a percentage alone, so `19.99 × 8.875 % %` shows 0.0177.
+- In immediate order, a × or ÷ that carries out a sum rounds its sides too, so
+  `1.459 + 0.256 × 40 =` is 68.80.
