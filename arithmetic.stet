@@ -55,4 +55,13 @@ pub trait Arithmetic: Owned + Copy {
       fails ArithmeticError uses nothing {
     @scale(a, @hundred(), rate)
   }
+
+  // For money rounding, return true here, and supply `round_to_money` too.
+  has_money_rounding(self) -> Bool uses nothing { false }
+
+  // Returns a whole amount of money, or fails with :overflow if that doesn't fit. It's also given
+  // amounts that are whole already, such as a sum of prices, and should leave those as they are.
+  round_to_money(self, number: Self.Number) -> Self.Number fails ArithmeticError uses nothing {
+    number
+  }
 }

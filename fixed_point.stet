@@ -118,6 +118,70 @@ pub FixedPoint<D: Decimal> is Arithmetic {
   }
 }
 
+// For weights and rates with more places than the money. Each step is worked out to D's places by
+// `steps`, and the calculator rounds its answers, items and percentages to the money's.
+pub type MoneyRounding<D: Decimal> {
+  steps: FixedPoint<D>,
+  pub readonly places: Int,
+  pub readonly rounding: Round,
+} where 0 <= places <= D.places
+
+pub data InvalidPlaces { places: Int, most: Int }
+
+InvalidPlaces is Shown {
+  fn text(self) -> Text { "Money can have from 0 to {@most} places, but not {@places}" }
+}
+
+pub fn MoneyRounding.new(
+  steps: FixedPoint<D>,
+  places: Int,
+  rounding: Round = :half_up,
+) -> MoneyRounding<D> fails InvalidPlaces {
+  claim succeeds == (0 <= places <= D.places)
+  claim if succeeds {
+    identical(result.steps, steps) and result.places == places and result.rounding == rounding
+  }
+
+  if not 0 <= places <= D.places { fail InvalidPlaces { places, most: D.places } }
+  MoneyRounding { steps, places, rounding }
+}
+
+pub MoneyRounding<D: Decimal> is Arithmetic {
+  Number = D
+
+  fn has_money_rounding(self) -> Bool { true }
+
+  fn round_to_money(self, number: D) -> D {
+    spec units =
+      rounded(number.units, 10.pow(D.places - @places), @rounding) * 10.pow(D.places - @places)
+
+    claim if fits(units) { succeeds and result.units == units } else { fails :overflow }
+
+    cent = 10.pow(D.places - @places)
+    D.units(ratio(number.units, cent, @rounding).checked_mul(cent) else fail :overflow)
+  }
+
+  // The money's places, and any more up to the last that isn't zero: 40.00, 1.459.
+  fn format(self, number: D) -> Text {
+    full = number.text()
+    (whole, digits) = full.cut('.')
+    fraction = (digits else "").trim_end_chars("0").pad_end(@places, '0')
+    if fraction.is_empty() { whole } else { "{whole}.{fraction}" }
+  }
+
+  fn zero(self) -> D { @steps.zero() }
+  fn hundred(self) -> D { @steps.hundred() }
+  fn parse(self, digits: Str) -> D? { @steps.parse(digits) }
+  fn add(self, a: D, b: D) -> D { @steps.add(a, b) }
+  fn subtract(self, a: D, b: D) -> D { @steps.subtract(a, b) }
+  fn multiply(self, a: D, b: D) -> D { @steps.multiply(a, b) }
+  fn divide(self, a: D, b: D) -> D { @steps.divide(a, b) }
+  fn scale(self, a: D, b: D, c: D) -> D { @steps.scale(a, b, c) }
+  fn hundredth(self, rate: D) -> D { @steps.hundredth(rate) }
+  fn multiply_by_percent(self, a: D, rate: D) -> D { @steps.multiply_by_percent(a, rate) }
+  fn divide_by_percent(self, a: D, rate: D) -> D { @steps.divide_by_percent(a, rate) }
+}
+
 // An i128 that can be negated.
 type Wide = i128 where it >= -0x7fff_ffff_ffff_ffff_ffff_ffff_ffff_ffff
 

@@ -116,3 +116,69 @@ test "products, quotients and shares are those that an app's own Decimal calls g
 test "any amount that's shown can be typed" (amount: Usd) {
   expect dollars.parse(dollars.format(amount)) == amount
 }
+
+type Fine = Decimal(6)
+
+fn money_with(places: Int, rounding: Round = :half_up) -> MoneyRounding<Fine> {
+  MoneyRounding.new(FixedPoint<Fine> {}, places, rounding)
+}
+
+test "money has from no places up to the type's own" {
+  places = each(0..=6)
+  expect money_with(places).places == places
+  expect money_with(each(-1, 7, Int.min_value(), Int.max_value())) fails InvalidPlaces { .. }
+  expect "{InvalidPlaces { places: 7, most: 6 }}" == "Money can have from 0 to 6 places, but not 7"
+}
+
+test "money is rounded in its own way, and each step in the type's" {
+  money = MoneyRounding.new(FixedPoint<Fine> { rounding: :down }, 2, :up)
+  expect money.divide(2, 3) == 0.666666
+  expect money.round_to_money(0.000001) == 0.01 and money.round_to_money(-1.451) == -1.46
+}
+
+test "a rounded amount that doesn't fit is an error" {
+  ends = Fine.units(each(Int.max_value(), Int.min_value()))
+  expect money_with(2).round_to_money(ends) fails :overflow
+  expect money_with(2, :down).round_to_money(ends).abs() == 9223372036854.77
+  expect money_with(6).round_to_money(ends) == ends
+}
+
+fn formatted(number: Fine, places: Int) -> Text { money_with(places).format(number) }
+
+test formatted {
+  40, 2        => "40.00"
+  0, 2         => "0.00"
+  1.5, 2       => "1.50"
+  1.459, 2     => "1.459"
+  -0.000001, 2 => "-0.000001"
+  100, 0       => "100"
+  0, 0         => "0"
+  0.05, 0      => "0.05"
+  1.5, 6       => "1.500000"
+}
+
+fn expect_rounded_and_shown<D: Decimal>(steps: FixedPoint<D>, units: Int, rounding: Round) {
+  number = D.units(units)
+  for places in 0..=D.places {
+    money = MoneyRounding.new(steps, places, rounding)
+    amount = some(money.round_to_money(number).units) catch _ { none }
+    expect amount == number.round(places, rounding)?.units
+
+    shown = money.format(number)
+    expect money.parse(shown)?.units == units and not shown.ends_with(".")
+    fraction = shown.cut('.').1 else ""
+    expect fraction.size == places or (fraction.size > places and not fraction.ends_with("0"))
+  }
+}
+
+test "at any places, money is rounded as Decimal rounds it, and no digit is hidden" (
+  units: Int,
+  zeros: u8,
+  rounding: Round,
+) {
+  for scaled in [units, units - units % 10.pow(Int(zeros) % 19)] {
+    expect_rounded_and_shown(FixedPoint<Yen> {}, scaled, rounding)
+    expect_rounded_and_shown(FixedPoint<Fine> {}, scaled, rounding)
+    expect_rounded_and_shown(FixedPoint<Ether> {}, scaled, rounding)
+  }
+}
