@@ -322,11 +322,13 @@ fn Calculator.close(edit self) {
   @record(:close)
 }
 
-// An equals with nothing to work out is kept off the tape.
+// An equals with nothing to work out or to round is kept off the tape.
 fn Calculator.equals(edit self) {
   claim identical(@memory(), (old self).memory())
 
-  if @tape.state().phase is :blank | :result and @tape.state().repeat() is none { return }
+  state = @tape.state()
+  is_final = state.phase is :result and not @tape.rules.needs_rounding(state)
+  if (state.phase is :blank or is_final) and state.repeat() is none { return }
   entry: Entry<A.Number> = if @abandoned_operator() is none { :equals } else { :total }
   @drop_abandoned_operator()
   @record(entry)

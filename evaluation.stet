@@ -66,6 +66,8 @@ pub type State<N: Owned + Copy> {
   last_operation: Operation<N>? = none,
   // True from an equals until a new calculation is under way. A number alone doesn't start one.
   is_after_equals: Bool = false,
+  // Whether `current` is an answer that has been rounded to money, and hasn't changed since.
+  is_rounded: Bool = false,
 }
   claim @error is none or @phase is not :blank
 
@@ -119,7 +121,13 @@ pub fn Rules.total(self, state: State<A.Number>) -> A.Number fails ArithmeticErr
   if state.error is some(error) { fail error }
   var finished = copy state
   @finish_all(edit finished)
+  @round_answer(edit finished)
   finished.current
+}
+
+// Whether the number on the display has yet to be rounded to money, if it's taken as an answer.
+pub fn Rules.needs_rounding(self, state: State<A.Number>) -> Bool {
+  @arithmetic.has_money_rounding() and not state.is_rounded
 }
 
 fn phase_after<N: Owned + Copy>(entry: Entry<N>, before: Phase) -> Phase {
@@ -166,12 +174,14 @@ fn Rules.carry_out(self, edit state: State<A.Number>, entry: Entry<A.Number>) {
       // 5 × = squares. Any other last operator is left out, or 12 + 5 + = would double a bill.
       if state.phase is :operator(:multiply) { state.begin_operand() }
       @finish_all(edit state)
-      if state.repeat() is some(operation) { state.current = @apply(state.current, operation) }
+      if state.repeat() is some(operation) { @repeat(edit state, operation) }
+      @round_answer(edit state)
       state.is_after_equals = true
       if state.phase is :operator(:add | :subtract | :divide) { state.forget_repeat() }
     }
     :total => {
       @finish_all(edit state)
+      @round_answer(edit state)
       state.forget_repeat()
     }
     :all_clear => state = State { ..@start(), memory: state.memory }
@@ -189,6 +199,7 @@ fn Rules.carry_out(self, edit state: State<A.Number>, entry: Entry<A.Number>) {
 // Gives the highlighted operator, if there is one, its left operand. That number also stays on the
 // display, so that it's the right operand of 5 × =.
 fn State.begin_operand(edit self) {
+  @is_rounded = false
   :operator(operator) = @phase else return
   waiting = Waiting { left: @current, operator }
   if operator.is_additive { @level.sum = waiting } else { @level.product = waiting }
@@ -211,12 +222,29 @@ fn Rules.take_percent(self, edit state: State<A.Number>) {
   }
 }
 
-// Finishes the calculation, and adds its answer to memory or subtracts it.
+fn Rules.repeat(self, edit state: State<A.Number>, operation: Operation<A.Number>) {
+  state.current = @apply(state.current, operation)
+  state.is_rounded = false
+}
+
+fn Rules.round_answer(self, edit state: State<A.Number>) {
+  if not @needs_rounding(state) { return }
+  state.current = @arithmetic.round_to_money(state.current)
+  state.is_rounded = true
+}
+
+fn Rules.to_money(self, take number: A.Number) -> A.Number {
+  if @arithmetic.has_money_rounding() { @arithmetic.round_to_money(number) } else { number }
+}
+
+// Finishes the calculation, and adds its answer to memory or subtracts it. Memory is rounded too,
+// since in a type such as F64, a sum of whole cents needn't be whole.
 fn Rules.accumulate(self, edit state: State<A.Number>, operator: Operator) {
   @finish_all(edit state)
+  @round_answer(edit state)
   state.forget_repeat()
   held = state.memory else @arithmetic.zero()
-  state.memory = @apply(held, Operation { operator, operand: state.current })
+  state.memory = @to_money(@apply(held, Operation { operator, operand: state.current }))
 }
 
 fn Rules.finish_all(self, edit state: State<A.Number>) {

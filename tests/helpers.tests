@@ -39,6 +39,6 @@ pub fn after(keys: Str, order: Order = :precedence) -> Till {
 
 pub fn shown(keys: Str, order: Order = :precedence) -> Text { after(keys, order).display() }
 
-pub fn paper(calculator: Till) -> Text {
+pub fn paper<A: Arithmetic>(calculator: Calculator<A>) -> Text {
   calculator.lines().map(line => Text("{line.label} {line.amount}".trim())).join(" | ")
 }

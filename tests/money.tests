@@ -1,0 +1,111 @@
+// Money rounding, for weights and rates with more places than the money.
+
+import calckeys { Calculator, Order, recompute }
+import calckeys/fixed_point { FixedPoint, MoneyRounding }
+import ./helpers { paper, press_all, shown }
+
+type Fine = Decimal(6)
+type Scales = Calculator<MoneyRounding<Fine>>
+
+const largest = Fine.units(Int.max_value())
+
+fn weighed(keys: Str, order: Order, places: Int = 2, rounding: Round = :half_up) -> Scales {
+  money = MoneyRounding.new(FixedPoint<Fine> {}, places, rounding)
+  var calculator = Calculator.new(money, order)
+  press_all(edit calculator, keys)
+  expect recompute(money, order, calculator.entries()) == calculator.value()
+  calculator
+}
+
+// What's shown in both orders of evaluation.
+fn charged(keys: Str, places: Int = 2, rounding: Round = :half_up) -> Text {
+  display = weighed(keys, :immediate, places, rounding).display()
+  expect weighed(keys, :precedence, places, rounding).display() == display
+  display
+}
+
+test "a weight keeps its digits, and the answer is money" {
+  expect charged("1.459 × 40 =") == "58.36"
+  expect paper(weighed("1.459 × 40 =", each(Order.all))) == "1.459 | × 40.00 | = 58.36"
+}
+
+test "nothing is rounded to money in a run of × and ÷" {
+  expect charged("1.459 × 3 × 40 =") == "175.08"
+  expect charged("100 ÷ 12 ×") == "8.333333"
+  expect weighed("100 ÷ 12 ×", each(Order.all)).total() == 8.33
+  expect charged("100 ÷ 12 × 7 =") == "58.33"
+}
+
+test "what comes after an answer goes on from the rounded amount" {
+  expect charged("100 ÷ 12 {each("=", "M+", "M-", "× 9 C =")} × 7 =") == "58.31"
+}
+
+test "a number alone is shown as it's typed, and rounded as an answer" {
+  expect charged("1.459") == "1.459" and charged("1.5") == "1.5" and charged("1.4590") == "1.4590"
+  expect weighed("1.459", each(Order.all)).total() == 1.46
+  expect charged("1.459 =") == "1.46"
+  expect charged("1.005 ± =") == "-1.01" and charged("0.004 ± =") == "0.00"
+}
+
+test "the total is rounded when it leaves out an operator" {
+  expect weighed(each("1.459 × 9 C", "1.459 × ("), each(Order.all)).total() == 1.46
+}
+
+test "memory holds only money" {
+  order = each(Order.all)
+  expect weighed("2.99 × 1.245 M+ 5.49 × 0.815 M+", order).memory() == 8.19
+  expect paper(weighed("2.99 × 1.245 M+ 5.49 × 0.815 M+ NEW", order)) == "M 8.19"
+  expect weighed("1.459 M-", order).memory() == -1.46
+}
+
+test "a percentage of an answer is rounded by the next equals, which has nothing else to do" {
+  expect charged("1.459 M+ %") == "0.0146"
+  expect weighed("1.459 M+ %", each(Order.all)).total() == 0.01
+  expect charged(each("1.459 M+ % =", "1.459 = % MC =", "1.459 M+ % ± ± =")) == "0.01"
+}
+
+test "that equals stays on the tape for a correction, but a second one leaves no mark" {
+  var calculator = weighed("100 M+ % = =", each(Order.all))
+  calculator.correct(0, :number(1.459))
+  expect paper(calculator) == "1.459 | M+ 1.46 | % 0.0146 | = 0.01"
+  expect paper(weighed("= 5 M+ = MC =", :precedence)) == "5.00 | M+ 5.00 | MC"
+}
+
+test "an answer that's too large once it's rounded is an error, which can be taken back" {
+  var calculator = weighed("5 M+", each(Order.all))
+  calculator.enter(largest)
+  expect calculator.total() fails :overflow
+  press_all(edit calculator, each("M+", "M-", "="))
+  expect calculator.display() == "Number too large" and calculator.memory() == 5
+  calculator.press(:backspace)
+  expect calculator.value() == largest
+}
+
+test "a repeated × or ÷ keeps all the digits of both sides" {
+  expect charged("1000 × 1.08875 = 19.99 =") == "21.76"
+  expect paper(weighed("1000 × 1.08875 = 19.99 =", each(Order.all)))
+    .ends_with("| × 1.08875 = 21.76")
+  expect charged("1000 × 1.08875 = 19.99 = =") == "23.69"
+  expect charged("2 × 40 = 1.459 =") == "58.36" and charged("1 ÷ 0.125 = =") == "64.00"
+}
+
+test "money is rounded in the way that the app chose" {
+  expect charged("0.25 × 0.5 =", rounding: :half_even) == "0.12"
+  expect charged("0.27 × 0.5 =", rounding: :half_even) == "0.14"
+  expect charged("19.99 × 1.459 =", rounding: :down) == "29.16"
+}
+
+test "each step is rounded to the type's places before it's rounded to money" {
+  expect charged("0.009999 × 0.5 =") == "0.01"
+}
+
+test "without money rounding, answers and tapes are as they were" {
+  order = each(Order.all)
+  expect shown("100 ÷ 12 × 7 =", order) == "58.31" and shown("7.5 % × 200 =", order) == "16.00"
+
+  var calculator = Calculator.new(FixedPoint<Fine> {}, order)
+  press_all(edit calculator, "19.99 × 1.459 =")
+  expect calculator.display() == "29.165410"
+  press_all(edit calculator, "NEW 1.459 M+ % =")
+  expect paper(calculator) == "1.459000 | M+ 1.459000 | % 0.014590"
+}
