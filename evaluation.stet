@@ -66,7 +66,7 @@ pub type State<N: Owned + Copy> {
   last_operation: Operation<N>? = none,
   // True from an equals until a new calculation is under way. A number alone doesn't start one.
   is_after_equals: Bool = false,
-  // Whether `current` is an answer that has been rounded to money, and hasn't changed since.
+  // Whether `current` is an answer, or a bill so far, that has just been rounded to money.
   is_rounded: Bool = false,
 }
   claim @error is none or @phase is not :blank
@@ -77,6 +77,8 @@ pub fn State.value(self) -> N fails ArithmeticError {
 }
 
 pub fn State.open_parentheses(self) -> Int { @level.depth }
+
+fn State.is_outside_parentheses(self) -> Bool { @level.depth == 0 }
 
 // The operation that equals would repeat now.
 pub fn State.repeat(self) -> Operation<N>? {
@@ -161,6 +163,7 @@ fn Rules.carry_out(self, edit state: State<A.Number>, entry: Entry<A.Number>) {
       state.forget_repeat()
       @finish_product(edit state)
       if operator.is_additive or @order is :immediate { @finish_sum(edit state) }
+      if operator.is_additive and state.is_outside_parentheses() { @round_answer(edit state) }
     }
     :open => {
       state.forget_repeat()
@@ -222,9 +225,18 @@ fn Rules.take_percent(self, edit state: State<A.Number>) {
   }
 }
 
+// This works as it would outside parentheses, wherever the operation was first carried out.
 fn Rules.repeat(self, edit state: State<A.Number>, operation: Operation<A.Number>) {
-  state.current = @apply(state.current, operation)
+  if operation.operator.is_additive { @round_answer(edit state) }
+  state.current = @apply(state.current, @priced(operation))
   state.is_rounded = false
+}
+
+// An operation as it's carried out outside parentheses, where + and − take an item's price.
+pub fn Rules.priced(self, take operation: Operation<A.Number>) -> Operation<A.Number>
+    fails ArithmeticError {
+  if operation.operator.is_additive { operation.operand = @to_money(operation.operand) }
+  operation
 }
 
 fn Rules.round_answer(self, edit state: State<A.Number>) {
@@ -290,7 +302,12 @@ fn Rules.finish(
   is_percent: Bool = false,
 ) {
   operation = Operation { operator: waiting.operator, operand: state.current, is_percent }
-  state.current = @apply(waiting.left, operation)
+  state.current = if state.is_outside_parentheses() {
+    @apply(waiting.left, @priced(operation))
+  } else {
+    @apply(waiting.left, operation)
+  }
+
   state.last_operation = operation
 }
 

@@ -1,7 +1,7 @@
 // Lays a tape out as an adding machine prints it, with an operator and its operand on one line.
 
 import ./arithmetic { Arithmetic, ArithmeticError }
-import ./evaluation { Entry, State }
+import ./evaluation { Entry, Rules, State }
 import ./tape { Tape }
 
 pub data Line {
@@ -40,12 +40,11 @@ pub fn lay_out<A: Arithmetic>(tape: Tape<A>) -> List<Line> {
 fn line_for<A: Arithmetic>(tape: Tape<A>, index: Size) -> Line {
   require index < tape.entries.size
 
-  arithmetic = tape.rules.arithmetic
   entry = tape.entries[index]
   after = tape.state_after(index + 1)
   Line {
-    label: label_for(arithmetic, tape.state_after(index), entry),
-    amount: amount_for(arithmetic, entry, after),
+    label: label_for(tape.rules, tape.state_after(index), entry),
+    amount: amount_for(tape.rules.arithmetic, entry, after),
     error: after.error,
     operator_index: if entry is :operator(_) { index } else { none },
     number_index: if entry is :number(_) | :memory_recall { index } else { none },
@@ -53,7 +52,7 @@ fn line_for<A: Arithmetic>(tape: Tape<A>, index: Size) -> Line {
 }
 
 fn label_for<A: Arithmetic>(
-  arithmetic: A,
+  rules: Rules<A>,
   before: State<A.Number>,
   entry: Entry<A.Number>,
 ) -> Text {
@@ -65,9 +64,12 @@ fn label_for<A: Arithmetic>(
     :open => "("
     :close => ")"
     :equals => {
-      repeat = before.repeat() else return "="
+      operation = before.repeat() else return "="
+
+      // If the operand can't be rounded, that's the error on this line.
+      repeat = rules.priced(operation) catch _ { operation }
       unit = if repeat.is_percent { "%" } else { "" }
-      "{repeat.operator.symbol} {arithmetic.format(repeat.operand)}{unit} ="
+      "{repeat.operator.symbol} {rules.arithmetic.format(repeat.operand)}{unit} ="
     }
     :total => "="
     :all_clear => "AC"

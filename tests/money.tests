@@ -89,6 +89,61 @@ test "a repeated × or ÷ keeps all the digits of both sides" {
   expect charged("2 × 40 = 1.459 =") == "58.36" and charged("1 ÷ 0.125 = =") == "64.00"
 }
 
+test "+ and − round each side, and show the amount so far" {
+  expect charged("2.99 × 1.245 {each("+", "-")}") == "3.72"
+  expect charged("1.004 + 1.004 + 1.004 +") == "3.00"
+  expect charged("2 - 0.005 =") == "1.99" and charged("1.005 - 3 =") == "-1.99"
+  expect weighed("2.99 × 1.245 + 5.49 × 0.815 =", :precedence).display() == "8.19"
+  expect weighed("1.459 + 0.256 × 40 =", :immediate).display() == "68.80"
+}
+
+test "a parenthesis is one item, and nothing in it is rounded" {
+  calculator = weighed("(2.99 × 1.245) + (5.49 × 0.815) =", each(Order.all))
+  expect paper(calculator)
+    == "( | 2.99 | × 1.245 | ) 3.72255 | + ( | 5.49 | × 0.815 | ) 4.47435 | = 8.19"
+  expect weighed("(2.99 × 1.245 + 5.49 × 0.815) =", :precedence).display() == "8.20"
+  expect charged("(1.459 + 0.256) × 40 =") == "68.60"
+  expect charged("(1.459 + 0.256 +") == "1.715"
+  expect charged("1.004 + (1.004 + 1.004 =") == "3.01"
+}
+
+test "a rounding goes when the key that caused it does" {
+  expect charged("1.459 +") == "1.46"
+  expect charged(each("1.459 + × 40 =", "1.459 + 9 C × 40 =", "1.459 + ( ⌫ × 40 =")) == "58.36"
+
+  var calculator = weighed("1.459 + 40 =", each(Order.all))
+  expect calculator.display() == "41.46"
+  calculator.correct(1, :operator(:multiply))
+  expect calculator.display() == "58.36"
+  calculator.correct(0, :number(1.4595))
+  expect paper(calculator) == "1.4595 | × 40.00 | = 58.38"
+}
+
+test "an item that's too large once it's rounded is an error, until its + is replaced" {
+  var calculator = weighed("", each(Order.all))
+  calculator.enter(largest)
+  press_all(edit calculator, "-")
+  expect calculator.display() == "Number too large"
+  press_all(edit calculator, "× 0.5 =")
+  expect calculator.display() == "4611686018427.39"
+  expect calculator.correct(1, :operator(:subtract)) fails :causes(:overflow)
+}
+
+test "a repeated + or − rounds each side, and names the rounded operand" {
+  order = each(Order.all)
+  expect paper(weighed("2 - 0.005 = =", order)) == "2.00 | − 0.005 | = 1.99 | − 0.01 = 1.98"
+  expect paper(weighed("(2 - 0.005) = =", order)).ends_with("| = 2.00 | − 0.01 = 1.99")
+  expect charged("2 - 3 = 1.005 =") == "-1.99"
+}
+
+test "an operand that's too large once it's rounded only fails when it's repeated" {
+  var calculator = weighed("(1 -", each(Order.all))
+  calculator.enter(largest)
+  press_all(edit calculator, "= =")
+  expect paper(calculator)
+    .ends_with("| = -9223372036853.78 | − 9223372036854.775807 = Number too large")
+}
+
 test "money is rounded in the way that the app chose" {
   expect charged("0.25 × 0.5 =", rounding: :half_even) == "0.12"
   expect charged("0.27 × 0.5 =", rounding: :half_even) == "0.14"
