@@ -216,12 +216,18 @@ fn State.forget_repeat(edit self) {
 // After × or ÷, the product is finished at once. Dividing the rate by 100 first would lose digits
 // in a type with few places, where 7.5% would become 0.08.
 fn Rules.take_percent(self, edit state: State<A.Number>) {
+  follows_operator = state.level.product is not none or state.level.sum is not none
   if state.level.product.take() is some(product) {
     @finish(edit state, product, is_percent: true)
   } else if state.level.sum is some(sum) {
     state.current = @arithmetic.multiply_by_percent(sum.left, state.current)
   } else {
     state.current = @arithmetic.hundredth(state.current)
+  }
+
+  // A tax or a discount is money, but a percentage alone is a rate.
+  if follows_operator and state.is_outside_parentheses() {
+    state.current = @to_money(state.current)
   }
 }
 

@@ -144,6 +144,29 @@ test "an operand that's too large once it's rounded only fails when it's repeate
     .ends_with("| = -9223372036853.78 | − 9223372036854.775807 = Number too large")
 }
 
+test "a tax or a discount is rounded as % is pressed" {
+  expect charged("1000 + 8.875 % =") == "1088.75"
+  expect paper(weighed("19.99 + 8.875 % =", each(Order.all)))
+    == "19.99 | + 8.875 | % 1.77 | = 21.76"
+  expect charged(each("19.99 × 8.875 %", "19.99 + (8 + 0.875) %")) == "1.77"
+  expect charged("10.10 - 5 % =") == "9.59"
+  expect charged("1 ÷ 3 %") == "33.33"
+  expect charged("19.99 × 8.875 % × 100 =") == "177.00"
+  expect paper(weighed("1 × 8.875 % = 19.99 =", each(Order.all))).ends_with("| × 8.875% = 1.77")
+}
+
+test "a percentage that's alone or in parentheses keeps its digits" {
+  expect charged("7.5 %") == "0.075" and charged("7.5 % × 200 =") == "15.00"
+  expect charged("(1 + 8.875 %) × 1000 =") == "1088.75"
+  expect charged("(19.99 × 8.875 %") == "1.774113"
+  expect charged("19.99 × 8.875 % %") == "0.0177"
+}
+
+test "money may have no places" {
+  expect paper(weighed("498 × 0.355 + 8 % =", each(Order.all), places: 0))
+    == "498 | × 0.355 | + 8 | % 14 | = 191"
+}
+
 test "money is rounded in the way that the app chose" {
   expect charged("0.25 × 0.5 =", rounding: :half_even) == "0.12"
   expect charged("0.27 × 0.5 =", rounding: :half_even) == "0.14"
