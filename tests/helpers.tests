@@ -3,6 +3,7 @@ import calckeys/arithmetic { Arithmetic }
 import calckeys/fixed_point { FixedPoint }
 
 pub type Usd = Decimal(2)
+pub type Fine = Decimal(6)
 pub type Till = Calculator<FixedPoint<Usd>>
 
 pub const dollars = FixedPoint<Usd> {}

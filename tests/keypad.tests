@@ -107,7 +107,9 @@ pub fn Keypad.press(edit self, key: Key) {
     :equals => if @lacks_operand() {
       @leave_out()
       @write(:total)
-    } else if ending is not (:nothing | :answer) or @sheet().has_repeat() {
+    } else if ending is not (:nothing | :answer)
+        or @sheet().has_repeat()
+        or @has_answer_to_round() {
       @write(:equals)
     }
     :clear => if @clear_meaning() is :entry { @clear_entry() } else { @all_clear() }
@@ -163,6 +165,14 @@ fn Keypad.press_during_error(edit self, key: Key) {
 
 fn Keypad.has_error(self) -> Bool { @sheet().error is not none }
 fn Keypad.has_number(self) -> Bool { ending_of(@entries) is :number and not @has_error() }
+
+// Whether money rounding was chosen, and a ± or % has changed an answer since it was rounded.
+fn Keypad.has_answer_to_round(self) -> Bool {
+  last = @entries.last_where(entry => entry is not :memory_clear)
+  @arithmetic.has_money_rounding()
+    and ending_of(@entries) is :answer
+    and last is some(:negate | :percent)
+}
 
 // Whether an operator is followed only by a cleared entry, open parentheses or both.
 fn Keypad.lacks_operand(self) -> Bool {

@@ -2,9 +2,8 @@
 
 import calckeys { Calculator, Order, recompute }
 import calckeys/fixed_point { FixedPoint, MoneyRounding }
-import ./helpers { paper, press_all, shown }
+import ./helpers { Fine, paper, press_all, shown }
 
-type Fine = Decimal(6)
 type Scales = Calculator<MoneyRounding<Fine>>
 
 const largest = Fine.units(Int.max_value())

@@ -4,9 +4,10 @@ import codec
 import sha256
 import calckeys/arithmetic { Arithmetic }
 
-// With so few numbers, errors are common.
+// With so few numbers, errors are common. Money is a multiple of seven, and 120 is too large for
+// it.
 pub type Small = Int where -120 <= it <= 120
-pub data SmallNumbers {}
+pub data SmallNumbers { has_money: Bool = false }
 
 pub SmallNumbers is Arithmetic {
   Number = Small
@@ -24,6 +25,12 @@ pub SmallNumbers is Arithmetic {
     if a % b != 0 { fail :other("Not a whole number") }
     a / b
   }
+
+  fn has_money_rounding(self) -> Bool { @has_money }
+
+  fn round_to_money(self, number: Small) -> Small {
+    Small.of(number.sign() * number.abs().round_up(7)) else fail :overflow
+  }
 }
 
 // A long formula is replaced by its hash, since each "+ 5%" doubles its size.
@@ -33,8 +40,8 @@ pub fn formula(left: Str, symbol: Str, right: Str) -> Text {
 }
 
 // A "number" here is the text of a formula, so two answers only match if they did the same
-// operations with the same grouping.
-pub data Formulas {}
+// operations with the same grouping. Square brackets show what was rounded to money.
+pub data Formulas { has_money: Bool = false }
 
 pub Formulas is Arithmetic {
   Number = Text
@@ -47,4 +54,9 @@ pub Formulas is Arithmetic {
   fn subtract(self, a: Text, b: Text) -> Text { formula(a, "−", b) }
   fn multiply(self, a: Text, b: Text) -> Text { formula(a, "×", b) }
   fn divide(self, a: Text, b: Text) -> Text { formula(a, "÷", b) }
+  fn has_money_rounding(self) -> Bool { @has_money }
+
+  fn round_to_money(self, number: Text) -> Text {
+    if number.starts_with("[") { number } else { "[{number}]" }
+  }
 }

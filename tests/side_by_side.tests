@@ -4,7 +4,8 @@
 import calckeys { Calculator, CorrectionError, Entry, Key, Operator, Order }
 import random
 import calckeys/arithmetic { Arithmetic }
-import ./helpers { Usd, dollars, keys_of, largest }
+import calckeys/fixed_point { FixedPoint, MoneyRounding }
+import ./helpers { Fine, Usd, dollars, keys_of, largest }
 import ./keypad { Keypad }
 import ./number_types { Formulas, Small, SmallNumbers }
 
@@ -127,18 +128,40 @@ fn Pair.play(edit self, seed: Int, numbers: [A.Number]) {
 }
 
 test "they do the same operations, with the same grouping" (seed: Int, order: Order) {
-  var pair = Pair.new(Formulas {}, order)
+  var pair = Pair.new(Formulas { has_money: each(false, true) }, order)
   pair.play(seed, ["a", "b", "c"])
 }
 
 test "they meet the same errors, and refuse the same corrections" (seed: Int, order: Order) {
-  var pair = Pair.new(SmallNumbers {}, order)
+  var pair = Pair.new(SmallNumbers { has_money: each(false, true) }, order)
   pair.play(seed, [0, 1, -2, 10, 50, 120])
 }
 
 test "they come to the same amounts of money" (seed: Int, order: Order) {
   var pair = Pair.new(dollars, order)
   pair.play(seed, [0, 0.05, -2.5, 19.99, Usd.units(Int.max_value()), Usd.units(Int.min_value())])
+}
+
+const weights: List<Fine> = [
+  0,
+  0.005,
+  -1.005,
+  1.459,
+  8.875,
+  Fine.units(Int.max_value()),
+  Fine.units(Int.min_value()),
+]
+
+test "they round to money at the same points" (
+  seed: Int,
+  order: Order,
+  places: u8,
+  step_rounding: Round,
+  rounding: Round,
+) {
+  money = MoneyRounding.new(FixedPoint<Fine> { rounding: step_rounding }, places % 7, rounding)
+  var pair = Pair.new(money, order)
+  pair.play(seed, weights)
 }
 
 fn Pair.try_every_run(self, length: Int) {
@@ -171,5 +194,15 @@ const beginnings: List<Text> = [
 test "they agree on every run of three keys" {
   var pair = Pair.new(dollars, each(Order.all))
   for word in each(beginnings).words() { pair.press(word) }
+  pair.try_every_run(3)
+}
+
+test "they round the same amounts in every run of three keys" {
+  var pair = Pair.new(Formulas { has_money: true }, each(Order.all))
+  for word in each("1.5", "2+3×4", "(2+3)", "2×(3+(4", "2+3=", "9+200×10%", "2+3×9 C", "5 M+ %")
+      .words() {
+    pair.press(word)
+  }
+
   pair.try_every_run(3)
 }

@@ -13,6 +13,7 @@ pub type Worksheet<A: Arithmetic> {
   // The calculation so far. An answer or an MR is written as the number that it came to.
   written: List<Entry<A.Number>> = [],
   repeat: Operation<A.Number>? = none,
+  is_in_parentheses: Bool = false,
   pub readonly shown: A.Number,
   pub readonly memory: A.Number? = none,
   pub readonly error: ArithmeticError? = none,
@@ -42,7 +43,18 @@ pub fn Worksheet.display(self) -> Text {
 
 pub fn Worksheet.total(self) -> A.Number fails ArithmeticError {
   if @error is some(error) { fail error }
-  @value(@closed())
+  @money(@value(@closed()))
+}
+
+// A number rounded to money, if the app chose that, and this sheet is outside all parentheses.
+fn Worksheet.money(self, number: A.Number) -> A.Number fails ArithmeticError {
+  if @is_in_parentheses or not @arithmetic.has_money_rounding() { return number }
+  @arithmetic.round_to_money(number)
+}
+
+// A spare sheet, for working out what's in a parenthesis.
+fn Worksheet.inside(self) -> Worksheet<A> {
+  Worksheet { arithmetic: @arithmetic, order: @order, shown: @shown, is_in_parentheses: true }
 }
 
 pub fn Worksheet.has_repeat(self) -> Bool { @repeat is not none }
@@ -74,9 +86,9 @@ fn Worksheet.write(edit self, entry: Entry<A.Number>) fails ArithmeticError {
       answer = @total()
       @written = [:number(answer)]
       @memory = if entry is :memory_add {
-        @arithmetic.add(held, answer)
+        @money(@arithmetic.add(held, answer))
       } else {
-        @arithmetic.subtract(held, answer)
+        @money(@arithmetic.subtract(held, answer))
       }
     }
     :memory_recall => @written.push(:number(held))
@@ -84,19 +96,23 @@ fn Worksheet.write(edit self, entry: Entry<A.Number>) fails ArithmeticError {
     :memory_carried(number) => @memory = number
   }
 
-  @shown = @settled_part(innermost(@written))
+  @shown = if @open_parentheses() > 0 {
+    @inside().settled_part(innermost(@written))
+  } else {
+    @settled_part(@written)
+  }
 }
 
 fn Worksheet.write_answer(edit self) fails ArithmeticError {
   if @written.last() is some(:operator(:multiply)) { @written.push(:number(@shown)) }
-  var answer = @total()
+  var answer = @value(@closed())
   if @repeat is some(operation) {
     answer = @apply(answer, operation)
   } else if @written.last() is not some(:operator(_)) {
     @repeat = @last_operation(@closed())
   }
 
-  @written = [:number(answer)]
+  @written = [:number(@money(answer))]
 }
 
 fn Worksheet.closed(self) -> List<Entry<A.Number>> {
@@ -153,14 +169,14 @@ fn Worksheet.value(self, terms: [Entry<A.Number>], base: A.Number? = none) -> A.
 
   parts = split(terms, @order) else {
     end = signs_start(terms)
-    operand = if terms[0] is :number(number) { number } else { @value(terms[1..end - 1]) }
+    operand = if terms[0] is :number(number) { number } else { @inside().value(terms[1..end - 1]) }
     return @signed(operand, terms[end..], base)
   }
 
   left = @value(parts.left, base)
   answer = @apply(left, @operation(left, parts))
   if not parts.is_sum() and rate_sign(parts.right) is some(at) {
-    return @signed(answer, parts.right[at + 1..], base)
+    return @signed(@money(answer), parts.right[at + 1..], base)
   }
 
   answer
@@ -187,7 +203,7 @@ fn Worksheet.signed(
     number = if sign is :negate {
       @arithmetic.subtract(@arithmetic.zero(), number)
     } else if base is some(whole) {
-      @arithmetic.scale(whole, number, @arithmetic.hundred())
+      @money(@arithmetic.scale(@money(whole), number, @arithmetic.hundred()))
     } else {
       @arithmetic.divide(number, @arithmetic.hundred())
     }
@@ -200,8 +216,8 @@ fn Worksheet.apply(self, left: A.Number, operation: Operation<A.Number>) -> A.Nu
     fails ArithmeticError {
   right = operation.operand
   match (operation.operator, operation.is_percent) {
-    (:add, _) => @arithmetic.add(left, right)
-    (:subtract, _) => @arithmetic.subtract(left, right)
+    (:add, _) => @arithmetic.add(@money(left), @money(right))
+    (:subtract, _) => @arithmetic.subtract(@money(left), @money(right))
     (:multiply, false) => @arithmetic.multiply(left, right)
     (:divide, false) => @arithmetic.divide(left, right)
     (:multiply, true) => @arithmetic.scale(left, right, @arithmetic.hundred())
@@ -213,6 +229,7 @@ fn Worksheet.apply(self, left: A.Number, operation: Operation<A.Number>) -> A.Nu
 fn Worksheet.settled_part(self, terms: [Entry<A.Number>], base: A.Number? = none) -> A.Number
     fails ArithmeticError {
   parts = split(terms, @order) else return @value(terms, base)
+  if parts.right.is_empty() and parts.is_sum() { return @money(@value(parts.left, base)) }
   if parts.right.is_empty() { return @value(parts.left, base) }
   if parts.is_sum() { return @settled_part(parts.right, @value(parts.left)) }
   if rate_sign(parts.right) is none { @value(parts.right) } else { @value(terms, base) }
@@ -223,7 +240,7 @@ fn Worksheet.last_operation(self, terms: [Entry<A.Number>]) -> Operation<A.Numbe
     fails ArithmeticError {
   parts = split(terms, @order) else {
     if terms.first() is not some(:open) { return none }
-    return @last_operation(terms[1..signs_start(terms) - 1])
+    return @inside().last_operation(terms[1..signs_start(terms) - 1])
   }
 
   if not parts.right.is_empty() { return @operation(@value(parts.left), parts) }
