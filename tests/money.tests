@@ -176,6 +176,21 @@ test "each step is rounded to the type's places before it's rounded to money" {
   expect charged("0.009999 × 0.5 =") == "0.01"
 }
 
+test "the tape keeps every digit of a number, whatever is rounded after it" (
+  units: Int,
+  order: Order,
+  rounding: Round,
+) {
+  number = Fine.units(units)
+  for keys in ["=", "+ 1 = =", "% =", "M+", "× 2 -"] {
+    var calculator = weighed("1 +", order, rounding: rounding)
+    calculator.enter(number)
+    press_all(edit calculator, keys)
+    expect calculator.entries()[2] == :number(number)
+    expect Fine.read(calculator.lines()[1].amount) == number
+  }
+}
+
 test "without money rounding, answers and tapes are as they were" {
   order = each(Order.all)
   expect shown("100 ÷ 12 × 7 =", order) == "58.31" and shown("7.5 % × 200 =", order) == "16.00"

@@ -9,7 +9,13 @@ type Pocket = Calculator<SmallNumbers>
 
 // `term` makes longer calculations than single keys would.
 type Action = press(Key, Key) | term(Operator, Digit) | enter(Small) | correct(u8, Small, Operator)
-data Session { order: Order, first_tape: List<Action>, later_tapes: List<List<Action>> }
+
+data Session {
+  numbers: SmallNumbers,
+  order: Order,
+  first_tape: List<Action>,
+  later_tapes: List<List<Action>>,
+}
 
 fn act(edit calculator: Pocket, action: Action) {
   match action {
@@ -39,7 +45,7 @@ fn correction(
 data TapeHistory { carried: Small?, moments: List<Pocket> }
 
 fn Session.tapes(self) -> List<TapeHistory> {
-  var calculator = Calculator.new(SmallNumbers {}, @order)
+  var calculator = Calculator.new(@numbers, @order)
   var tapes: List<TapeHistory> = [
     TapeHistory { carried: none, moments: play(edit calculator, @first_tape) },
   ]
@@ -91,7 +97,7 @@ fn face(calculator: Pocket) -> Face {
 
 test "the text on the display reads as the recomputed tape" (session: Session) {
   for calculator in session.moments() {
-    recomputed = recompute(SmallNumbers {}, session.order, calculator.entries()) catch error {
+    recomputed = recompute(session.numbers, session.order, calculator.entries()) catch error {
       expect calculator.display() == "{error}"
       continue
     }
@@ -102,7 +108,7 @@ test "the text on the display reads as the recomputed tape" (session: Session) {
 
 test "the tape comes to what it does on a worksheet" (session: Session) {
   for calculator in session.moments() {
-    sheets = work_out(SmallNumbers {}, session.order, calculator.entries())
+    sheets = work_out(session.numbers, session.order, calculator.entries())
     sheet = sheets[sheets.size - 1]
     expect calculator.error() == sheet.error and calculator.memory() == sheet.memory
     expect calculator.open_parentheses() == sheet.open_parentheses()
@@ -185,13 +191,19 @@ fn is_cleared(calculator: Pocket) -> Bool {
   last is some(:number(_)) and calculator.clear_meaning() is :everything
 }
 
-fn expect_nothing_to_repeat(finished: Pocket, new_number: Small) {
+fn expect_nothing_to_repeat(numbers: SmallNumbers, finished: Pocket, new_number: Small) {
   if finished.error() is not none { return }
   expect face(pressed(finished, [:equals])) == face(finished)
 
   var continued = copy finished
   continued.enter(new_number)
-  expect pressed(continued, [:equals, :equals]).value() == new_number
+  answer = if numbers.has_money {
+    "{numbers.round_to_money(new_number)}" catch error { "{error}" }
+  } else {
+    "{new_number}"
+  }
+
+  expect pressed(continued, [:equals, :equals]).display() == answer
 }
 
 test "an equals that leaves out a last operator leaves nothing to repeat" (
@@ -200,7 +212,8 @@ test "an equals that leaves out a last operator leaves nothing to repeat" (
 ) {
   for moment in session.moments() {
     for operator in [Operator.add, Operator.subtract, Operator.divide] {
-      expect_nothing_to_repeat(pressed(moment, [:operator(operator), :equals]), new_number)
+      finished = pressed(moment, [:operator(operator), :equals])
+      expect_nothing_to_repeat(session.numbers, finished, new_number)
     }
   }
 }
@@ -253,7 +266,7 @@ test "an operator that's followed only by slips is left out, whatever is correct
     answered = pressed(slipped, [:equals])
     expect answered.display() == total_text(before)
     expect amounts(answered) == amounts(before) + [total_text(before)]
-    expect_nothing_to_repeat(answered, number)
+    expect_nothing_to_repeat(session.numbers, answered, number)
 
     for key in [Key.memory_add, Key.memory_subtract] {
       expect pressed(slipped, [key]).memory() == pressed(before, [key]).memory()
@@ -291,6 +304,17 @@ test "a correction changes one entry or nothing" (
 
     expect after.entries() == before.entries()[..index] + [entry] + before.entries()[index + 1..]
     expect after.error() is none or before.error() is not none
+  }
+}
+
+test "with money rounding, the total, memory and every answer are whole amounts" (
+  session: Session,
+) {
+  for moment in Session { ..session, numbers: SmallNumbers { has_money: true } }.moments() {
+    expect (moment.total() catch _ { 0 }) % 7 == 0 and (moment.memory() else 0) % 7 == 0
+    for key in [Key.equals, Key.memory_add, Key.memory_subtract] {
+      expect (pressed(moment, [key]).value() catch _ { continue }) % 7 == 0
+    }
   }
 }
 
@@ -351,7 +375,7 @@ test "any other amount is what the calculation had come to at its line" (session
     entries = calculator.entries()
     var expected = List<Text>()
     for index, entry in entries {
-      number = recompute(SmallNumbers {}, session.order, entries[..index + 1]) catch error {
+      number = recompute(session.numbers, session.order, entries[..index + 1]) catch error {
         expected.push("{error}")
         continue
       }
@@ -374,7 +398,7 @@ test "a repeated equals names the operation that gave its amount" (session: Sess
     line = after.lines().last() else continue
     [symbol, operand, "="] = line.label.words().list() else continue
 
-    var by_hand = Calculator.new(SmallNumbers {}, session.order)
+    var by_hand = Calculator.new(session.numbers, session.order)
     by_hand.enter(shown)
     press_all(edit by_hand, symbol)
     by_hand.enter(Small(read_amount(operand.trim_suffix("%"))))
