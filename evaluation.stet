@@ -226,33 +226,30 @@ fn Rules.take_percent(self, edit state: State<A.Number>) {
   }
 
   // A tax or a discount is money, but a percentage alone is a rate.
-  if follows_operator and state.is_outside_parentheses() {
-    state.current = @to_money(state.current)
-  }
+  if follows_operator and state.is_outside_parentheses() { @round(edit state.current) }
 }
 
 // This works as it would outside parentheses, wherever the operation was first carried out.
-fn Rules.repeat(self, edit state: State<A.Number>, operation: Operation<A.Number>) {
+fn Rules.repeat(self, edit state: State<A.Number>, take operation: Operation<A.Number>) {
   if operation.operator.is_additive { @round_answer(edit state) }
-  state.current = @apply(state.current, @priced(operation))
+  @round_item(edit operation)
+  state.current = @apply(state.current, operation)
   state.is_rounded = false
 }
 
-// An operation as it's carried out outside parentheses, where + and − take an item's price.
-pub fn Rules.priced(self, take operation: Operation<A.Number>) -> Operation<A.Number>
-    fails ArithmeticError {
-  if operation.operator.is_additive { operation.operand = @to_money(operation.operand) }
-  operation
+// Outside parentheses, what's added or subtracted is an item's price.
+pub fn Rules.round_item(self, edit operation: Operation<A.Number>) fails ArithmeticError {
+  if operation.operator.is_additive { @round(edit operation.operand) }
 }
 
 fn Rules.round_answer(self, edit state: State<A.Number>) {
   if not @needs_rounding(state) { return }
-  state.current = @arithmetic.round_to_money(state.current)
+  @round(edit state.current)
   state.is_rounded = true
 }
 
-fn Rules.to_money(self, take number: A.Number) -> A.Number {
-  if @arithmetic.has_money_rounding() { @arithmetic.round_to_money(number) } else { number }
+fn Rules.round(self, edit number: A.Number) {
+  if @arithmetic.has_money_rounding() { number = @arithmetic.round_to_money(number) }
 }
 
 // Finishes the calculation, and adds its answer to memory or subtracts it. Memory is rounded too,
@@ -262,7 +259,9 @@ fn Rules.accumulate(self, edit state: State<A.Number>, operator: Operator) {
   @round_answer(edit state)
   state.forget_repeat()
   held = state.memory else @arithmetic.zero()
-  state.memory = @to_money(@apply(held, Operation { operator, operand: state.current }))
+  var amount = @apply(held, Operation { operator, operand: state.current })
+  @round(edit amount)
+  state.memory = amount
 }
 
 fn Rules.finish_all(self, edit state: State<A.Number>) {
@@ -307,13 +306,9 @@ fn Rules.finish(
   waiting: Waiting<A.Number>,
   is_percent: Bool = false,
 ) {
-  operation = Operation { operator: waiting.operator, operand: state.current, is_percent }
-  state.current = if state.is_outside_parentheses() {
-    @apply(waiting.left, @priced(operation))
-  } else {
-    @apply(waiting.left, operation)
-  }
-
+  var operation = Operation { operator: waiting.operator, operand: state.current, is_percent }
+  if state.is_outside_parentheses() { @round_item(edit operation) }
+  state.current = @apply(waiting.left, operation)
   state.last_operation = operation
 }
 

@@ -64,10 +64,10 @@ fn label_for<A: Arithmetic>(
     :open => "("
     :close => ")"
     :equals => {
-      operation = before.repeat() else return "="
+      var repeat = before.repeat() else return "="
 
       // If the operand can't be rounded, that's the error on this line.
-      repeat = rules.priced(operation) catch _ { operation }
+      rules.round_item(edit repeat) catch _ {}
       unit = if repeat.is_percent { "%" } else { "" }
       "{repeat.operator.symbol} {rules.arithmetic.format(repeat.operand)}{unit} ="
     }
