@@ -67,7 +67,7 @@ pub type State<N: Owned + Copy> {
   // True from an equals until a new calculation is under way. A number alone doesn't start one.
   is_after_equals: Bool = false,
   // Whether `current` is an answer, or a bill so far, that has just been rounded to money.
-  is_rounded: Bool = false,
+  pub readonly is_rounded: Bool = false,
 }
   claim @error is none or @phase is not :blank
 
@@ -273,6 +273,7 @@ fn Rules.finish_all(self, edit state: State<A.Number>) {
 
   claim if fails error { whole fails error }
   claim state.is_after_equals == (old state).is_after_equals
+  claim state.is_rounded == (old state).is_rounded
   claim if identical((old state).level, Level {}) { identical(state, old state) }
 
   for done in 0..=state.level.depth {
@@ -360,6 +361,7 @@ pub spec fn State.is_same_calculation(self, other: State<N>) -> Bool {
 // Whether an answer has left nothing waiting. A state that's partway through a step may break this,
 // so it can't be a claim on the type.
 pub spec fn State.answer_is_final(self) -> Bool {
+  if @is_rounded and not identical(@level, Level {}) { return false }
   if @error is not none or not (@is_after_equals or @phase is :result) { return true }
   @phase is not :operator(_) and identical(@level, Level {})
 }
@@ -375,10 +377,10 @@ pub spec fn Rules.accounts_for_memory(
   if after.error is not none { return is_kept }
   held = before.memory else @arithmetic.zero()
   match entry {
-    :memory_add =>
-      @arithmetic.add(held, after.current) returns sum and identical(after.memory, some(sum))
-    :memory_subtract =>
-      @arithmetic.subtract(held, after.current) returns rest and identical(after.memory, some(rest))
+    :memory_add => @memory_after(held, after.current, adds: true) returns sum
+      and identical(after.memory, some(sum))
+    :memory_subtract => @memory_after(held, after.current, adds: false) returns rest
+      and identical(after.memory, some(rest))
     :memory_recall => is_kept and identical(after.current, held)
     :memory_clear => after.memory is none
     :memory_carried(number) => identical(after.memory, some(number))
@@ -386,25 +388,41 @@ pub spec fn Rules.accounts_for_memory(
   }
 }
 
+pub spec fn Rules.memory_after(self, held: A.Number, amount: A.Number, adds: Bool) -> A.Number
+    fails ArithmeticError {
+  @in_money(if adds { @arithmetic.add(held, amount) } else { @arithmetic.subtract(held, amount) })
+}
+
+// This checks `round`, so it mustn't call that.
+pub spec fn Rules.in_money(self, number: A.Number) -> A.Number fails ArithmeticError {
+  if @arithmetic.has_money_rounding() { @arithmetic.round_to_money(number) } else { number }
+}
+
 pub spec fn Rules.plain_total(self, state: State<A.Number>) -> A.Number fails ArithmeticError {
   if state.error is some(error) { fail error }
-  @comes_to(state.level, state.current)
+  amount = @comes_to(state.level, state.current)
+  if state.is_rounded { amount } else { @in_money(amount) }
 }
 
 // Carries out all that waits for a number: a product before a sum, from the innermost level out.
 spec fn Rules.comes_to(self, level: Level<A.Number>, number: A.Number) -> A.Number
     fails ArithmeticError {
-  inner = @completed(level.sum, @completed(level.product, number))
+  is_outside = level.outer is none
+  inner = @completed(level.sum, @completed(level.product, number, is_outside), is_outside)
   if level.outer is some(outer) { @comes_to(outer, inner) } else { inner }
 }
 
 // This checks `finish` and `apply`, so it mustn't call them.
-spec fn Rules.completed(self, waiting: Waiting<A.Number>?, right: A.Number) -> A.Number
-    fails ArithmeticError {
+spec fn Rules.completed(
+  self,
+  waiting: Waiting<A.Number>?,
+  right: A.Number,
+  is_outside: Bool,
+) -> A.Number fails ArithmeticError {
   some(Waiting { left, operator }) = waiting else return right
   match operator {
-    :add => @arithmetic.add(left, right)
-    :subtract => @arithmetic.subtract(left, right)
+    :add => @arithmetic.add(left, if is_outside { @in_money(right) } else { right })
+    :subtract => @arithmetic.subtract(left, if is_outside { @in_money(right) } else { right })
     :multiply => @arithmetic.multiply(left, right)
     :divide => @arithmetic.divide(left, right)
   }

@@ -4,7 +4,7 @@
 import ./arithmetic { Arithmetic, ArithmeticError }
 import ./calckeys { Calculator, Operator, recompute }
 import ./evaluation
-import ./fixed_point { FixedPoint, TwoPlaces }
+import ./fixed_point { FixedPoint, InvalidPlaces, MoneyRounding, TwoPlaces }
 import ./tape
 
 pub type Outcome<N: Owned + Copy> = number(N) | error(ArithmeticError)
@@ -15,6 +15,15 @@ fn displayed_by<A: Arithmetic>(calculator: Calculator<A>) -> Outcome<A.Number> {
 
 fn total_of<A: Arithmetic>(calculator: Calculator<A>) -> Outcome<A.Number> {
   (:number(calculator.total())) catch error { :error(error) }
+}
+
+// An outcome once it's rounded to money, if the calculator does that.
+spec fn as_answer<A: Arithmetic>(
+  calculator: Calculator<A>,
+  outcome: Outcome<A.Number>,
+) -> Outcome<A.Number> {
+  :number(number) = outcome else return outcome
+  (:number(calculator.tape.rules.in_money(number))) catch error { :error(error) }
 }
 
 // Recomputing the tape gives the displayed number, or the displayed error.
@@ -193,11 +202,15 @@ pub fn total_and_answer<A: Arithmetic>(
   (total_of(calculator), displayed_by(finished))
 }
 
-// Where equals would repeat an operation, the total is just what's displayed.
+// Where equals would repeat an operation, the total is just what's displayed, as an answer.
 pub fn total_and_displayed<A: Arithmetic>(
   calculator: Calculator<A>,
 ) -> (Outcome<A.Number>, Outcome<A.Number>) {
-  claim if calculator.tape.state().repeat() is not none { identical(result.0, result.1) }
+  spec state = calculator.tape.state()
+
+  claim if state.repeat() is not none {
+    identical(result.0, if state.is_rounded { result.1 } else { as_answer(calculator, result.1) })
+  }
 
   proof found_operator_has_no_operand(calculator)
   (total_of(calculator), displayed_by(calculator))
@@ -240,14 +253,12 @@ pub fn total_as_it_stands<A: Arithmetic>(calculator: Calculator<A>, at: Size) ->
 
 // M+ and M− show the total, and change memory by just that. Or else they show an error.
 pub fn after_memory_key<A: Arithmetic>(calculator: Calculator<A>, adds: Bool) -> Calculator<A> {
-  spec arithmetic = calculator.tape.rules.arithmetic
-  spec held = calculator.memory() else arithmetic.zero()
+  spec rules = calculator.tape.rules
+  spec held = calculator.memory() else rules.arithmetic.zero()
 
   claim if calculator.total() returns total {
-    if adds and arithmetic.add(held, total) returns sum {
-      identical(result.memory(), some(sum)) and identical(result.value(), total)
-    } else if not adds and arithmetic.subtract(held, total) returns rest {
-      identical(result.memory(), some(rest)) and identical(result.value(), total)
+    if rules.memory_after(held, total, adds) returns amount {
+      identical(result.memory(), some(amount)) and identical(result.value(), total)
     } else {
       result.error() is not none
     }
@@ -275,7 +286,6 @@ pub fn totals_around_slip<A: Arithmetic>(
   var slipped = copy calculator
   slipped.press(:operator(operator))
   spec waiting = slipped
-  spec is_waiting = has_number and waiting.error() is none
   prove if has_number and calculator.error() is none {
     waiting.tape.extends(calculator.tape, :operator(operator))
   }
@@ -285,21 +295,29 @@ pub fn totals_around_slip<A: Arithmetic>(
   }
 
   prove if has_number { identical(total_of(calculator), total_after(waiting, at)) }
-  slipped.enter(slip)
-  prove if is_waiting { slipped.tape.extends(waiting.tape, :number(slip)) }
-  prove if has_number and not is_waiting { identical(slipped.tape, waiting.tape) }
-  slipped.press(:clear_entry)
-  prove if has_number and not is_waiting { identical(slipped.tape, waiting.tape) }
-  prove if is_waiting {
-    slipped.is_cleared()
-      and slipped.tape.extends(waiting.tape, :number(calculator.tape.rules.arithmetic.zero()))
-  }
-
+  slipped = with_slip_cleared(slipped, slip)
   proof operator_adds_nothing(waiting, at)
   (total_of(calculator), total_of(slipped))
 }
 
-// After an equals that left out an operator, another changes nothing, even on a new number.
+fn with_slip_cleared<A: Arithmetic>(waiting: Calculator<A>, slip: A.Number) -> Calculator<A> {
+  spec is_waiting = waiting.error() is none and waiting.tape.state().phase is :operator(_)
+
+  claim if waiting.error() is not none { identical(result.tape, waiting.tape) }
+  claim if is_waiting {
+    result.is_cleared()
+      and result.tape.extends(waiting.tape, :number(waiting.tape.rules.arithmetic.zero()))
+  }
+
+  var slipped = copy waiting
+  slipped.enter(slip)
+  prove if is_waiting { slipped.tape.extends(waiting.tape, :number(slip)) }
+  prove if waiting.error() is not none { identical(slipped.tape, waiting.tape) }
+  slipped.press(:clear_entry)
+  slipped
+}
+
+// After an equals that left out an operator, another changes nothing, and only rounds a new number.
 pub fn around_second_equals<A: Arithmetic>(
   calculator: Calculator<A>,
   at: Size,
@@ -307,9 +325,9 @@ pub fn around_second_equals<A: Arithmetic>(
 ) -> (Outcome<A.Number>, Outcome<A.Number>) {
   spec phase = calculator.tape.state().phase
 
-  claim if phase is :operator(:add | :subtract | :divide) { identical(result.0, result.1) }
-  claim if phase is not :operator(_) and has_no_operand(calculator, at) {
-    identical(result.0, result.1)
+  claim if phase is :operator(:add | :subtract | :divide)
+      or (phase is not :operator(_) and has_no_operand(calculator, at)) {
+    identical(result.1, if new_number is none { result.0 } else { as_answer(calculator, result.0) })
   }
 
   proof operator_is_found(calculator, at)
@@ -324,10 +342,15 @@ fn around_equals<A: Arithmetic>(
   new_number: A.Number?,
 ) -> (Outcome<A.Number>, Outcome<A.Number>) {
   spec state = calculator.tape.state()
-  spec is_settled = state.error is none and state.phase is :result and state.repeat() is none
+  spec is_settled = state.error is none
+    and state.phase is :result
+    and state.repeat() is none
+    and not calculator.tape.rules.needs_rounding(state)
 
-  claim if state.error is not none { identical(result.0, result.1) }
-  claim if is_settled { identical(result.0, result.1) }
+  claim if state.error is not none { identical(result.0, result.1) and result.0 is :error(_) }
+  claim if is_settled {
+    identical(result.1, if new_number is none { result.0 } else { as_answer(calculator, result.0) })
+  }
 
   var continued = copy calculator
   if new_number is some(number) { continued.enter(number) }
@@ -342,7 +365,10 @@ fn around_equals<A: Arithmetic>(
 
   prove if is_settled { continued.abandoned_operator() is none }
   prove if is_settled { continued.tape.state().repeat() is none }
-  prove if is_settled { identical(total_of(continued), displayed_by(continued)) }
+  prove if is_settled and new_number is some(number) {
+    identical(total_of(continued), as_answer(calculator, :number(number)))
+  }
+
   proof evaluation.equals_shows_total(continued.tape.rules, continued.tape.state())
   before = displayed_by(continued)
   continued.press(:equals)
@@ -369,6 +395,7 @@ pub fn totals_around_operator<A: Arithmetic>(
 
 type NoPlaces = Decimal(0)
 type ThreePlaces = Decimal(3)
+type SixPlaces = Decimal(6)
 type MostPlaces = Decimal(18)
 
 // FixedPoint's claims are only proved for the Decimal types that some code uses it with.
@@ -379,9 +406,16 @@ pub fn use_fixed_point() fails ArithmeticError {
   use_arithmetic(FixedPoint<MostPlaces> {})
 }
 
+pub fn use_money_rounding(places: Int) fails ArithmeticError | InvalidPlaces {
+  use_arithmetic(MoneyRounding.new(FixedPoint<NoPlaces> {}, places))
+  use_arithmetic(MoneyRounding.new(FixedPoint<SixPlaces> {}, places))
+  use_arithmetic(MoneyRounding.new(FixedPoint<MostPlaces> {}, places))
+}
+
 fn use_arithmetic<A: Arithmetic>(arithmetic: A) fails ArithmeticError {
   one = arithmetic.parse("1") else arithmetic.zero()
   _ = arithmetic.format(one)
+  _ = arithmetic.round_to_money(one)
   _ = arithmetic.add(one, one)
   _ = arithmetic.subtract(one, one)
   _ = arithmetic.multiply(one, one)

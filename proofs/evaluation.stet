@@ -17,6 +17,8 @@ pub proof fn operator_keeps_total<A: Arithmetic>(
   state: State<A.Number>,
   operator: Operator,
 ) {
+  require state.answer_is_final()
+
   spec after = rules.step(state, :operator(operator))
 
   claim if rules.plain_total(state) returns total { identical(rules.plain_total(after), total) }
