@@ -108,6 +108,7 @@ pub fn Rules.step(self, state: State<A.Number>, entry: Entry<A.Number>) -> State
   claim can_follow(state, entry, result)
   claim if state.answer_is_final() { result.answer_is_final() }
   claim @accounts_for_memory(state, entry, result)
+  claim if state.answer_is_final() { @marks_only_money(state, result) }
 
   if state.error is not none and entry is not :all_clear { return state }
   phase = phase_after(entry, state.phase)
@@ -339,7 +340,8 @@ pub spec fn can_follow<N: Owned + Copy>(
       and identical(after.current, number)
       and after.is_after_equals == before.is_after_equals
     :operator(_) => keeps_memory and (after.error is not none or not after.is_after_equals)
-    :open => keeps_memory and after.error is none and not after.is_after_equals
+    :open =>
+      keeps_memory and after.error is none and not after.is_after_equals and not after.is_rounded
     :memory_clear => after.memory is none and after.is_same_calculation(before)
     :memory_add | :memory_subtract | :memory_carried(_) => keeps_memory or after.error is none
     else => keeps_memory
@@ -396,6 +398,19 @@ pub spec fn Rules.memory_after(self, held: A.Number, amount: A.Number, adds: Boo
 // This checks `round`, so it mustn't call that.
 pub spec fn Rules.in_money(self, number: A.Number) -> A.Number fails ArithmeticError {
   if @arithmetic.has_money_rounding() { @arithmetic.round_to_money(number) } else { number }
+}
+
+// Whether this is a whole amount of money: one that the app's rounding can give.
+pub spec fn Rules.is_money(self, number: A.Number) -> Bool {
+  any exact: A.Number {
+    @in_money(exact) returns amount and identical(amount, number)
+  }
+}
+
+// Whether a number that's marked as rounded is money, or else was already marked.
+pub spec fn Rules.marks_only_money(self, before: State<A.Number>, after: State<A.Number>) -> Bool {
+  if not after.is_rounded { return true }
+  (before.is_rounded and identical(after.current, before.current)) or @is_money(after.current)
 }
 
 pub spec fn Rules.plain_total(self, state: State<A.Number>) -> A.Number fails ArithmeticError {

@@ -157,6 +157,12 @@ pub MoneyRounding<D: Decimal> is Arithmetic {
 
     claim if fits(units) { succeeds and result.units == units } else { fails :overflow }
 
+    // No fraction of a cent is left, and less than a cent is gained or lost.
+    claim if succeeds { result.units % 10.pow(D.places - @places) == 0 }
+    claim if succeeds {
+      (result.units - number.units).abs() < 10.pow(D.places - @places)
+    }
+
     cent = 10.pow(D.places - @places)
     D.units(ratio(number.units, cent, @rounding).checked_mul(cent) else fail :overflow)
   }

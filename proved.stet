@@ -2,7 +2,7 @@
 // claims what comes of them. The package's users can't import this file.
 
 import ./arithmetic { Arithmetic, ArithmeticError }
-import ./calckeys { Calculator, Operator, recompute }
+import ./calckeys { Calculator, Key, Operator, recompute }
 import ./evaluation
 import ./fixed_point { FixedPoint, InvalidPlaces, MoneyRounding, TwoPlaces }
 import ./tape
@@ -391,6 +391,42 @@ pub fn totals_around_operator<A: Arithmetic>(
   continued.press(:operator(operator))
   proof evaluation.operator_keeps_total(calculator.tape.rules, calculator.tape.state(), operator)
   (total_of(calculator), total_of(continued))
+}
+
+// The total is a whole amount of money.
+pub fn total_in_money<A: Arithmetic>(calculator: Calculator<A>) -> Outcome<A.Number> {
+  claim if result is :number(total) { calculator.tape.rules.is_money(total) }
+
+  proof tape.rounded_state_is_money(
+    calculator.tape,
+    calculator.abandoned_operator() else calculator.entries().size,
+  )
+  total_of(calculator)
+}
+
+// So is whatever equals, M+ or M− shows, even if it squares, repeats or has nothing to work out.
+// Before anything is entered, equals leaves the display alone.
+pub fn answer_in_money<A: Arithmetic>(calculator: Calculator<A>, key: Key) -> Outcome<A.Number> {
+  spec rules = calculator.tape.rules
+
+  claim if rules.arithmetic.has_money_rounding()
+      and key is :equals | :memory_add | :memory_subtract
+      and result is :number(answer) {
+    rules.is_money(answer) or (key is :equals and calculator.tape.state().phase is :blank)
+  }
+
+  var finished = copy calculator
+  finished.press(key)
+  proof tape.rounded_state_is_money(finished.tape, finished.entries().size)
+  displayed_by(finished)
+}
+
+// So is memory, if that's what the tape began with. It's then what the next tape begins with.
+pub proof fn memory_in_money<A: Arithmetic>(calculator: Calculator<A>) {
+  require calculator.tape.carried_money()
+  claim if calculator.memory() is some(held) { calculator.tape.rules.is_money(held) }
+
+  tape.memory_is_money(calculator.tape, calculator.entries().size)
 }
 
 type NoPlaces = Decimal(0)

@@ -84,3 +84,33 @@ pub proof fn unused_operator_is_quiet<A: Arithmetic>(tape: Tape<A>, at: Size, co
 
   if count > at + 2 { unused_operator_is_quiet(tape, at, count - 1) }
 }
+
+// A state that's marked as rounded does show money.
+pub proof fn rounded_state_is_money<A: Arithmetic>(tape: Tape<A>, count: Size) {
+  require count <= tape.entries.size
+
+  spec state = tape.state_after(count)
+
+  claim if state.is_rounded { tape.rules.is_money(state.current) }
+
+  if count > 0 {
+    rounded_state_is_money(tape, count - 1)
+    spec before = tape.states[count - 1]
+    prove before.answer_is_final()
+    prove identical(state, tape.rules.step(before, tape.entries[count - 1]))
+    prove tape.rules.marks_only_money(before, state)
+  }
+}
+
+pub spec fn Tape.carried_money(self) -> Bool {
+  every entry in @entries {
+    if entry is :memory_carried(number) { @rules.is_money(number) }
+  }
+}
+
+pub proof fn memory_is_money<A: Arithmetic>(tape: Tape<A>, count: Size) {
+  require count <= tape.entries.size, tape.carried_money()
+  claim if tape.state_after(count).memory is some(held) { tape.rules.is_money(held) }
+
+  if count > 0 { memory_is_money(tape, count - 1) }
+}
