@@ -295,7 +295,16 @@ fn Calculator.choose_operator(edit self, operator: Operator) {
 
   if @input is :cleared and @pending_operator() is not none { @drop_entry() }
   match @tape.state().phase {
-    :operator(_) => @tape.undo()
+    :operator(_) => {
+      // These steps show quickly that no implied × loses its "(".
+      proof tape.last_entry_decides_calculation(@tape)
+      prove if @tape.last_in_calculation() is some(last) { @entries()[last] is not :open }
+      prove if @tape.last_in_calculation() is some(last) {
+        every at in @implied_times { at + 1 < last }
+      }
+
+      @tape.undo()
+    }
     :blank | :opened => @record(:number(@tape.rules.arithmetic.zero()))
     :entry | :closed | :result => {}
   }
