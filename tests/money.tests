@@ -1,6 +1,7 @@
 // Money rounding, for weights and rates with more places than the money.
 
 import calckeys { Calculator, Order, recompute }
+import calckeys/arithmetic { Arithmetic }
 import calckeys/fixed_point { FixedPoint, MoneyRounding }
 import ./helpers { Fine, paper, press_all, shown }
 
@@ -200,4 +201,28 @@ test "without money rounding, answers and tapes are as they were" {
   expect calculator.display() == "29.165410"
   press_all(edit calculator, "NEW 1.459 M+ % =")
   expect paper(calculator) == "1.459000 | M+ 1.459000 | % 0.014590"
+}
+
+// An app's own type, in which 0.1 + 0.2 isn't a whole number of cents.
+data FloatCents {}
+
+FloatCents is Arithmetic {
+  Number = F64
+
+  fn zero(self) -> F64 { 0.0 }
+  fn hundred(self) -> F64 { 100.0 }
+  fn parse(self, digits: Str) -> F64? { digits.to_float() }
+  fn format(self, number: F64) -> Text { "{number}" }
+  fn add(self, a: F64, b: F64) -> F64 { a + b }
+  fn subtract(self, a: F64, b: F64) -> F64 { a - b }
+  fn multiply(self, a: F64, b: F64) -> F64 { a * b }
+  fn divide(self, a: F64, b: F64) -> F64 { a / b }
+  fn has_money_rounding(self) -> Bool { true }
+  fn round_to_money(self, number: F64) -> F64 { (number * 100.0).round() / 100.0 }
+}
+
+test "an app's own rounding keeps sums and memory whole too" {
+  var calculator = Calculator.new(FloatCents {}, each(Order.all))
+  press_all(edit calculator, each("0.104 + 0.204 +", "0.104 + 0.204 =", "0.104 M+ 0.204 M+ MR"))
+  expect calculator.display() == "0.3"
 }
