@@ -53,15 +53,6 @@ None.
 - `recompute` accepts lists that no keys would make. There, a number that follows another replaces it.
 
 With money rounding:
-- Money has from no places up to the number type's own. Other numbers of places are refused.
-- Equals, M+, M− and the total round their answer, and what comes next goes on from that.
-- Outside parentheses, + and − round each side first, and show the rounded amount so far.
-- Outside parentheses, a percentage that follows an operator is rounded as % is pressed.
-- Nothing else is rounded to money, and a rounding goes when the key that caused it does.
-- A repeated equals works as its operation would outside parentheses. A repeated + or − names the
-  rounded operand on its line.
-- A rounded amount that doesn't fit is the error "Number too large".
-- The ready-made arithmetic shows the money's places, and any more up to the last that isn't zero.
 - If a repeated operand is too large to round, the line of that error names it unrounded.
 - An equals after a ± or % on an answer gets a line, even if it has nothing to repeat and rounding
   changes nothing, since a correction may yet give it something to round.

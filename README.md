@@ -75,8 +75,53 @@ A cleared entry can be typed over or corrected, and then counts, until a key lea
 
 A new tape's display is zero. Unless memory is empty, its first line is labeled M and shows what memory held when the tape was begun, so `3 × 2.5 M+` carries over as `M 7.50`. Later keys and corrections leave that line alone, and it can't be corrected.
 
+## Money rounding
+Weights and tax rates have more places than the money. Give the calculator a type that's fine enough for them, and choose the money's places and how it's rounded:
+
+```stet
+import local/calckeys { Calculator, Key }
+import local/calckeys/arithmetic { ArithmeticError }
+import local/calckeys/fixed_point { FixedPoint, MoneyRounding }
+
+type Usd = Decimal(2)
+type Fine = Decimal(6)
+
+fn charge(price: Usd, weight_keys: [Key]) -> Usd {
+  cents = MoneyRounding.new(FixedPoint<Fine> {}, places: 2, rounding: :half_up)
+  var till = Calculator.new(cents, :precedence)
+
+  // Neither conversion loses a digit, since Fine has more places, and the total is whole cents.
+  till.enter(Fine.from_decimal(price, :down) else fail ArithmeticError.overflow)
+  till.press(:operator(:multiply))
+  for key in weight_keys { till.press(key) }
+  Usd.from_decimal(till.total(), :down) else fail ArithmeticError.overflow
+}
+
+test "1.459 kg at 19.99" {
+  expect charge(19.99, [:digit(1), :point, :digit(4), :digit(5), :digit(9)]) == 29.17
+}
+```
+`MoneyRounding.new` fails with `InvalidPlaces` unless the money has from none up to the type's own. Each step is still worked out to the type's places, by the `FixedPoint` that you pass, and a number that's typed, entered or corrected keeps them all. Pass the same arithmetic to `recompute`.
+
+| Keys | Display | Rule |
+|-|-|-|
+| `1.459 =` | 1.46 | Equals, M+, M− and `total()` round their answer, |
+| `100 ÷ 12 = × 7 =` | 58.31 | and what comes next goes on from that. |
+| `100 ÷ 12 × 7 =` | 58.33 | Nothing is rounded to money between the steps of a run of × and ÷, |
+| `(1.459 + 0.256) × 40 =` | 68.60 | inside parentheses, or by a ")". |
+| `2.99 × 1.245 +` | 3.72 | Outside parentheses, + and − round each side first, and show the amount so far. |
+| `1.459 + × 40 =` | 58.36 | A rounding goes when the key that caused it is replaced, left out or corrected. |
+| `19.99 + 8.875 %` | 1.77 | Outside parentheses, a percentage that follows an operator is rounded. |
+| `7.5 %` | 0.075 | A percentage alone is a rate, and keeps its digits. |
+| `1000 × 1.08875 = 19.99 =` | 21.76 | A repeated equals works as it would outside parentheses, so × and ÷ keep their operand's digits, |
+| `2 − 0.005 = =` | 1.98 | and + and − round theirs. The line is `− 0.01 = 1.98`. |
+
+The display and the tape show the money's places, and beyond them only up to the last digit that isn't zero: 40.00, 1.459. A number that's being typed shows as it's typed. A rounded amount that doesn't fit is the error "Number too large".
+
 ## Limits
-- A rate that comes first is rounded to your type's places. With two, `7.5 % × 200 =` is 16, though `200 × 7.5 %` is 15.
+- A rate that comes first is rounded to your type's places. With two, `7.5 % × 200 =` is 16, though `200 × 7.5 %` is 15. This eases with more places: with six, both are 15.
+- With money rounding, memory holds only money, so it can't keep a weight or a rate. `1.459 M+` stores 1.46.
+- Each step is rounded to the type's places before it's rounded to money. With six and two, `0.009999 × 0.5 =` is 0.01, though 0.0049995 is less than half a cent.
 - A digit that doesn't fit is ignored, and later ones are still tried. With 18 places, the largest number is about 9.22, so `12.5` is typed as 1.5.
 
 ## Your own number type
@@ -122,27 +167,31 @@ test "an eighth" {
 ```
 A percentage multiplies and then divides. To round only once, as `FixedPoint` does, supply `scale` too. If your type can't hold 100, supply `hundredth`, `multiply_by_percent` and `divide_by_percent` instead.
 
+For money rounding, supply two more: `has_money_rounding`, which returns true, and `round_to_money`. That fails with `:overflow` if the amount doesn't fit, and should leave an amount that's already money as it is. Your own `format` still decides what's shown.
+
 ## What's proved
-These hold after any keys and corrections, in either order of evaluation. They're proved with a stand-in for your arithmetic, which is assumed not to panic or hang.
+These hold after any keys and corrections, in either order of evaluation, with money rounding or without. They're proved with a stand-in for your arithmetic, which is assumed not to panic or hang.
 
 | | Proved | Only tested |
 |-|-|-|
 | The display | Recomputing `entries()` gives the displayed number, or the displayed error. A half-typed number parses to that number, once a trailing point is dropped. | That it's the right answer, the table of keys above, and how digits are spelled as they're typed. |
 | Operators | Two in a row leave the calculator exactly as the second alone does, even if the first caused an error. | Which operations each one carries out. |
 | The highlight | Pressing an operator highlights it. The highlighted one is always the operator that the tape ends in, apart from an MC or a cleared entry, and there's none during an error. | How long an entry goes on counting as cleared. |
-| Memory | A key that causes an error, or is pressed during one, leaves memory as it was. So do `enter`, `start_new_tape`, and every key but M+, M− and MC. M+ and M− show `total()` and change memory by just that, unless it or the new memory is an error. | What those three keys put on the tape. |
+| Memory | A key that causes an error, or is pressed during one, leaves memory as it was. So do `enter`, `start_new_tape`, and every key but M+, M− and MC. M+ and M− show `total()` and change memory by just that, unless it or the new memory is an error. With money rounding, the new memory goes through your rounding too. | What those three keys put on the tape. |
 | Clearing | Clearing an entry shows zero, and keeps the tape up to its last operator, parenthesis, equals, M+ or M−. A number that's then put in by `enter` acts just as if it had replaced the cleared one. While a number is being typed, the clear key means C. | Typing in place of a cleared entry, and what the clear key means at other times. |
 | Backspace | Straight after a "(", it leaves the tape as it was, unless the "(" replaced a cleared entry or was pressed during an error. | Everything else that it takes back. |
 | Corrections | A correction replaces only the chosen entry, and causes no new error. It's only refused if it would cause one, if there's no such entry, or if it's of the wrong kind. A refusal gives a true reason, and changes nothing. | Whether typing carries on after one. |
-| `total()` | Once a calculation is begun, it's the number or the error that equals would show, unless equals would square or repeat. Where equals would repeat, it's the displayed number. An operator that's pressed after a ")", an answer or a number that wasn't cleared doesn't change it. | That it's zero before anything is entered. |
-| An operator with no operand | If only open parentheses, MCs and a cleared entry follow an operator, the total is what the tape came to before it. Otherwise it's what the whole tape comes to. After a ")", an answer or a number that wasn't cleared, pressing an operator, putting in a number by `enter` and clearing that leaves the total as it was. After an equals that left out an operator, another changes nothing on the display, even on a number that's put in by `enter`. | Which other keys make an entry count as cleared or stop it, what a ")" leaves out, and that what's left out stays off the tape. |
-| `lines()` | Every entry has its line, in order, with the right indexes and error. A number or an M line shows its own amount, and any other amount is what the calculation had come to there. Memory is just what the amounts on the M, M+, M− and MC lines make it, and an MR line shows it. | The labels that tell a reader which line is which, and the operand in a repeated equals' label. |
+| `total()` | Once a calculation is begun, it's the number or the error that equals would show, unless equals would square or repeat. Where equals would repeat, it's the displayed number, rounded to money if that's chosen and it isn't already. An operator that's pressed after a ")", an answer or a number that wasn't cleared doesn't change it. | That it's zero before anything is entered. |
+| An operator with no operand | If only open parentheses, MCs and a cleared entry follow an operator, the total is what the tape came to before it. Otherwise it's what the whole tape comes to. After a ")", an answer or a number that wasn't cleared, pressing an operator, putting in a number by `enter` and clearing that leaves the total as it was. After an equals that left out an operator, another changes nothing on the display, even on a number that's put in by `enter`, apart from rounding that number to money. | Which other keys make an entry count as cleared or stop it, what a ")" leaves out, and that what's left out stays off the tape. |
+| `lines()` | Every entry has its line, in order, with the right indexes and error. A number or an M line shows its own amount, and any other amount is what the calculation had come to there. Memory is just what the amounts on the M, M+, M− and MC lines make it, with any money rounding of each sum, and an MR line shows it. | The labels that tell a reader which line is which, and the operand in a repeated equals' label. |
 | A new tape | It shows zero, and holds nothing but what memory carried over. | |
+| Money rounding | The total, and any number that equals, M+ or M− shows, is an amount that your rounding gives. So is memory, if what the tape carried over was. The exception is an equals before anything is entered, which leaves the display alone. | That the right amounts are rounded, as in the table above, that the tape keeps every digit that was given, and that only a new tape writes an M line. |
 | `FixedPoint` | Sums and differences are exact. Each product, quotient and percentage is rounded once, in the way that you chose, whatever its sign. Each fails just when the divisor is zero or the answer doesn't fit. `format` hides no digit. These are proved here for 0, 2, 3 and 18 places, and your app's release proves them for its own type. | `parse`, `zero` and `hundred`, and that the percent key asks for the right percentage. |
+| `MoneyRounding` | `new` refuses just the places that are out of range. An amount is rounded to a whole amount of money in the way that you chose, and that fails just when it doesn't fit. These are proved here for types with 0, 6 and 18 places, and your app's release proves them for its own. | `format`, and that each step is left to your `FixedPoint`. |
 
 Every index and sum in the package is proved safe. Its one `panic`, which is checked at run time, would take 2^63 open parentheses.
 
 ## How the rest is tested
-- tests/side_by_side.tests gives the calculator and a slow, plain one the same keys, and compares their entries, display, highlight, clear key, memory and total after each. It tries every run of three keys from fifteen starting points, with two of the ten digits, and long generated sessions that also have corrections and new tapes. The plain one (keypad.tests and worksheet.tests) shares none of the calculator's logic.
+- tests/side_by_side.tests gives the calculator and a slow, plain one the same keys, and compares their entries, display, highlight, clear key, memory and total after each. It tries every run of three keys from fifteen starting points, with two of the ten digits, and long generated sessions that also have corrections and new tapes. With money rounding, it does the same from eight starting points. The plain one (keypad.tests and worksheet.tests) shares none of the calculator's logic.
 - tests/model.tests compares generated expressions with a separate evaluator, and tests/sessions.tests tries each rule in NOTES.md on generated sessions, such as working memory out from the lines' labels and amounts.
 - The scripts in test/ run this page's examples, and check that an app which adds this package can be released. `stet test --scripts` runs them. slow/release_with_any_places.sh tries a release for every number of places, and is run by hand.

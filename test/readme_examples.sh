@@ -12,8 +12,8 @@ stet add "$package" local/calckeys
 awk '/^```/ { n += /stet/; inside = /stet/; next } inside { print > ("src/example_" n ".stet") }' \
   "$package/README.md"
 
-# The second example is the one that declares Floats.
-cat > src/example_2.tests <<'END'
+# The third example is the one that declares Floats.
+cat > src/example_3.tests <<'END'
 fn value_after(keys: Str) -> F64 {
   var calculator = Calculator.new(Floats {}, :immediate)
   for char in keys.chars { calculator.press(Key.from_char(char) else panic("that isn't a key")) }
