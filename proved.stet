@@ -199,6 +199,15 @@ pub fn total_and_answer<A: Arithmetic>(
   proof found_operator_has_no_operand(calculator)
   var finished = copy calculator
   finished.press(:equals)
+
+  // Equals has nothing to do after an answer that's already rounded, but otherwise takes a step.
+  spec is_plain = state.repeat() is none and state.phase is not (:blank | :operator(:multiply))
+  spec is_final = state.phase is :result and not calculator.tape.rules.needs_rounding(state)
+  prove if is_plain and is_final { identical(total_of(calculator), displayed_by(finished)) }
+  prove if is_plain and not is_final and calculator.abandoned_operator() is none {
+    identical(total_of(calculator), displayed_by(finished))
+  }
+
   (total_of(calculator), displayed_by(finished))
 }
 
@@ -331,7 +340,6 @@ pub fn around_second_equals<A: Arithmetic>(
   }
 
   proof operator_is_found(calculator, at)
-  proof found_operator_has_no_operand(calculator)
   var finished = copy calculator
   finished.press(:equals)
   around_equals(finished, new_number)
@@ -354,7 +362,6 @@ fn around_equals<A: Arithmetic>(
 
   var continued = copy calculator
   if new_number is some(number) { continued.enter(number) }
-  prove if state.error is not none { identical(continued.tape, calculator.tape) }
   prove if is_settled and new_number is some(number) {
     continued.tape.extends(calculator.tape, :number(number))
   }

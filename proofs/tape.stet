@@ -41,6 +41,7 @@ pub proof fn entries_decide_tape<A: Arithmetic>(a: Tape<A>, b: Tape<A>) {
   claim identical(a, b)
 
   prove every count in 0..=a.entries.size { identical(a.states[count], b.states[count]) } by {
+    // Both states are the one that replaying the same entries gives.
     state_is_replayed(a, count)
     state_is_replayed(b, count)
   }
@@ -93,13 +94,7 @@ pub proof fn rounded_state_is_money<A: Arithmetic>(tape: Tape<A>, count: Size) {
 
   claim if state.is_rounded { tape.rules.is_money(state.current) }
 
-  if count > 0 {
-    rounded_state_is_money(tape, count - 1)
-    spec before = tape.states[count - 1]
-    prove before.answer_is_final()
-    prove identical(state, tape.rules.step(before, tape.entries[count - 1]))
-    prove tape.rules.marks_only_money(before, state)
-  }
+  if count > 0 { rounded_state_is_money(tape, count - 1) }
 }
 
 pub spec fn Tape.carried_money(self) -> Bool {
