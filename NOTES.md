@@ -1,7 +1,9 @@
 # Notes
 
 ## Open questions
-None.
+- With money rounding, what should correcting the M line to a fraction of a cent do? Memory is meant
+  to hold the amount on that line, but rule 10 keeps it whole, and rule 11 keeps the line's digits.
+  For now the line shows `M 1.459`, and memory holds 1.46. The correction could be refused instead.
 
 ## Rules that must always hold
 1. Recomputing the tape with the same choice of rounding always gives the result that I see, even
@@ -18,6 +20,9 @@ None.
 10. With money rounding, the total, memory and whatever equals, M+ or M− shows are whole amounts of
     money, never a fraction of a cent.
 11. Rounding never changes a number that I gave: the tape keeps every digit of it.
+12. Correcting the M line adds no entry to the tape, removes none, and changes no other.
+13. After I correct the M line, memory and every later line are just what they'd be if the corrected
+    amount had been carried over in the first place. With money rounding, that's the rounded amount.
 
 ## Other rules that a user would notice
 - A correction reaches memory, and one that would cause a new error is refused. An entry that
@@ -50,9 +55,12 @@ None.
   operator in place of one that brought the error up.
 - MC doesn't interrupt typing, and isn't undone when an entry is cleared.
 - An MR can be corrected to a number. Entries can't be inserted or deleted.
+- If equals would repeat an MR, it repeats what that MR now shows. So after `2 + MR =`, correcting
+  the M line to 54 shows 56, and another equals shows 110.
 - `recompute` accepts lists that no keys would make. There, a number that follows another replaces it.
 
 With money rounding:
+- A correction of the M line is refused with "Number too large" if the rounded amount doesn't fit.
 - If a repeated operand is too large to round, the line of that error names it unrounded.
 - An equals after a ± or % on an answer gets a line, even if it has nothing to repeat and rounding
   changes nothing, since a correction may yet give it something to round.
