@@ -32,6 +32,9 @@ pub type Entry<N: Owned + Copy> =
   | memory_clear
   // What was in memory when the tape was begun.
   | memory_carried(N)
+  // Takes the place of that once it's corrected, if there's money rounding. The tape keeps every
+  // digit of this amount, and memory gets it rounded.
+  | memory_corrected(N)
 
 // What came last. An `entry` is a number that the user gave, and hasn't yet used.
 pub type Phase = blank | entry | operator(Operator) | opened | closed | result
@@ -111,10 +114,12 @@ pub fn Rules.step(self, state: State<A.Number>, entry: Entry<A.Number>) -> State
   claim if state.answer_is_final() { @marks_only_money(state, result) }
 
   if state.error is not none and entry is not :all_clear { return state }
-  phase = phase_after(entry, state.phase)
   var next = copy state
-  @carry_out(edit next, entry) catch error { return State { ..state, error, phase } }
-  State { ..next, phase }
+  @carry_out(edit next, entry) catch error {
+    return State { ..state, error, phase: phase_after(entry, state.phase, has_failed: true) }
+  }
+
+  State { ..next, phase: phase_after(entry, state.phase, has_failed: false) }
 }
 
 // What the calculation comes to as it stands, with nothing repeated and no operand made up.
@@ -133,7 +138,7 @@ pub fn Rules.needs_rounding(self, state: State<A.Number>) -> Bool {
   @arithmetic.has_money_rounding() and not state.is_rounded
 }
 
-fn phase_after<N: Owned + Copy>(entry: Entry<N>, before: Phase) -> Phase {
+fn phase_after<N: Owned + Copy>(entry: Entry<N>, before: Phase, has_failed: Bool) -> Phase {
   match entry {
     :number(_) | :memory_recall => :entry
     :negate | :percent => if before is :closed | :result { before } else { :entry }
@@ -142,6 +147,8 @@ fn phase_after<N: Owned + Copy>(entry: Entry<N>, before: Phase) -> Phase {
     :close => :closed
     :equals | :total | :memory_add | :memory_subtract => :result
     :all_clear | :memory_carried(_) => :blank
+    // An error is never blank, or there would be nothing for an all-clear to end.
+    :memory_corrected(_) => if has_failed { :result } else { :blank }
     :memory_clear => before
   }
 }
@@ -197,6 +204,11 @@ fn Rules.carry_out(self, edit state: State<A.Number>, entry: Entry<A.Number>) {
     }
     :memory_clear => state.memory = none
     :memory_carried(number) => state.memory = number
+    :memory_corrected(number) => {
+      var amount = copy number
+      @round(edit amount)
+      state.memory = amount
+    }
   }
 }
 
@@ -334,7 +346,7 @@ pub spec fn can_follow<N: Owned + Copy>(
 ) -> Bool {
   if before.error is not none and entry is not :all_clear { return identical(after, before) }
   keeps_memory = identical(after.memory, before.memory)
-  after.phase == phase_after(entry, before.phase) and match entry {
+  after.phase == phase_after(entry, before.phase, after.error is not none) and match entry {
     :number(number) => keeps_memory
       and after.error is none
       and identical(after.current, number)
@@ -343,7 +355,8 @@ pub spec fn can_follow<N: Owned + Copy>(
     :open =>
       keeps_memory and after.error is none and not after.is_after_equals and not after.is_rounded
     :memory_clear => after.memory is none and after.is_same_calculation(before)
-    :memory_add | :memory_subtract | :memory_carried(_) => keeps_memory or after.error is none
+    :memory_add | :memory_subtract | :memory_carried(_) | :memory_corrected(_) =>
+      keeps_memory or after.error is none
     else => keeps_memory
   }
 }
@@ -386,6 +399,8 @@ pub spec fn Rules.accounts_for_memory(
     :memory_recall => is_kept and identical(after.current, held)
     :memory_clear => after.memory is none
     :memory_carried(number) => identical(after.memory, some(number))
+    :memory_corrected(number) =>
+      @in_money(number) returns amount and identical(after.memory, some(amount))
     else => is_kept
   }
 }

@@ -77,7 +77,7 @@ fn label_for<A: Arithmetic>(
     :memory_subtract => "M−"
     :memory_recall => "MR"
     :memory_clear => "MC"
-    :memory_carried(_) => "M"
+    :memory_carried(_) | :memory_corrected(_) => "M"
   }
 }
 
@@ -89,7 +89,8 @@ fn amount_for<A: Arithmetic>(
   if after.error is some(error) { return "{error}" }
   match entry {
     // A carried amount goes straight into memory, and never onto the display.
-    :number(number) | :memory_carried(number) => arithmetic.format(number)
+    :number(number) | :memory_carried(number) | :memory_corrected(number) =>
+      arithmetic.format(number)
     :negate | :percent | :close | :equals | :total | :memory_add | :memory_subtract
       | :memory_recall => arithmetic.format(after.current)
     :operator(_) | :open | :all_clear | :memory_clear => ""
@@ -129,7 +130,7 @@ spec fn stands_for<A: Arithmetic>(line: Line, tape: Tape<A>, at: Int) -> Bool {
   after = tape.state_after(at + 1)
   has_amount = if after.error is some(error) {
     line.amount == "{error}"
-  } else if entry is :number(number) | :memory_carried(number) {
+  } else if entry is :number(number) | :memory_carried(number) | :memory_corrected(number) {
     line.amount == tape.rules.arithmetic.format(number)
   } else if entry is :operator(_) | :open | :all_clear | :memory_clear {
     line.amount == ""

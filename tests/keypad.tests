@@ -12,7 +12,7 @@ fn ending_of<N: Owned + Copy>(entries: [Entry<N>]) -> Ending {
   last = entries.last() else return :nothing
   earlier = entries[..entries.size - 1]
   match last {
-    :all_clear | :memory_carried(_) => :nothing
+    :all_clear | :memory_carried(_) | :memory_corrected(_) => :nothing
     :number(_) | :memory_recall => :number
     :operator(operator) => :operator(operator)
     :open => :open

@@ -58,6 +58,14 @@ test "memory holds only money" {
   expect weighed("1.459 M-", order).memory() == -1.46
 }
 
+test "a corrected M line is rounded on its way into memory, if it fits" {
+  money = MoneyRounding.new(FixedPoint<Fine> {}, 2)
+  order = each(Order.all)
+  expect recompute(money, order, [:memory_corrected(1.459)]) == 0
+  expect recompute(money, order, [:memory_corrected(1.459), :memory_recall]) == 1.46
+  expect recompute(money, order, [:memory_corrected(largest)]) fails :overflow
+}
+
 test "a percentage of an answer is rounded by the next equals, which has nothing else to do" {
   expect charged("1.459 M+ %") == "0.0146"
   expect weighed("1.459 M+ %", each(Order.all)).total() == 0.01

@@ -100,6 +100,7 @@ fn Pair.spell(self, entry: Entry<A.Number>) -> Text {
     :memory_recall => "MR"
     :memory_clear => "MC"
     :memory_carried(number) => "M({@amount(number)})"
+    :memory_corrected(number) => "corrected M({@amount(number)})"
   }
 }
 

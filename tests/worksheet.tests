@@ -94,6 +94,7 @@ fn Worksheet.write(edit self, entry: Entry<A.Number>) fails ArithmeticError {
     :memory_recall => @written.push(:number(held))
     :memory_clear => @memory = none
     :memory_carried(number) => @memory = number
+    :memory_corrected(number) => @memory = @money(number)
   }
 
   @shown = if @open_parentheses() > 0 {
