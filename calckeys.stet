@@ -121,12 +121,13 @@ pub fn Calculator.enter(edit self, take number: A.Number) {
   @begin_entry(:number(number))
 }
 
-// Replaces the number, MR or operator at an index of `entries()`, and works out all that follows it
-// again, including memory. It can mend an error, but is refused if it would cause a new one.
+// Replaces the number, MR, operator or M line's amount at an index of `entries()`, and works out
+// all that follows it again, including memory. It can mend an error, but is refused if it would
+// cause a new one.
 pub fn Calculator.correct(edit self, index: Int, entry: Entry<A.Number>) fails CorrectionError {
   claim if fails { identical(self, old self) }
   claim if succeeds {
-    identical(@tape.entries, (old @tape.entries).with_item_at(index, entry))
+    identical(@tape.entries, (old @tape).with_correction(index, entry))
   }
 
   claim @tape.has_no_new_error(old @tape)

@@ -42,12 +42,13 @@ fn line_for<A: Arithmetic>(tape: Tape<A>, index: Size) -> Line {
 
   entry = tape.entries[index]
   after = tape.state_after(index + 1)
+  has_number = entry is :number(_) | :memory_recall | :memory_carried(_) | :memory_corrected(_)
   Line {
     label: label_for(tape.rules, tape.state_after(index), entry),
     amount: amount_for(tape.rules.arithmetic, entry, after),
     error: after.error,
     operator_index: if entry is :operator(_) { index } else { none },
-    number_index: if entry is :number(_) | :memory_recall { index } else { none },
+    number_index: if has_number { index } else { none },
   }
 }
 
@@ -146,7 +147,7 @@ spec fn stands_for<A: Arithmetic>(line: Line, tape: Tape<A>, at: Int) -> Bool {
     line.operator_index is none
   }
 
-  has_number = if entry is :number(_) | :memory_recall {
+  has_number = if entry is :number(_) | :memory_recall or tape.has_m_line_at(at) {
     line.number_index == at
   } else {
     line.number_index is none

@@ -7,7 +7,8 @@ import ./evaluation { Entry, Operator, Phase, Rules, State, can_follow }
 
 pub type CorrectionError =
   | no_such_entry
-  // Only a number can replace a number or an MR, and only an operator can replace an operator.
+  // A number, an MR or the M line can only be corrected to a number, and an operator to an
+  // operator.
   | wrong_kind
   | causes(ArithmeticError)
 
@@ -88,8 +89,23 @@ pub spec fn Tape.has_no_new_error(self, earlier: Tape<A>) -> Bool {
   }
 }
 
-// Whether this reason for refusing a correction is true. It checks `can_replace`, so it mustn't
-// call that.
+// The entries once a correction is made. The M line stays the M line. This and `justifies` check
+// `replacement_for`, so they mustn't call that.
+pub spec fn Tape.with_correction(self, index: Int, entry: Entry<A.Number>) -> [Entry<A.Number>] {
+  :number(amount) = entry else return @entries.with_item_at(index, entry)
+  if not @has_m_line_at(index) { return @entries.with_item_at(index, entry) }
+  if @rules.arithmetic.has_money_rounding() {
+    @entries.with_item_at(index, :memory_corrected(amount))
+  } else {
+    @entries.with_item_at(index, :memory_carried(amount))
+  }
+}
+
+pub spec fn Tape.has_m_line_at(self, index: Int) -> Bool {
+  @entries.get(index) is some(:memory_carried(_) | :memory_corrected(_))
+}
+
+// Whether this reason for refusing a correction is true.
 pub spec fn Tape.justifies(
   self,
   refusal: CorrectionError,
@@ -100,13 +116,14 @@ pub spec fn Tape.justifies(
   match refusal {
     :no_such_entry => false
     :wrong_kind => match mistaken {
-      :number(_) | :memory_recall => entry is not :number(_)
+      :number(_) | :memory_recall | :memory_carried(_) | :memory_corrected(_) =>
+        entry is not :number(_)
       :operator(_) => entry is not :operator(_)
       else => true
     }
     :causes(error) => any count in 0..=@entries.size {
       @states[count].error is none
-        and @rules.state_after(@entries.with_item_at(index, entry)[..count]).error == error
+        and @rules.state_after(@with_correction(index, entry)[..count]).error == error
     }
   }
 }
@@ -243,22 +260,25 @@ pub fn Tape.correct(edit self, index: Int, entry: Entry<A.Number>) fails Correct
   claim if fails { identical(self, old self) }
   claim if fails refusal { (old self).justifies(refusal, index, entry) }
   claim if succeeds {
-    identical(@entries, (old @entries).with_item_at(index, entry))
+    identical(@entries, (old self).with_correction(index, entry))
   }
 
-  claim if succeeds { can_replace((old @entries)[index], entry) }
+  claim if succeeds {
+    (old self).replacement_for((old @entries)[index], entry) is not none
+  }
+
   claim identical(@rules, old @rules) and @has_no_new_error(old self)
 
   mistaken = @entries.get(index) else fail :no_such_entry
-  if not can_replace(mistaken, entry) { fail :wrong_kind }
+  replacement = @replacement_for(mistaken, entry) else fail :wrong_kind
 
   var corrected = copy self
   corrected.truncate(index)
   for at in index..@entries.size {
-    invariant identical(corrected.entries, @entries.with_item_at(index, entry)[..at])
+    invariant identical(corrected.entries, @entries.with_item_at(index, replacement)[..at])
     invariant corrected.has_no_new_error(self)
 
-    corrected.push(if at == index { entry } else { @entries[at] })
+    corrected.push(if at == index { replacement } else { @entries[at] })
     if corrected.state().error is some(error) and @states[at + 1].error is none {
       proof state_is_replayed(corrected, at + 1)
       fail :causes(error)
@@ -268,7 +288,20 @@ pub fn Tape.correct(edit self, index: Int, entry: Entry<A.Number>) fails Correct
   self = corrected
 }
 
-fn can_replace<N: Owned + Copy>(mistaken: Entry<N>, entry: Entry<N>) -> Bool {
-  (mistaken is :number(_) | :memory_recall and entry is :number(_))
-    or (mistaken is :operator(_) and entry is :operator(_))
+// What a correction writes on the tape, or none if it's of the wrong kind.
+fn Tape.replacement_for(
+  self,
+  mistaken: Entry<A.Number>,
+  entry: Entry<A.Number>,
+) -> Entry<A.Number>? {
+  rounds = @rules.arithmetic.has_money_rounding()
+  match (mistaken, entry) {
+    (:number(_) | :memory_recall, :number(_)) | (:operator(_), :operator(_)) => entry
+    (:memory_carried(_) | :memory_corrected(_), :number(amount)) => if rounds {
+      :memory_corrected(amount)
+    } else {
+      :memory_carried(amount)
+    }
+    else => none
+  }
 }

@@ -127,14 +127,15 @@ pub fn Keypad.press(edit self, key: Key) {
 pub fn Keypad.enter(edit self, take number: A.Number) { @write_operand(:number(number)) }
 
 pub fn Keypad.correct(edit self, index: Int, entry: Entry<A.Number>) fails CorrectionError {
-  match (@entries.get(index), entry) {
+  written: Entry<A.Number> = match (@entries.get(index), entry) {
     (none, _) => fail :no_such_entry
-    (some(:number(_) | :memory_recall), :number(_)) | (some(:operator(_)), :operator(_)) => {}
+    (some(:number(_) | :memory_recall), :number(_)) | (some(:operator(_)), :operator(_)) => entry
+    (some(:memory_carried(_) | :memory_corrected(_)), :number(amount)) => @corrected_m_line(amount)
     else => fail :wrong_kind
   }
 
   var corrected = copy self
-  corrected.entries[index] = entry
+  corrected.entries[index] = written
   corrected.unpressed.retain(at => at != index)
   before = @sheets()
   for count, sheet in corrected.sheets() {
@@ -143,6 +144,10 @@ pub fn Keypad.correct(edit self, index: Int, entry: Entry<A.Number>) fails Corre
 
   if @has_number() and index == @number_start() { corrected.end_typing() }
   self = corrected
+}
+
+fn Keypad.corrected_m_line(self, amount: A.Number) -> Entry<A.Number> {
+  if @arithmetic.has_money_rounding() { :memory_corrected(amount) } else { :memory_carried(amount) }
 }
 
 pub fn Keypad.start_new_tape(edit self) {

@@ -66,6 +66,27 @@ test "a corrected M line is rounded on its way into memory, if it fits" {
   expect recompute(money, order, [:memory_corrected(largest)]) fails :overflow
 }
 
+test "an M line that's corrected keeps its digits, and memory still holds only money" {
+  var calculator = weighed("45 M+ NEW", each(Order.all))
+  calculator.correct(0, :number(1.459))
+  expect paper(calculator) == "M 1.459" and calculator.memory() == 1.46
+
+  press_all(edit calculator, "MR × 100 =")
+  expect paper(calculator) == "M 1.459 | MR 1.46 | × 100.00 | = 146.00"
+  calculator.correct(0, :number(-2.005))
+  expect paper(calculator) == "M -2.005 | MR -2.01 | × 100.00 | = -201.00"
+
+  calculator.start_new_tape()
+  expect paper(calculator) == "M -2.01"
+}
+
+test "a correction of the M line is refused if its rounding causes an error" {
+  var calculator = weighed("45 M+ NEW 90 ÷ MR =", each(Order.all))
+  expect calculator.correct(0, :number(largest)) fails :causes(:overflow)
+  expect calculator.correct(0, :number(0.004)) fails :causes(:division_by_zero)
+  expect paper(calculator) == "M 45.00 | 90.00 | ÷ MR 45.00 | = 2.00" and calculator.memory() == 45
+}
+
 test "a percentage of an answer is rounded by the next equals, which has nothing else to do" {
   expect charged("1.459 M+ %") == "0.0146"
   expect weighed("1.459 M+ %", each(Order.all)).total() == 0.01

@@ -1,5 +1,5 @@
-import calckeys { Entry, Order }
-import ./helpers { Usd, after, paper }
+import calckeys { Order }
+import ./helpers { after, paper }
 
 test "a new tape's first line shows what's in memory, and its display is zero" {
   calculator = after("3 × 2.5 M+ NEW", each(Order.all))
@@ -19,15 +19,11 @@ test "a negative amount is carried with its sign" {
     == "M -4.00 | 10.00 | + MR -4.00 | = 6.00"
 }
 
-test "a correction leaves the M line alone, and one of that line is refused" {
+test "a correction of another line leaves the M line alone" {
   var calculator = after("7.5 M+ NEW 2 + 3 M+ MR", each(Order.all))
   calculator.correct(1, :number(4))
-  expected = "M 7.50 | 4.00 | + 3.00 | M+ 7.00 | MR 14.50"
-  expect paper(calculator) == expected
-
-  expect calculator.lines()[0].number_index is none
-  expect calculator.correct(0, each<Entry<Usd>>(:number(1), :memory_carried(1))) fails :wrong_kind
-  expect paper(calculator) == expected and calculator.memory() == 14.5
+  expect paper(calculator) == "M 7.50 | 4.00 | + 3.00 | M+ 7.00 | MR 14.50"
+  expect calculator.memory() == 14.5
 }
 
 test "MC leaves the M line alone" {

@@ -42,17 +42,21 @@ fn correction(
 
 // `carried` is what memory held just before the tape was begun. `moments` has the calculator as it
 // was begun, and after each action.
-data TapeHistory { carried: Small?, moments: List<Pocket> }
+data TapeHistory { carried: Small?, actions: List<Action>, moments: List<Pocket> }
 
 fn Session.tapes(self) -> List<TapeHistory> {
   var calculator = Calculator.new(@numbers, @order)
   var tapes: List<TapeHistory> = [
-    TapeHistory { carried: none, moments: play(edit calculator, @first_tape) },
+    TapeHistory {
+      carried: none,
+      actions: @first_tape,
+      moments: play(edit calculator, @first_tape),
+    },
   ]
   for actions in @later_tapes {
     carried = calculator.memory()
     calculator.start_new_tape()
-    tapes.push(TapeHistory { carried, moments: play(edit calculator, actions) })
+    tapes.push(TapeHistory { carried, actions, moments: play(edit calculator, actions) })
   }
 
   tapes
@@ -302,7 +306,14 @@ test "a correction changes one entry or nothing" (
       continue
     }
 
-    expect after.entries() == before.entries()[..index] + [entry] + before.entries()[index + 1..]
+    written: Entry<Small> = match before.entries()[index] {
+      :memory_carried(_) | :memory_corrected(_) if session.numbers.has_money =>
+        :memory_corrected(number)
+      :memory_carried(_) => :memory_carried(number)
+      else => entry
+    }
+
+    expect after.entries() == before.entries()[..index] + [written] + before.entries()[index + 1..]
     expect after.error() is none or before.error() is not none
   }
 }
@@ -335,12 +346,16 @@ test "no line is lost from the tape that's shown" (session: Session) {
 
 fn read_amount(text: Str) -> Int { text.to_int() else panic("that isn't an amount") }
 
+fn in_money(numbers: SmallNumbers, amount: Small) -> Small {
+  if numbers.has_money { numbers.round_to_money(amount) } else { amount }
+}
+
 test "memory can be worked out from the lines alone" (session: Session) {
   for calculator in session.moments() {
     var memory: Int? = none
     for line in calculator.lines().filter(line => line.error is none) {
       match line.label {
-        "M" => memory = read_amount(line.amount)
+        "M" => memory = in_money(session.numbers, Small(read_amount(line.amount)))
         "M+" => memory = (memory else 0) + read_amount(line.amount)
         "M−" => memory = (memory else 0) - read_amount(line.amount)
         "MC" => memory = none
@@ -352,18 +367,29 @@ test "memory can be worked out from the lines alone" (session: Session) {
   }
 }
 
-test "a tape's M line stays what memory held when it was begun" (session: Session) {
+test "a tape's M line stays what memory held when it was begun, until it's corrected" (
+  session: Session,
+) {
   for tape in session.tapes() {
-    for calculator in tape.moments {
+    var amount = tape.carried
+    for at, calculator in tape.moments {
+      if amount is not none and tape.actions.get(at - 1) is some(:correct(pick, number, operator)) {
+        var before = copy tape.moments[at - 1]
+        (index, entry) = correction(before, pick, number, operator)
+        var is_accepted = true
+        before.correct(index, entry) catch _ { is_accepted = false }
+        if index == 0 and is_accepted { amount = number }
+      }
+
       lines = calculator.lines()
       expect lines.count(line => line.label == "M") == if tape.carried is none { 0 } else { 1 }
-      if tape.carried is some(carried) {
+      if amount is some(carried) {
         expect lines[0] == Line {
           label: "M",
           amount: "{carried}",
           error: none,
           operator_index: none,
-          number_index: none,
+          number_index: 0,
         }
       }
     }
@@ -380,7 +406,12 @@ test "any other amount is what the calculation had come to at its line" (session
         continue
       }
 
-      if entry is not (:operator(_) | :open | :all_clear | :memory_clear | :memory_carried(_)) {
+      if entry is not (:operator(_)
+          | :open
+          | :all_clear
+          | :memory_clear
+          | :memory_carried(_)
+          | :memory_corrected(_)) {
         expected.push("{number}")
       }
     }
