@@ -437,3 +437,52 @@ test "a repeated equals names the operation that gave its amount" (session: Sess
     expect line.amount == by_hand.display()
   }
 }
+
+fn begun_with(numbers: SmallNumbers, order: Order, amount: Small) -> Pocket? {
+  var calculator = Calculator.new(numbers, order)
+  calculator.enter(amount)
+  calculator.press(:memory_add)
+  if calculator.error() is not none { return none }
+  calculator.start_new_tape()
+  calculator
+}
+
+fn face_below_m_line(calculator: Pocket) -> Face {
+  Face { ..face(calculator), lines: calculator.lines()[1..] }
+}
+
+test "a corrected M line acts as if that amount had been carried over" (
+  numbers: SmallNumbers,
+  order: Order,
+  wrong: Small,
+  right: Small,
+  keys: List<Key>,
+  next: Key,
+) {
+  var mistaken = begun_with(numbers, order, wrong) else return
+  var meant = begun_with(numbers, order, right) else return
+  for key in keys {
+    // An error makes a calculator ignore keys, so the tapes would differ if only one had it.
+    (after_wrong, after_right) = (pressed(mistaken, [key]), pressed(meant, [key]))
+    if (after_wrong.error() is none) != (after_right.error() is none) {
+      var tried = copy after_wrong
+      if after_right.error() is some(error) {
+        expect tried.correct(0, :number(right)) fails :causes(error)
+      } else {
+        tried.correct(0, :number(right))
+        expect tried.error() is none
+      }
+
+      continue
+    }
+
+    mistaken = after_wrong
+    meant = after_right
+    var corrected = copy mistaken
+    corrected.correct(0, :number(right))
+    expect face_below_m_line(corrected) == face_below_m_line(meant)
+    expect total_text(corrected) == total_text(meant)
+    expect face_below_m_line(pressed(corrected, [next, :equals]))
+      == face_below_m_line(pressed(meant, [next, :equals]))
+  }
+}
