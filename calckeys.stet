@@ -135,6 +135,11 @@ pub fn Calculator.correct(edit self, index: Int, entry: Entry<A.Number>) fails C
   // It's only refused for a reason that's true, so a harmless correction is always accepted.
   claim if fails refusal { (old @tape).justifies(refusal, index, entry) }
 
+  // Correcting the M line disturbs neither typing, a cleared entry nor an implied ×.
+  claim if (old @tape).has_m_line_at(index) {
+    identical(self, Calculator { ..old self, tape: @tape })
+  }
+
   last_number = @entries().find_last_where(other => other is :number(_))
   @tape.correct(index, entry)
   if last_number == index { @input = :idle }

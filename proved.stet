@@ -2,7 +2,7 @@
 // claims what comes of them. The package's users can't import this file.
 
 import ./arithmetic { Arithmetic, ArithmeticError }
-import ./calckeys { Calculator, Key, Operator, recompute }
+import ./calckeys { Calculator, CorrectionError, Entry, Key, Operator, recompute }
 import ./evaluation
 import ./fixed_point { FixedPoint, InvalidPlaces, MoneyRounding, TwoPlaces }
 import ./tape
@@ -57,6 +57,45 @@ pub proof fn tape_accounts_for_memory<A: Arithmetic>(calculator: Calculator<A>) 
   }
 
   claim identical(calculator.memory(), recorded.state_after(recorded.entries.size).memory)
+}
+
+// Correcting the M line changes no other entry. From that line on, the calculation and memory are
+// what they'd be if the amount, rounded to money if that's chosen, had been carried over.
+pub fn with_m_line_corrected<A: Arithmetic>(
+  calculator: Calculator<A>,
+  amount: A.Number,
+  count: Size,
+) -> Calculator<A> fails CorrectionError {
+  proved require calculator.tape.has_m_line_at(0) and count < calculator.entries().size
+
+  // A new tape never begins with an error, and no correction causes one.
+  proved require calculator.tape.state_after(1).error is none
+
+  spec rules = calculator.tape.rules
+  spec later = calculator.entries()[1..]
+
+  claim if fails refusal { refusal is :causes(_) }
+  claim if succeeds {
+    result.tape.has_m_line_at(0) and identical(result.entries()[1..], later)
+  }
+
+  claim if succeeds {
+    rules.in_money(amount) returns carried
+      and identical(
+        result.tape.state_after(count + 1),
+        rules.state_after([:memory_carried(carried)] + later[..count]),
+      )
+  }
+
+  var corrected = copy calculator
+  corrected.correct(0, :number(amount))
+
+  // The M line puts the amount into memory, and does nothing else.
+  spec held = corrected.tape.state_after(1).memory else amount
+  prove rules.in_money(amount) returns carried and identical(carried, held)
+  prove identical(corrected.tape.state_after(1), rules.step(rules.start(), :memory_carried(held)))
+  proof tape.first_entry_can_be_swapped(corrected.tape, :memory_carried(held), count)
+  corrected
 }
 
 // Two operators in a row leave the calculator exactly as the second alone does, tape and all.
@@ -434,6 +473,30 @@ pub proof fn memory_in_money<A: Arithmetic>(calculator: Calculator<A>) {
   claim if calculator.memory() is some(held) { calculator.tape.rules.is_money(held) }
 
   tape.memory_is_money(calculator.tape, calculator.entries().size)
+}
+
+// No correction changes that, even one of the M line to a fraction of a cent.
+pub fn corrected_in_money<A: Arithmetic>(
+  calculator: Calculator<A>,
+  index: Int,
+  entry: Entry<A.Number>,
+) -> Calculator<A> fails CorrectionError {
+  proved require calculator.tape.carried_money()
+  claim if succeeds { result.tape.carried_money() }
+  claim if succeeds and result.memory() is some(held) { calculator.tape.rules.is_money(held) }
+
+  var corrected = copy calculator
+  corrected.correct(index, entry)
+
+  // Without money rounding, every amount is money. With it, no correction writes a carried one.
+  prove every at, written in corrected.entries() {
+    if written is :memory_carried(number) { corrected.tape.rules.is_money(number) }
+  } by {
+    cases at == index
+  }
+
+  proof memory_in_money(corrected)
+  corrected
 }
 
 type NoPlaces = Decimal(0)

@@ -10,6 +10,23 @@ pub proof fn state_is_replayed<A: Arithmetic>(tape: Tape<A>, count: Size) {
   if count > 0 { state_is_replayed(tape, count - 1) }
 }
 
+// If another first entry would give the same state, the rest of the tape can't tell them apart.
+pub proof fn first_entry_can_be_swapped<A: Arithmetic>(
+  tape: Tape<A>,
+  other: Entry<A.Number>,
+  count: Size,
+) {
+  require count < tape.entries.size
+  claim if identical(tape.state_after(1), tape.rules.step(tape.rules.start(), other)) {
+    identical(
+      tape.state_after(count + 1),
+      tape.rules.state_after([other] + tape.entries[1..][..count]),
+    )
+  }
+
+  if count > 0 { first_entry_can_be_swapped(tape, other, count - 1) }
+}
+
 // Whether no entry in this range changed memory, other than by clearing it.
 spec fn Tape.stores_nothing(self, start: Size, end: Size) -> Bool {
   end <= @entries.size and every at in start..end {
