@@ -40,8 +40,8 @@ demo/main.stet is a whole program, which prints each key's effect and the tape. 
 | `memory()`, `open_parentheses()` | For the display's indicators. |
 | `total()` | The amount for a Done button. It finishes `12 + 5` without an equals, never repeats an operation, and leaves out an operator that has no operand yet. |
 | `lines()` | The tape to show. Each line has a label, an amount and the indexes that can be corrected. |
-| `entries()` | The tape as data, which `recompute(arithmetic, order, entries)` works out from scratch. An equals that took an operator off the tape is the entry `:total`. |
-| `correct(index, entry)` | Replaces a number or an operator, and recomputes what follows, including memory. It fails if that would cause a new error. |
+| `entries()` | The tape as data, which `recompute(arithmetic, order, entries)` works out from scratch. An equals that took an operator off the tape is the entry `:total`. The M line is `:memory_carried`, or `:memory_corrected` once it's corrected with money rounding. |
+| `correct(index, entry)` | Replaces a number, an operator or the M line's amount, and recomputes what follows, including memory. It fails if that would cause a new error. |
 | `start_new_tape()` | Drops the tape and the calculation, and keeps memory. The tape grows until you call this. |
 
 A key doesn't recompute the tape, so it stays fast on a long one. `lines`, `correct` and `recompute` take time in proportion to its length.
@@ -73,7 +73,9 @@ A key doesn't recompute the tape, so it stays fast on a long one. `lines`, `corr
 
 A cleared entry can be typed over or corrected, and then counts, until a key leaves it out. That key takes it off the tape, with its operator and any open parentheses between them, so no correction brings it back. An MC makes no difference.
 
-A new tape's display is zero. Unless memory is empty, its first line is labeled M and shows what memory held when the tape was begun, so `3 × 2.5 M+` carries over as `M 7.50`. Later keys and corrections leave that line alone, and it can't be corrected.
+A new tape's display is zero. Unless memory is empty, its first line is labeled M and shows what memory held when the tape was begun, so `3 × 2.5 M+` carries over as `M 7.50`. Keys, and corrections to other lines, leave that line alone.
+
+The M line is corrected like any other number, by `correct(0, :number(54))`. It's still the M line, and memory and every later line become what they'd be if 54 had been carried over. The amount only reaches the display by an MR. It may be negative, or zero, which leaves memory holding zero rather than empty. Typing, a cleared entry and the highlighted operator aren't disturbed. A tape that was begun with memory empty has no M line, and no correction gives it one.
 
 ## Money rounding
 Weights and tax rates have more places than the money. Give the calculator a type that's fine enough for them, and choose the money's places and how it's rounded:
@@ -120,7 +122,7 @@ The display and the tape show the money's places, and beyond them only up to the
 
 ## Limits
 - A rate that comes first is rounded to your type's places. With two, `7.5 % × 200 =` is 16, though `200 × 7.5 %` is 15. This eases with more places: with six, both are 15.
-- With money rounding, memory holds only money, so it can't keep a weight or a rate. `1.459 M+` stores 1.46.
+- With money rounding, memory holds only money, so it can't keep a weight or a rate. `1.459 M+` stores 1.46. So does correcting the M line to 1.459, though that line keeps every digit.
 - Each step is rounded to the type's places before it's rounded to money. With six and two, `0.009999 × 0.5 =` is 0.01, though 0.0049995 is less than half a cent.
 - A digit that doesn't fit is ignored, and later ones are still tried. With 18 places, the largest number is about 9.22, so `12.5` is typed as 1.5.
 
@@ -180,12 +182,13 @@ These hold after any keys and corrections, in either order of evaluation, with m
 | Memory | A key that causes an error, or is pressed during one, leaves memory as it was. So do `enter`, `start_new_tape`, and every key but M+, M− and MC. M+ and M− show `total()` and change memory by just that, unless it or the new memory is an error. With money rounding, the new memory goes through your rounding too. | What those three keys put on the tape. |
 | Clearing | Clearing an entry shows zero, and keeps the tape up to its last operator, parenthesis, equals, M+ or M−. A number that's then put in by `enter` acts just as if it had replaced the cleared one. While a number is being typed, the clear key means C. | Typing in place of a cleared entry, and what the clear key means at other times. |
 | Backspace | Straight after a "(", it leaves the tape as it was, unless the "(" replaced a cleared entry or was pressed during an error. | Everything else that it takes back. |
-| Corrections | A correction replaces only the chosen entry, and causes no new error. It's only refused if it would cause one, if there's no such entry, or if it's of the wrong kind. A refusal gives a true reason, and changes nothing. | Whether typing carries on after one. |
+| Corrections | A correction replaces only the chosen entry, and causes no new error. It's only refused if it would cause one, if there's no such entry, or if it's of the wrong kind. A refusal gives a true reason, and changes nothing. | Whether typing carries on after a correction to any line but the M line. |
+| Correcting the M line | It's still the M line, and no other line becomes one. Typing and a cleared entry are left as they were. At each line, the calculation and memory are what they'd be if that amount had been carried over, rounded to money if that's chosen. | That the M line itself never shows an error, which the last of those relies on. |
 | `total()` | Once a calculation is begun, it's the number or the error that equals would show, unless equals would square or repeat. Where equals would repeat, it's the displayed number, rounded to money if that's chosen and it isn't already. An operator that's pressed after a ")", an answer or a number that wasn't cleared doesn't change it. | That it's zero before anything is entered. |
 | An operator with no operand | If only open parentheses, MCs and a cleared entry follow an operator, the total is what the tape came to before it. Otherwise it's what the whole tape comes to. After a ")", an answer or a number that wasn't cleared, pressing an operator, putting in a number by `enter` and clearing that leaves the total as it was. After an equals that left out an operator, another changes nothing on the display, even on a number that's put in by `enter`, apart from rounding that number to money. | Which other keys make an entry count as cleared or stop it, what a ")" leaves out, and that what's left out stays off the tape. |
-| `lines()` | Every entry has its line, in order, with the right indexes and error. A number or an M line shows its own amount, and any other amount is what the calculation had come to there. Memory is just what the amounts on the M, M+, M− and MC lines make it, with any money rounding of each sum, and an MR line shows it. | The labels that tell a reader which line is which, and the operand in a repeated equals' label. |
+| `lines()` | Every entry has its line, in order, with the right indexes and error. A number or an M line shows its own amount, and any other amount is what the calculation had come to there. Memory is just what the amounts on the M, M+, M− and MC lines make it, with any money rounding of each sum and of a corrected M line, and an MR line shows it. | The labels that tell a reader which line is which, and the operand in a repeated equals' label. |
 | A new tape | It shows zero, and holds nothing but what memory carried over. | |
-| Money rounding | The total, and any number that equals, M+ or M− shows, is an amount that your rounding gives. So is memory, if what the tape carried over was. The exception is an equals before anything is entered, which leaves the display alone. | That the right amounts are rounded, as in the table above, that the tape keeps every digit that was given, and that only a new tape writes an M line. |
+| Money rounding | The total, and any number that equals, M+ or M− shows, is an amount that your rounding gives. So is memory, if what the tape carried over was, whatever the M line is then corrected to. The exception is an equals before anything is entered, which leaves the display alone. | That the right amounts are rounded, as in the table above, that the tape keeps every digit that was given, and that only a new tape writes an M line. |
 | `FixedPoint` | Sums and differences are exact. Each product, quotient and percentage is rounded once, in the way that you chose, whatever its sign. Each fails just when the divisor is zero or the answer doesn't fit. `format` hides no digit. These are proved here for 0, 2, 3 and 18 places, and your app's release proves them for its own type. | `parse`, `zero` and `hundred`, and that the percent key asks for the right percentage. |
 | `MoneyRounding` | `new` refuses just the places that are out of range. An amount is rounded to a whole amount of money in the way that you chose, and that fails just when it doesn't fit. These are proved here for types with 0, 6 and 18 places, and your app's release proves them for its own. | `format`, and that each step is left to your `FixedPoint`. |
 
