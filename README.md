@@ -183,7 +183,7 @@ These hold after any keys and corrections, in either order of evaluation, with m
 | Clearing | Clearing an entry shows zero, and keeps the tape up to its last operator, parenthesis, equals, M+ or M−. A number that's then put in by `enter` acts just as if it had replaced the cleared one. While a number is being typed, the clear key means C. | Typing in place of a cleared entry, and what the clear key means at other times. |
 | Backspace | Straight after a "(", it leaves the tape as it was, unless the "(" replaced a cleared entry or was pressed during an error. | Everything else that it takes back. |
 | Corrections | A correction replaces only the chosen entry, and causes no new error. It's only refused if it would cause one, if there's no such entry, or if it's of the wrong kind. A refusal gives a true reason, and changes nothing. | Whether typing carries on after a correction to any line but the M line. |
-| Correcting the M line | It's still the M line, and no other line becomes one. Typing and a cleared entry are left as they were. At each line, the calculation and memory are what they'd be if that amount had been carried over, rounded to money if that's chosen. | That the M line itself never shows an error, which the last of those relies on. |
+| Correcting the M line | No correction gives a tape an M line, or takes it away. Correcting it leaves the other entries, typing and a cleared entry as they were. At each line, the calculation and memory are what they'd be if that amount had been carried over, rounded to money if that's chosen. | That the M line itself never shows an error, which the last of those relies on. |
 | `total()` | Once a calculation is begun, it's the number or the error that equals would show, unless equals would square or repeat. Where equals would repeat, it's the displayed number, rounded to money if that's chosen and it isn't already. An operator that's pressed after a ")", an answer or a number that wasn't cleared doesn't change it. | That it's zero before anything is entered. |
 | An operator with no operand | If only open parentheses, MCs and a cleared entry follow an operator, the total is what the tape came to before it. Otherwise it's what the whole tape comes to. After a ")", an answer or a number that wasn't cleared, pressing an operator, putting in a number by `enter` and clearing that leaves the total as it was. After an equals that left out an operator, another changes nothing on the display, even on a number that's put in by `enter`, apart from rounding that number to money. | Which other keys make an entry count as cleared or stop it, what a ")" leaves out, and that what's left out stays off the tape. |
 | `lines()` | Every entry has its line, in order, with the right indexes and error. A number or an M line shows its own amount, and any other amount is what the calculation had come to there. Memory is just what the amounts on the M, M+, M− and MC lines make it, with any money rounding of each sum and of a corrected M line, and an MR line shows it. | The labels that tell a reader which line is which, and the operand in a repeated equals' label. |

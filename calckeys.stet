@@ -135,6 +135,11 @@ pub fn Calculator.correct(edit self, index: Int, entry: Entry<A.Number>) fails C
   // It's only refused for a reason that's true, so a harmless correction is always accepted.
   claim if fails refusal { (old @tape).justifies(refusal, index, entry) }
 
+  // No correction gives a tape an M line, or takes it away.
+  claim every at in 0..@tape.entries.size {
+    @tape.has_m_line_at(at) == (old @tape).has_m_line_at(at)
+  }
+
   // Correcting the M line disturbs neither typing, a cleared entry nor an implied ×.
   claim if (old @tape).has_m_line_at(index) {
     identical(self, Calculator { ..old self, tape: @tape })
