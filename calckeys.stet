@@ -246,6 +246,7 @@ fn Calculator.has_entry(self) -> Bool { @error() is none and @tape.state().phase
 // A new entry takes the place of one that hasn't been used.
 fn Calculator.begin_entry(edit self, take entry: Entry<A.Number>) {
   proved require entry is :number(_) | :memory_recall
+  claim @pending_operator() is none
   claim identical(@memory(), (old self).memory())
 
   if @has_entry() { @drop_entry() }
@@ -324,6 +325,7 @@ fn Calculator.choose_operator(edit self, operator: Operator) {
 }
 
 fn Calculator.open(edit self) {
+  claim @pending_operator() is none
   claim identical(@memory(), (old self).memory())
 
   if @input is :cleared { @drop_entry() }
@@ -344,6 +346,7 @@ fn Calculator.close(edit self) {
 
 // An equals with nothing to work out or to round is kept off the tape.
 fn Calculator.equals(edit self) {
+  claim @pending_operator() is none
   claim identical(@memory(), (old self).memory())
 
   state = @tape.state()
@@ -356,6 +359,7 @@ fn Calculator.equals(edit self) {
 
 fn Calculator.accumulate(edit self, take entry: Entry<A.Number>) {
   proved require entry is :memory_add | :memory_subtract
+  claim @pending_operator() is none
   claim if @error() is not none or (old self).error() is not none {
     identical(@memory(), (old self).memory())
   }
