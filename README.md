@@ -172,25 +172,36 @@ A percentage multiplies and then divides. To round only once, as `FixedPoint` do
 For money rounding, supply two more: `has_money_rounding`, which returns true, and `round_to_money`. That fails with `:overflow` if the amount doesn't fit, and should leave an amount that's already money as it is. Your own `format` still decides what's shown.
 
 ## What's proved
-These hold after any keys and corrections, in either order of evaluation, with money rounding or without. They're proved with a stand-in for your arithmetic, which is assumed not to panic or hang.
+These hold after any keys and corrections, in either order of evaluation, with money rounding or without. They hold for any arithmetic that doesn't panic or hang.
 
-| | Proved | Only tested |
+The proofs say that the display, the total, memory and the tape agree with each other. Three things that they build on are only tested:
+- **That the answer is the right one.** This takes in the two tables of keys above: what each key works out, and which amounts are rounded.
+- **Most of what each key writes on the tape.** For instance, that it keeps every digit that you gave, that only a new tape writes an M line, and that keys leave that line alone.
+- **When a number counts as being typed, or as cleared.** For instance, whether typing carries on after you correct an ordinary line.
+
+| | Proved | Also only tested |
 |-|-|-|
-| The display | Recomputing `entries()` gives the displayed number, or the displayed error. A half-typed number parses to that number, once a trailing point is dropped. | That it's the right answer, the table of keys above, and how digits are spelled as they're typed. |
-| Operators | Two in a row leave the calculator exactly as the second alone does, even if the first caused an error. | Which operations each one carries out. |
-| The highlight | Pressing an operator highlights it. The highlighted one is always the operator that the tape ends in, apart from an MC or a cleared entry, and there's none during an error. | How long an entry goes on counting as cleared. |
-| Memory | A key that causes an error, or is pressed during one, leaves memory as it was. So do `enter`, `start_new_tape`, and every key but M+, M− and MC. M+ and M− show `total()` and change memory by just that, unless it or the new memory is an error. With money rounding, the new memory goes through your rounding too. | What those three keys put on the tape. |
-| Clearing | Clearing an entry shows zero, and keeps the tape up to its last operator, parenthesis, equals, M+ or M−. A number that's then put in by `enter` acts just as if it had replaced the cleared one. While a number is being typed, the clear key means C. | Typing in place of a cleared entry, and what the clear key means at other times. |
-| Backspace | Straight after a "(", it leaves the tape as it was, unless the "(" replaced a cleared entry or was pressed during an error. | Everything else that it takes back. |
-| Corrections | A correction replaces only the chosen entry, and causes no new error. It's only refused if it would cause one, if there's no such entry, or if it's of the wrong kind. A refusal gives a true reason, and changes nothing. | Whether typing carries on after a correction to any line but the M line. |
-| Correcting the M line | No correction gives a tape an M line, or takes it away. Correcting it leaves the other entries, typing and a cleared entry as they were. At each line, the calculation and memory are what they'd be if that amount had been carried over, rounded to money if that's chosen. | That the M line itself never shows an error, which the last of those relies on. |
-| `total()` | Once a calculation is begun, it's the number or the error that equals would show, unless equals would square or repeat. Where equals would repeat, it's the displayed number, rounded to money if that's chosen and it isn't already. An operator that's pressed after a ")", an answer or a number that wasn't cleared doesn't change it. | That it's zero before anything is entered. |
-| An operator with no operand | If only open parentheses, MCs and a cleared entry follow an operator, the total is what the tape came to before it. Otherwise it's what the whole tape comes to. After a ")", an answer or a number that wasn't cleared, pressing an operator, putting in a number by `enter` and clearing that leaves the total as it was. After an equals that left out an operator, another changes nothing on the display, even on a number that's put in by `enter`, apart from rounding that number to money. | Which other keys make an entry count as cleared or stop it, what a ")" leaves out, and that what's left out stays off the tape. |
-| `lines()` | Every entry has its line, in order, with the right indexes and error. A number or an M line shows its own amount, and any other amount is what the calculation had come to there. Memory is just what the amounts on the M, M+, M− and MC lines make it, with any money rounding of each sum and of a corrected M line, and an MR line shows it. | The labels that tell a reader which line is which, and the operand in a repeated equals' label. |
+| The display | Recomputing `entries()` gives the displayed number, or the displayed error. A half-typed number reads as that number too. | How digits are spelled as they're typed. |
+| Operators | Two in a row leave the calculator exactly as the second alone does, even if the first caused an error. | |
+| The highlight | Pressing an operator highlights it, but nothing is highlighted during an error. The highlighted operator is always the last thing on the tape, apart from an MC or a cleared entry. | |
+| Memory | A key that causes an error, or is pressed during one, leaves memory as it was. So do `enter`, `start_new_tape`, and every key but M+, M− and MC. | |
+| M+ and M− | They show `total()`, and add just that to memory or subtract it. With money rounding, the new memory is rounded too. If any of that fails, they show an error. | |
+| Clearing | Clearing an entry shows zero, and keeps the tape up to its last operator, parenthesis, equals, M+ or M−. Calling `enter` next is the same as calling it without the clear. While a number is being typed, the clear key means C. | Typing in place of a cleared entry, and what the clear key means at other times. |
+| Backspace | "(" and then backspace leave the tape as it was, unless the "(" replaced a cleared entry or was pressed during an error. | Everything else that it takes back. |
+| Corrections | A correction replaces only the chosen entry, and puts no new error on the tape. `total()` may still fail afterwards, as when the 4 of an unfinished `12 ÷ 4` is corrected to 0. | |
+| Refused corrections | A correction is only refused if it would put a new error on the tape, if there's no such entry, or if it's of the wrong kind. A refusal gives a true reason, and changes nothing. | That one of the wrong kind is always refused. |
+| Correcting the M line | No correction gives a tape an M line, or takes it away. Correcting it leaves the other entries, typing and a cleared entry as they were. Those entries then work out as if the new amount had been carried over, rounded to money if you chose that. Keys that were ignored during an error aren't entries, and don't come back. | That the M line itself never shows an error, which the proof about later entries assumes. |
+| `total()` | Once a calculation is begun, it's the number or the error that equals would show, unless equals would square or repeat. Where equals would repeat, it's the displayed number, rounded to money if you chose that. | That it's zero before anything is entered. |
+| An operator with no operand | The total leaves out an operator that's followed by nothing but open parentheses, MCs and a cleared entry, and counts the rest of the tape. So after a ")", an answer or a number that wasn't cleared, pressing an operator doesn't change the total. Nor does then calling `enter` and clearing that number. | What a ")" leaves out, and that what's left out stays off the tape. |
+| A second equals | After an equals that left out an operator, the next one repeats nothing. If you `enter` a number in between, it's at most rounded to money. | |
+| `lines()` | Every entry is on a line, in order, with the right indexes and error. A number or an M line shows its own amount. Any other amount is the number that was on the display at that point, so the % line of `200 + 10 %` shows 20. | The labels, including the operand in a repeated equals' label. |
+| Memory on the tape | Memory is what the M, M+, M− and MC lines come to, and an MR line shows what it held at that point. With money rounding, each sum is rounded, and so is a corrected M line. | |
 | A new tape | It shows zero, and holds nothing but what memory carried over. | |
-| Money rounding | The total, and any number that equals, M+ or M− shows, is an amount that your rounding gives. So is memory, if what the tape carried over was, whatever the M line is then corrected to. The exception is an equals before anything is entered, which leaves the display alone. | That the right amounts are rounded, as in the table above, that the tape keeps every digit that was given, and that only a new tape writes an M line. |
-| `FixedPoint` | Sums and differences are exact. Each product, quotient and percentage is rounded once, in the way that you chose, whatever its sign. Each fails just when the divisor is zero or the answer doesn't fit. `format` hides no digit. These are proved here for 0, 2, 3 and 18 places, and your app's release proves them for its own type. | `parse`, `zero` and `hundred`, and that the percent key asks for the right percentage. |
-| `MoneyRounding` | `new` refuses just the places that are out of range. An amount is rounded to a whole amount of money in the way that you chose, and that fails just when it doesn't fit. These are proved here for types with 0, 6 and 18 places, and your app's release proves them for its own. | `format`, and that each step is left to your `FixedPoint`. |
+| Money rounding | The total, and any number that equals, M+ or M− shows, is an amount that your rounding gives, such as whole cents. The exception is an equals before anything is entered. Memory is such an amount too if the tape began with one or with none, even after the M line is corrected to a fraction of a cent. | |
+| `FixedPoint` | Sums and differences are exact. Each product, quotient and percentage is rounded once, in the way that you chose, whatever its sign. Each fails just when the divisor is zero or the answer doesn't fit. `format` hides no digit. | `parse`, `zero` and `hundred`. |
+| `MoneyRounding` | `new` refuses just the places that are out of range. An amount is rounded to a whole amount of money in the way that you chose, and that fails just when it doesn't fit. | That it turns the calculator's money rounding on, that each step is left to your `FixedPoint`, and `format`. |
+
+`FixedPoint` is proved here for types with 0, 2, 3 and 18 places, and `MoneyRounding` for 0, 6 and 18. Your app's release proves them again for its own type.
 
 Every index and sum in the package is proved safe. Its one `panic`, which is checked at run time, would take 2^63 open parentheses.
 
