@@ -83,3 +83,48 @@ Each of these follows from a rule or a gap in README.md or NOTES.md, but could c
 6. **A second % isn't always a percentage alone, as NOTES.md says it is.** By precedence, with money
    rounding, `200 + 19.99 × 8.875 % %` shows 3.54, which is 1.77% of 200, and not 0.0177. That does
    fit README.md's rule for a percentage after a +, so the note may just need narrowing.
+
+## 2027-01-08: third independent review, of what the second left out
+I read the spec, the ticket, the code and the claims, and called the package from separate apps.
+I tried:
+- releasing apps with their own number types: README.md's `Floats`, and exact fractions that round
+  money to 0.05. Both passed, in two to three minutes each
+- a web page that keeps a calculator, in its simulated browser, with 2, 6 and 18 places, the largest
+  amount and 3,000 open parentheses. Its answers were right, and it could be released
+- 200,000 generated sessions, with `FixedPoint`, `MoneyRounding` and `Floats`. I keyed each one's
+  `lines()` in again, as they were, and with a number or an operator changed, against `correct`.
+  They only differed where an equals had left an operator off the tape, and so hadn't repeated.
+  Each of the 2,191 refused corrections gave an error when it was keyed in
+- MC pressed at any point in 170,000 of those. The calculation only changed where an M+ or M−
+  would otherwise have overflowed
+- 100,000 runs of digits, points, ± and backspace with 0, 2, 6 and 18 places, against a separate
+  model of what's shown and what it's worth. All agreed
+- eleven patterns, each repeated 20,000 and 200,000 times, then `lines()` and `recompute`. They
+  included MCs during typing, nested parentheses and mended errors. Time grew in proportion
+
+### Bugs
+I found none.
+
+### For the owner to decide
+An owner could have wanted each of these, but the first five could cost a user money.
+1. **`Key.from_char` has no decimal comma.** An app that skips what it doesn't map, as the demo does,
+   takes `12,50 + 3 =` as 1253. Many keyboards' number pads send a comma. It takes `2x3 =` as 23 too.
+   A comma can also group thousands, so README.md could just warn of this.
+2. **A stray digit after a ")" can't be backspaced away.** `(12 + 5) 9 ⌫ =` is 0, however many times
+   backspace is pressed, and M+ there adds 0. The zero that's left counts, with a × that nobody
+   pressed. `(12 + 5) 9 C =` is 17. That × could go with the digit, as it does with a "(".
+3. **A number from `enter` is replaced by the next, and leaves no line.** Its comment suggests it for
+   a scanned price. After `12 +`, entering 3.50 and then 4.50 comes to 16.50, and the 3.50 isn't on
+   the tape. A digit replaces it too. README.md's table of calls doesn't say so.
+4. **Correcting the M line can revive a sale that failed and was keyed in again.** After `0 M+`, a new
+   tape and `90 ÷ MR M+ AC 2 M+`, correcting the M line to 45 leaves 49 in memory, and not 47. That's
+   what the ticket asks for, but nothing tells the app that the correction has mended an old error.
+5. **With money rounding, a rate that's rounded to cents is then multiplied up.** Tax of 8.875% on
+   1000 should make 1088.75. In immediate order, `1 + 8.875 % × 1000 =` is 1090.00. In either order,
+   `8.875 M+ 1000 + MR % =` is 1088.80. Both follow README.md, and `(1 + 8.875 %) × 1000 =` is right.
+6. **Two lines in NOTES.md say more than the calculator does after a ")".** Each meets another rule,
+   so the notes may just need narrowing.
+   - "A digit after an MR or a percentage replaces it." `200 + 10 % 5 =` is 205, but
+     `200 + (10) % 5 =` is 300, since a number beside a parenthesis multiplies.
+   - After a ")" that left out an operator, "equals still repeats". `((2 + 3) + 9 C) = =` is 8, but
+     `((2 + 3) +) = =` is 5, since an operator ends the repeat.
