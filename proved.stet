@@ -127,6 +127,38 @@ pub fn with_both_and_with_second<A: Arithmetic>(
   (both, only_second)
 }
 
+pub type Keystroke<N: Owned + Copy> = key(Key) | number(N)
+
+fn give<A: Arithmetic>(edit calculator: Calculator<A>, keystroke: Keystroke<A.Number>) {
+  match keystroke {
+    :key(key) => calculator.press(key)
+    :number(number) => calculator.enter(number)
+  }
+}
+
+// Once a key or a number has been ignored during an error, no run of keys and numbers changes the
+// tape, and so none ends the error, unless it has a backspace or clears everything.
+pub fn with_error_typed_past<A: Arithmetic>(
+  calculator: Calculator<A>,
+  ignored: Keystroke<A.Number>,
+  later: [Keystroke<A.Number>],
+) -> Calculator<A> {
+  proved require calculator.error() is not none
+  proved require ignored is not :key(:operator(_) | :backspace | :clear | :all_clear)
+  proved require every keystroke in later { keystroke is not :key(:backspace | :clear | :all_clear) }
+  claim identical(result.tape, calculator.tape)
+
+  var continued = copy calculator
+  give(edit continued, ignored)
+  for keystroke in later {
+    invariant identical(continued.tape, calculator.tape)
+
+    give(edit continued, keystroke)
+  }
+
+  continued
+}
+
 // A number that's entered after a clear leaves the calculator exactly as if it had been entered in
 // place of the cleared one.
 pub fn with_clear_and_without<A: Arithmetic>(

@@ -156,6 +156,35 @@ test "no key changes memory on its way into an error or out of one" (
   }
 }
 
+fn ends_any_error(key: Key) -> Bool { key is :backspace | :clear | :all_clear }
+
+test "once something is ignored, only backspace, a clear or a correction ends the error" (
+  session: Session,
+  term: Small,
+  ignored: Key?,
+  later: List<Action>,
+) {
+  if ignored is some(key) and (key is :operator(_) or ends_any_error(key)) { return }
+  for moment in session.moments() {
+    // A sum that's too large is an error that another operator could put off.
+    var calculator = copy moment
+    for _ in 0..2 {
+      calculator.enter(term)
+      calculator.press(:operator(:add))
+    }
+
+    if calculator.error() is none { continue }
+    if ignored is some(key) { calculator.press(key) } else { calculator.enter(term) }
+    for action in later {
+      if action is :press(first, second) and [first, second].any(ends_any_error) { continue }
+      before = face(calculator)
+      act(edit calculator, action)
+      if action is not :correct(_, _, _) { expect face(calculator) == before }
+      if calculator.error() is none { break }
+    }
+  }
+}
+
 test "a number that's typed and cleared leaves no trace" (
   session: Session,
   wrong: Digit,
