@@ -23,6 +23,8 @@
 12. Correcting the M line adds no entry to the tape, removes none, and changes no other.
 13. After I correct the M line, memory and every later line are just what they'd be if the corrected
     amount had been carried over in the first place. With money rounding, that's the rounded amount.
+14. Once a key or a number has been ignored during an error, only backspace, clearing everything, a
+    correction or a new tape ends that error.
 
 ## Other rules that a user would notice
 - A correction reaches memory, and one that would cause a new error is refused. An entry that
@@ -52,7 +54,10 @@
 - By precedence, `2 + 3 × 4 = =` repeats `+ 12`. `200 + 10 % = =` repeats `+ 20`, and
   `200 × 10 % = =` repeats `× 10%`. An operator, a "(", M+, M− or all-clear ends the repeat.
 - During an error the clear key means AC. The only other keys that work are backspace, and an
-  operator in place of one that brought the error up.
+  operator in place of one that brought the error up. Once any other key or an entered number has
+  been ignored, operators are too, until the error is gone.
+- A "(" or a number whose implied × brings an error up isn't kept, and an operator can still take
+  the place of that ×.
 - MC doesn't interrupt typing, and isn't undone when an entry is cleared.
 - An MR can be corrected to a number. Entries can't be inserted or deleted.
 - If equals would repeat an MR, it repeats what that MR now shows. So after `2 + MR =`, correcting

@@ -70,6 +70,8 @@ A key doesn't recompute the tape, so it stays fast on a long one. `lines`, `corr
 | `3 × 2 M+ 4 M+ MR` | 10 | M+ and M− finish the calculation first. |
 | `12 ( ⌫ =` | 12 | Backspace takes back a parenthesis, and the × that it implied. |
 | `8 + 1 ÷ 0 = ⌫ 4 =` | 8.25 | Backspace takes back a key that caused an error. |
+| `5 + 5 + ÷ 2 =` | 7.5 | By precedence, in a type that can't hold 10: an operator replaces one that caused an error, |
+| `5 + 5 + 1 ÷ 2 =` | Number too large | but not once any other key, or an entered number, has been ignored during that error. |
 
 A cleared entry can be typed over or corrected, and then counts, until a key leaves it out. That key takes it off the tape, with its operator and any open parentheses between them, so no correction brings it back. An MC makes no difference.
 
@@ -206,6 +208,6 @@ The proofs say that the display, the total, memory and the tape agree with each 
 Every index and sum in the package is proved safe. Its one `panic`, which is checked at run time, would take 2^63 open parentheses.
 
 ## How the rest is tested
-- tests/side_by_side.tests gives the calculator and a slow, plain one the same keys, and compares their entries, display, highlight, clear key, memory and total after each. It tries every run of three keys from fifteen starting points, with two of the ten digits, and long generated sessions that also have corrections and new tapes. With money rounding, it does the same from eight starting points. The plain one (keypad.tests and worksheet.tests) shares none of the calculator's logic.
+- tests/side_by_side.tests gives the calculator and a slow, plain one the same keys, and compares their entries, display, highlight, clear key, memory and total after each. It tries every run of three keys from sixteen starting points, with two of the ten digits, and long generated sessions that also have corrections and new tapes. With money rounding, it does the same from eight starting points. The plain one (keypad.tests and worksheet.tests) shares none of the calculator's logic.
 - tests/model.tests compares generated expressions with a separate evaluator, and tests/sessions.tests tries each rule in NOTES.md on generated sessions, such as working memory out from the lines' labels and amounts.
 - The scripts in test/ run this page's examples, and check that an app which adds this package can be released. `stet test --scripts` runs them. slow/release_with_any_places.sh tries a release for every number of places, and is run by hand.

@@ -30,6 +30,8 @@ pub type Calculator<A: Arithmetic> {
   input: Input = :idle,
   // The index of each × that a "(" implied, which the tape shows as if it had been pressed.
   implied_times: Set<Int> = Set(),
+  // Whether a key or a number has been ignored during the error that's showing.
+  internal readonly has_missed_input: Bool = false,
 }
   // The digits on the display are the number on the tape.
   claim if @input is :typing(typed) {
@@ -41,6 +43,7 @@ pub type Calculator<A: Arithmetic> {
       and @tape.entries[at] is :operator(_)
       and @tape.entries[at + 1] is :open
   }
+  claim if @has_missed_input { @tape.state().error is not none }
   // The arithmetic and the order stay the ones that the app chose.
   claim every pub method { identical(@tape.rules, (old self).tape.rules) }
 
@@ -86,6 +89,11 @@ pub fn Calculator.press(edit self, key: Key) {
     @pending_operator() == last_operator(@entries(), skips_operand: true)
   }
 
+  if @ignores(key) {
+    @has_missed_input = true
+    return
+  }
+
   match key {
     :digit(digit) => @set_draft(@draft().with_digit(digit))
     :point => @set_draft(@draft().with_point())
@@ -118,7 +126,7 @@ pub fn Calculator.enter(edit self, take number: A.Number) {
     (old self).error() is not none or @entries().last() is some(:operator(:multiply))
   }
 
-  @begin_entry(:number(number))
+  if @error() is none { @begin_entry(:number(number)) } else { @has_missed_input = true }
 }
 
 // Replaces the number, MR, operator or M line's amount at an index of `entries()`, and works out
@@ -142,11 +150,15 @@ pub fn Calculator.correct(edit self, index: Int, entry: Entry<A.Number>) fails C
 
   // Correcting the M line disturbs neither typing, a cleared entry nor an implied ×.
   claim if (old @tape).has_m_line_at(index) {
-    identical(self, Calculator { ..old self, tape: @tape })
+    identical(self, Calculator { ..old self, tape: @tape, has_missed_input: @has_missed_input })
   }
+
+  // Operators stay ignored for just as long as the error stays.
+  claim @has_missed_input == (old @has_missed_input and @error() is not none)
 
   last_number = @entries().find_last_where(other => other is :number(_))
   @tape.correct(index, entry)
+  if @tape.state().error is none { @has_missed_input = false }
   if last_number == index { @input = :idle }
 
   // The user has now chosen that operator, so backspace leaves it alone.
@@ -241,6 +253,16 @@ pub fn recompute<A: Arithmetic>(arithmetic: A, order: Order, entries: [Entry<A.N
 
 internal spec fn Calculator.is_cleared(self) -> Bool { @input is :cleared }
 
+// An operator may replace one that brought an error up, but not once something has been ignored,
+// or the calculation would carry on without that.
+fn Calculator.ignores(self, key: Key) -> Bool {
+  @error() is not none and match key {
+    :backspace | :clear | :all_clear => false
+    :operator(_) => @has_missed_input
+    else => true
+  }
+}
+
 fn Calculator.has_entry(self) -> Bool { @error() is none and @tape.state().phase is :entry }
 
 // A new entry takes the place of one that hasn't been used.
@@ -284,6 +306,7 @@ fn Calculator.backspace(edit self) {
     @set_draft(typed.shortened())
   } else if @error() is not none or @tape.state().phase is :opened | :closed {
     // A × that a "(" implied goes with it, or an equals would then square the number before it.
+    @has_missed_input = false
     has_times = @tape.last_in_calculation() is some(at) and @implied_times.swap_remove(at - 1)
     @tape.undo()
     if has_times { @tape.undo() }
@@ -303,6 +326,7 @@ fn Calculator.negate(edit self) {
 
 // Taking the first operator off the tape also undoes whatever it worked out, even an error.
 fn Calculator.choose_operator(edit self, operator: Operator) {
+  proved require not @has_missed_input
   claim identical(@memory(), (old self).memory())
 
   if @input is :cleared and @pending_operator() is not none { @drop_entry() }
@@ -407,13 +431,16 @@ fn Calculator.clear_entry(edit self) {
 
 fn Calculator.all_clear(edit self) {
   @input = :idle
+  @has_missed_input = false
   if @tape.state().phase is not :blank { @tape.push(:all_clear) }
 }
 
 // This doesn't interrupt a number that's being typed. It goes on the tape even if memory is empty,
 // since a correction may yet mend an earlier M+ that failed.
 fn Calculator.clear_memory(edit self) {
-  if @error() is none and @entries().last() is not some(:memory_clear) { @tape.push(:memory_clear) }
+  proved require @error() is none
+
+  if @entries().last() is not some(:memory_clear) { @tape.push(:memory_clear) }
 }
 
 // Ends any typing, and adds an entry to the tape, unless an error has stopped the calculation.

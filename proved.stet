@@ -113,8 +113,8 @@ pub fn with_both_and_with_second<A: Arithmetic>(
   only_second.press(:operator(second))
 
   // Unless an earlier error blocks both, either operator is added to the same shorter tape.
-  spec is_stuck =
-    calculator.error() is not none and calculator.tape.state().phase is not :operator(_)
+  spec is_stuck = calculator.has_missed_input
+    or (calculator.error() is not none and calculator.tape.state().phase is not :operator(_))
   prove if not is_stuck { only_first.tape.state().phase is :operator(_) }
   prove if not is_stuck {
     identical(
@@ -145,13 +145,16 @@ pub fn with_error_typed_past<A: Arithmetic>(
 ) -> Calculator<A> {
   proved require calculator.error() is not none
   proved require ignored is not :key(:operator(_) | :backspace | :clear | :all_clear)
-  proved require every keystroke in later { keystroke is not :key(:backspace | :clear | :all_clear) }
+  proved require every keystroke in later {
+    keystroke is not :key(:backspace | :clear | :all_clear)
+  }
+
   claim identical(result.tape, calculator.tape)
 
   var continued = copy calculator
   give(edit continued, ignored)
   for keystroke in later {
-    invariant identical(continued.tape, calculator.tape)
+    invariant identical(continued.tape, calculator.tape) and continued.has_missed_input
 
     give(edit continued, keystroke)
   }

@@ -31,6 +31,8 @@ pub type Keypad<A: Arithmetic> {
   is_cleared: Bool = false,
   // Where a "(" wrote a × of its own.
   unpressed: Set<Int> = Set(),
+  // Whether nothing but operators has been pressed since the latest error came up.
+  has_only_operators: Bool = true,
 }
 
 pub fn Keypad.new(take arithmetic: A, order: Order) -> Keypad<A> { Keypad { arithmetic, order } }
@@ -124,7 +126,9 @@ pub fn Keypad.press(edit self, key: Key) {
   }
 }
 
-pub fn Keypad.enter(edit self, take number: A.Number) { @write_operand(:number(number)) }
+pub fn Keypad.enter(edit self, take number: A.Number) {
+  if @has_error() { @has_only_operators = false } else { @write_operand(:number(number)) }
+}
 
 pub fn Keypad.correct(edit self, index: Int, entry: Entry<A.Number>) fails CorrectionError {
   written: Entry<A.Number> = match (@entries.get(index), entry) {
@@ -160,11 +164,11 @@ fn Keypad.press_during_error(edit self, key: Key) {
   match key {
     :clear | :all_clear => @all_clear()
     :backspace => @rub_out_last()
-    :operator(operator) if @entries.last() is some(:operator(_)) => {
+    :operator(operator) => if @has_only_operators and @entries.last() is some(:operator(_)) {
       @rub_out_last()
       @write(:operator(operator))
     }
-    else => {}
+    else => @has_only_operators = false
   }
 }
 
@@ -224,7 +228,9 @@ fn Keypad.write_operand(edit self, take operand: Entry<A.Number>) {
 
 fn Keypad.write(edit self, take entry: Entry<A.Number>) {
   @end_typing()
-  if not @has_error() { @entries.push(entry) }
+  if @has_error() { return }
+  @entries.push(entry)
+  @has_only_operators = true
 }
 
 fn Keypad.rub_out_number(edit self) {

@@ -190,6 +190,7 @@ const beginnings: List<Text> = [
   "5 M+ 1÷(0)",
   "5 M+ 8+1÷0=",
   "{largest} M+ +1",
+  "{largest}+1+",
 ]
 
 test "they agree on every run of three keys" {
