@@ -1,0 +1,64 @@
+// The × that a number or a "(" implies, which nobody pressed.
+
+import calckeys { Order }
+import ./helpers { Till, after, largest, paper, press_all, shown }
+
+test "backspace takes an implied × back with a parenthesis, whatever implied it" {
+  var calculator = after("(12 + 5) {each("9", "MR")} C ( ⌫", each(Order.all))
+  expect calculator.display() == "17.00" and calculator.pending_operator() is none
+  expect calculator.entries() == after("(12 + 5)").entries()
+  calculator.press(:equals)
+  expect calculator.display() == "17.00"
+}
+
+test "an MC between that × and the parenthesis stands" {
+  expect after("(12 + 5) 9 MC C ( ⌫").entries() == after("(12 + 5) MC").entries()
+}
+
+test "a × that was pressed still squares" {
+  order = each(Order.all)
+  expect shown(each("(12 + 5) 9 C × =", "(12 + 5) 9 MC C × ( ⌫ ="), order) == "289.00"
+  expect shown("12 × 99 C ( ⌫ =", order) == "144.00"
+}
+
+// Corrects the first 0 to 2, and presses some more keys.
+fn mended(keys: Str, later: Str, order: Order) -> Till {
+  var calculator = after(keys, order)
+  calculator.correct(calculator.entries().find(:number(0)) else panic("there's no 0"), :number(2))
+  press_all(edit calculator, later)
+  calculator
+}
+
+test "equals takes off the tape an implied × that a mended error left behind" {
+  order = each(Order.all)
+  waiting = mended("8 ÷ 0 (", "", order)
+  expect waiting.display() == "4.00" and waiting.pending_operator() == :multiply
+
+  calculator = mended("8 ÷ 0 (", each("=", "= ="), order)
+  expect calculator.display() == "4.00" and paper(calculator) == "8.00 | ÷ 2.00 | = 4.00"
+  expect mended("8 ÷ (0) 5", "=", order).display() == "4.00"
+  expect mended("8 ÷ 0 (", each("MC =", "( ⌫ =", "⌫ ="), order).display() == "4.00"
+}
+
+test "that × can still be given a number, or be pressed or corrected" {
+  order = each(Order.all)
+  expect mended("8 ÷ 0 (", "5 =", order).display() == "20.00"
+  expect mended("8 ÷ 0 (", "× =", order).display() == "16.00"
+  expect mended("8 ÷ 0 ( ×", "=", order).display() == "16.00"
+
+  var calculator = mended("8 ÷ 0 (", "", order)
+  calculator.correct(3, :operator(:multiply))
+  calculator.press(:equals)
+  expect calculator.display() == "16.00"
+}
+
+test "it's still only implied after a × that's ignored, or a key that's taken back" {
+  order = each(Order.all)
+  expect mended("8 ÷ 0 ( 5 ×", "=", order).display() == "4.00"
+  expect mended("(8 ÷ 0 (", ") ⌫ =", order).display() == "4.00"
+  expect mended("{largest} M+ 8 ÷ 0 (", "M+ ⌫ =", order).display() == "4.00"
+}
+
+test "a × that's pressed where a failed one was taken back isn't taken for it" {
+  expect mended("8 ÷ 0 ( ⌫ ×", "=", each(Order.all)).display() == "16.00"
+}
