@@ -89,6 +89,13 @@ pub fn Calculator.press(edit self, key: Key) {
     @pending_operator() == last_operator(@entries(), skips_operand: true)
   }
 
+  // A × only counts as chosen once the × key has put it there.
+  claim if key is :operator(:multiply) and not old @has_missed_input {
+    @has_no_new_choice(old self, except: @entries().size - 1)
+  } else {
+    @has_no_new_choice(old self, except: none)
+  }
+
   if @ignores(key) {
     @has_missed_input = true
     return
@@ -126,6 +133,8 @@ pub fn Calculator.enter(edit self, take number: A.Number) {
     (old self).error() is not none or @entries().last() is some(:operator(:multiply))
   }
 
+  claim @has_no_new_choice(old self, except: none)
+
   if @error() is none { @begin_entry(:number(number)) } else { @has_missed_input = true }
 }
 
@@ -152,6 +161,8 @@ pub fn Calculator.correct(edit self, index: Int, entry: Entry<A.Number>) fails C
   claim if (old @tape).has_m_line_at(index) {
     identical(self, Calculator { ..old self, tape: @tape, has_missed_input: @has_missed_input })
   }
+
+  claim @has_no_new_choice(old self, except: index)
 
   // Operators stay ignored for just as long as the error stays.
   claim @has_missed_input == (old @has_missed_input and @error() is not none)
@@ -252,6 +263,17 @@ pub fn recompute<A: Arithmetic>(arithmetic: A, order: Order, entries: [Entry<A.N
 }
 
 internal spec fn Calculator.is_cleared(self) -> Bool { @input is :cleared }
+
+// Whether there's a × at this index that the user pressed or corrected.
+internal spec fn Calculator.has_chosen_times_at(self, at: Int) -> Bool {
+  @tape.entries.get(at) is some(:operator(:multiply)) and not @implied_times.has(at)
+}
+
+spec fn Calculator.has_no_new_choice(self, earlier: Calculator<A>, except: Int?) -> Bool {
+  every at in 0..@tape.entries.size {
+    if @has_chosen_times_at(at) { earlier.has_chosen_times_at(at) or except == at }
+  }
+}
 
 // An operator may replace one that brought an error up, but not once something has been ignored,
 // or the calculation would carry on without that.

@@ -258,14 +258,20 @@ proof fn found_operator_has_no_operand<A: Arithmetic>(calculator: Calculator<A>)
   }
 }
 
-// The total is the number or the error that equals would show, unless equals would square a number
-// or repeat an operation.
+spec fn ends_in_chosen_times<A: Arithmetic>(calculator: Calculator<A>) -> Bool {
+  calculator.tape.last_in_calculation() is some(last) and calculator.has_chosen_times_at(last)
+}
+
+// The total is the number or the error that equals would show, unless equals would repeat an
+// operation, or square with a × that was pressed or corrected.
 pub fn total_and_answer<A: Arithmetic>(
   calculator: Calculator<A>,
 ) -> (Outcome<A.Number>, Outcome<A.Number>) {
   spec state = calculator.tape.state()
 
-  claim if state.repeat() is none and state.phase is not (:blank | :operator(:multiply)) {
+  claim if state.repeat() is none
+      and state.phase is not :blank
+      and not ends_in_chosen_times(calculator) {
     identical(result.0, result.1)
   }
 
@@ -408,7 +414,7 @@ pub fn around_second_equals<A: Arithmetic>(
 ) -> (Outcome<A.Number>, Outcome<A.Number>) {
   spec phase = calculator.tape.state().phase
 
-  claim if phase is :operator(:add | :subtract | :divide)
+  claim if (phase is :operator(_) and not ends_in_chosen_times(calculator))
       or (phase is not :operator(_) and has_no_operand(calculator, at)) {
     identical(result.1, if new_number is none { result.0 } else { as_answer(calculator, result.0) })
   }

@@ -314,6 +314,48 @@ test "an operator that's followed only by slips is left out, whatever is correct
   }
 }
 
+// Ways to imply a ×, and to take away what came after it. `mend` corrects the last number to 1.
+table Fumble | keys: Str {
+  open       | "("
+  close      | ")"
+  bracketed  | "(2)"
+  cleared    | "3 C"
+  recalled   | "MR C"
+  backspace  | "⌫"
+  taken_back | "( ⌫"
+  failure    | "÷ 0 ("
+  percent    | "%"
+  store      | "M+"
+  forget     | "MC"
+  mend       | ""
+}
+
+test "equals never squares with a × that was neither pressed nor corrected" (
+  session: Session,
+  fumbles: List<Fumble>,
+  new_number: Small,
+) {
+  for moment in session.moments() {
+    // A × that came earlier has now been replaced, or else has its operand.
+    var calculator = pressed(moment, [:operator(:add), :digit(1)])
+    if calculator.error() is not none { continue }
+    for fumble in fumbles {
+      press_all(edit calculator, fumble.keys)
+      if fumble is :mend {
+        last = calculator.entries().find_last_where(entry => entry is :number(_))
+        calculator.correct(last else panic("there's no number"), :number(1)) catch _ {}
+      }
+
+      if calculator.pending_operator() != :multiply { continue }
+      answered = pressed(calculator, [:equals])
+      expect answered.display() == total_text(calculator)
+      rest = answered.entries().filter(entry => entry is not :memory_clear)
+      expect rest[rest.size - 2] is not :operator(_)
+      expect_nothing_to_repeat(session.numbers, answered, new_number)
+    }
+  }
+}
+
 test "the clear key does what its label says" (session: Session) {
   for calculator in session.moments() {
     meant: Key = if calculator.clear_meaning() is :entry { :clear_entry } else { :all_clear }
