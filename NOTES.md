@@ -25,6 +25,7 @@
     amount had been carried over in the first place. With money rounding, that's the rounded amount.
 14. Once a key or a number has been ignored during an error, only backspace, clearing everything, a
     correction or a new tape ends that error.
+15. Equals never squares with a × that I neither pressed nor corrected.
 
 ## Other rules that a user would notice
 - A correction reaches memory, and one that would cause a new error is refused. An entry that
@@ -38,12 +39,12 @@
 - After `12 × 99 C`, the display shows zero, the × is highlighted again, and another operator
   replaces it. A "(" replaces the cleared entry.
 - An operator that's left out with a cleared entry or a "(" comes off the tape too, and backspace
-  doesn't bring it back. So `(12 × 99 C ) ⌫` leaves `(12`. One with nothing after it stays there.
+  doesn't bring it back. So `(12 × 99 C ) ⌫` leaves `(12`. One with nothing after it stays there,
+  unless it's an implied × that equals leaves out.
 - A cleared entry counts as zero once ± is pressed on it, or a ")" after it is taken back.
-- Backspace also takes back a parenthesis, or a ± or % that follows a ")". The × that a "(" implied
-  goes with it, unless it's been corrected. Typing doesn't carry on, so a digit then replaces the
-  number before it, as it does once an error is taken back. Backspace leaves an answer or any other
-  operator alone.
+- Backspace also takes back a parenthesis, or a ± or % that follows a ")". Typing doesn't carry on,
+  so a digit then replaces the number before it, as it does once an error is taken back. Backspace
+  leaves an answer or a highlighted operator alone, even an implied ×.
 - An operator straight after a "(" gives it a zero, so the totals of `12 × ( −` and `12 × ( 7 C +`
   are 0.
 - `12 × 99 C ( ⌫` leaves a plain `12 ×`, so its total is 12, but equals squares.

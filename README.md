@@ -51,7 +51,7 @@ A key doesn't recompute the tape, so it stays fast on a long one. `lines`, `corr
 |-|-|-|
 | `2 + 3 = =` | 8 | Equals repeats the last operation that was carried out, |
 | `2 × 3 = 10 =` | 30 | even on a new number. |
-| `5 × =` | 25 | Times and then equals squares. |
+| `5 × =` | 25 | Times and then equals squares, unless the × was only implied. |
 | `12 + 5 + =` | 17 | Any other last operator is left out, |
 | `12 + 5 + = =` | 17 | and then there's nothing to repeat, even on a new number. |
 | `2 + × 4 =` | 8 | A second operator replaces the first. |
@@ -68,12 +68,15 @@ A key doesn't recompute the tape, so it stays fast on a long one. `lines`, `corr
 | `12 × ( 7 C ) =` | 0 | A parenthesis that's closed with nothing in it, or only a cleared entry, is zero. |
 | `2 ( 3 + 4 =` | 14 | A number beside a parenthesis multiplies, and equals closes what's open. |
 | `3 × 2 M+ 4 M+ MR` | 10 | M+ and M− finish the calculation first. |
-| `12 ( ⌫ =` | 12 | Backspace takes back a parenthesis, and the × that it implied. |
+| `12 ( ⌫ =` | 12 | Backspace takes back a parenthesis, and an implied × just before a "(", |
+| `(12 + 5) 9 C ( ⌫ =` | 17 | whatever first implied it. |
 | `8 + 1 ÷ 0 = ⌫ 4 =` | 8.25 | Backspace takes back a key that caused an error. |
 | `5 + 5 + ÷ 2 =` | 7.5 | By precedence, in a type that can't hold 10: an operator replaces one that caused an error, |
 | `5 + 5 + 1 ÷ 2 =` | Number too large | but not once any other key, or an entered number, has been ignored during that error. |
 
 A cleared entry can be typed over or corrected, and then counts, until a key leaves it out. That key takes it off the tape, with its operator and any open parentheses between them, so no correction brings it back. An MC makes no difference.
+
+An implied × counts as pressed once you press × in its place, or correct it. Until then, if it's left with nothing after it, equals takes it off the tape and repeats nothing. So after `8 ÷ 0 (`, correcting the 0 to 2 and pressing equals shows 4.
 
 A new tape's display is zero. Unless memory is empty, its first line is labeled M and shows what memory held when the tape was begun, so `3 × 2.5 M+` carries over as `M 7.50`. Keys, and corrections to other lines, leave that line alone.
 

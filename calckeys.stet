@@ -28,8 +28,8 @@ type Input = idle | typing(Draft) | cleared
 pub type Calculator<A: Arithmetic> {
   internal readonly tape: Tape<A>,
   input: Input = :idle,
-  // The index of each × that a "(" implied, which the tape shows as if it had been pressed.
-  implied_times: Set<Int> = Set(),
+  // The index of each × that was only implied, in order. The tape shows it as if it were pressed.
+  implied_times: List<Size> = [],
   // Whether a key or a number has been ignored during the error that's showing.
   internal readonly has_missed_input: Bool = false,
 }
@@ -38,10 +38,9 @@ pub type Calculator<A: Arithmetic> {
     @tape.rules.arithmetic.parse(typed.digits()) is some(number) and @tape.ends_with(number)
   }
   claim if @input is :cleared { @tape.ends_with(@tape.rules.arithmetic.zero()) }
-  claim every at in @implied_times {
-    0 <= at < @tape.entries.size - 1
-      and @tape.entries[at] is :operator(_)
-      and @tape.entries[at + 1] is :open
+  claim every at in @implied_times { @tape.entries.get(at) is some(:operator(:multiply)) }
+  claim every n, at in @implied_times {
+    every earlier in @implied_times[..n] { earlier < at }
   }
   claim if @has_missed_input { @tape.state().error is not none }
   // The arithmetic and the order stay the ones that the app chose.
@@ -172,8 +171,8 @@ pub fn Calculator.correct(edit self, index: Int, entry: Entry<A.Number>) fails C
   if @tape.state().error is none { @has_missed_input = false }
   if last_number == index { @input = :idle }
 
-  // The user has now chosen that operator, so backspace leaves it alone.
-  @implied_times.swap_remove(index)
+  // The user has now chosen that operator, so it counts as pressed.
+  @implied_times.retain(at => at != index)
 }
 
 // Drops the tape and the calculation, as for the next customer. Memory is carried over.
@@ -289,13 +288,40 @@ fn Calculator.has_entry(self) -> Bool { @error() is none and @tape.state().phase
 
 // A new entry takes the place of one that hasn't been used.
 fn Calculator.begin_entry(edit self, take entry: Entry<A.Number>) {
-  proved require entry is :number(_) | :memory_recall
+  proved require entry is :number(_) | :memory_recall and @error() is none
   claim @pending_operator() is none
   claim identical(@memory(), (old self).memory())
 
   if @has_entry() { @drop_entry() }
-  if @tape.state().phase is :closed { @record(:operator(:multiply)) }
+  if @tape.state().phase is :closed { @imply_times() }
   @record(entry)
+}
+
+fn Calculator.imply_times(edit self) {
+  proved require @error() is none
+
+  at = @entries().size
+  @record(:operator(:multiply))
+  @implied_times.push(at)
+}
+
+// The index of an implied × that's followed by nothing, or by just one "(" or number, MCs aside.
+fn Calculator.trailing_implied_times(self) -> Size? {
+  at = try @implied_times.last()
+  last = try @tape.last_in_calculation()
+  if at == last { return at }
+  if @entries()[last] is not (:open | :number(_)) { return none }
+  if @entries()[at + 1..last].all(entry => entry is :memory_clear) { at } else { none }
+}
+
+// Takes an operator off the tape, with what follows it. An MC stays.
+fn Calculator.drop_operator(edit self, at: Size) {
+  proved require @tape.is_unused_operator(at) and not @has_missed_input
+  claim identical(@memory(), (old self).memory())
+
+  @input = :idle
+  if @implied_times.last() == at { _ = @implied_times.pop() }
+  @tape.undo_operator(at)
 }
 
 fn Calculator.drop_entry(edit self) {
@@ -327,11 +353,10 @@ fn Calculator.backspace(edit self) {
   if @input is :typing(typed) {
     @set_draft(typed.shortened())
   } else if @error() is not none or @tape.state().phase is :opened | :closed {
-    // A × that a "(" implied goes with it, or an equals would then square the number before it.
     @has_missed_input = false
-    has_times = @tape.last_in_calculation() is some(at) and @implied_times.swap_remove(at - 1)
-    @tape.undo()
-    if has_times { @tape.undo() }
+
+    // An implied × goes with the "(" after it, since it would be left with no operand.
+    if @trailing_implied_times() is some(at) { @drop_operator(at) } else { @tape.undo() }
   }
 }
 
@@ -353,16 +378,7 @@ fn Calculator.choose_operator(edit self, operator: Operator) {
 
   if @input is :cleared and @pending_operator() is not none { @drop_entry() }
   match @tape.state().phase {
-    :operator(_) => {
-      // These steps show quickly that no implied × loses its "(".
-      proof tape.last_entry_decides_calculation(@tape)
-      prove if @tape.last_in_calculation() is some(last) { @entries()[last] is not :open }
-      prove if @tape.last_in_calculation() is some(last) {
-        every at in @implied_times { at + 1 < last }
-      }
-
-      @tape.undo()
-    }
+    :operator(_) => if @tape.last_in_calculation() is some(at) { @drop_operator(at) }
     :blank | :opened => @record(:number(@tape.rules.arithmetic.zero()))
     :entry | :closed | :result => {}
   }
@@ -371,14 +387,13 @@ fn Calculator.choose_operator(edit self, operator: Operator) {
 }
 
 fn Calculator.open(edit self) {
+  proved require @error() is none
   claim @pending_operator() is none
   claim identical(@memory(), (old self).memory())
 
   if @input is :cleared { @drop_entry() }
-  implies_times = @tape.state().phase is :entry | :closed
-  if implies_times { @record(:operator(:multiply)) }
+  if @tape.state().phase is :entry | :closed { @imply_times() }
   @record(:open)
-  if implies_times and @error() is none { @implied_times.add(@entries().size - 2) }
 }
 
 // An operator outside this parenthesis stays, since even an empty one is its operand once closed.
@@ -398,9 +413,16 @@ fn Calculator.equals(edit self) {
   state = @tape.state()
   is_final = state.phase is :result and not @tape.rules.needs_rounding(state)
   if (state.phase is :blank or is_final) and state.repeat() is none { return }
-  entry: Entry<A.Number> = if @abandoned_operator() is none { :equals } else { :total }
-  @drop_abandoned_operator()
-  @record(entry)
+
+  // Only a × that was pressed or corrected may stay to square the number before it.
+  left_out = if state.phase is :operator(_) {
+    @trailing_implied_times()
+  } else {
+    @abandoned_operator()
+  }
+
+  if left_out is some(at) { @drop_operator(at) }
+  @record(if left_out is none { :equals } else { :total })
 }
 
 fn Calculator.accumulate(edit self, take entry: Entry<A.Number>) {
@@ -436,10 +458,7 @@ internal fn Calculator.abandoned_operator(self) -> Size? {
 fn Calculator.drop_abandoned_operator(edit self) {
   claim identical(@memory(), (old self).memory())
 
-  at = @abandoned_operator() else return
-  @input = :idle
-  @implied_times.swap_remove(at)
-  @tape.undo_operator(at)
+  if @abandoned_operator() is some(at) { @drop_operator(at) }
 }
 
 fn Calculator.clear_entry(edit self) {

@@ -179,11 +179,18 @@ pub fn with_clear_and_without<A: Arithmetic>(
 }
 
 // Backspace straight after a "(" leaves the tape as it was, unless the "(" took the place of a
-// cleared entry, or was ignored during an error.
+// cleared entry, or was ignored during an error. If the tape ended in an implied ×, that goes too.
 pub fn with_open_taken_back<A: Arithmetic>(calculator: Calculator<A>) -> Calculator<A> {
-  spec is_plain = calculator.error() is none and not calculator.is_cleared()
+  spec has_implied_times = calculator.pending_operator() == :multiply
+    and not calculator.is_cleared()
+    and not ends_in_chosen_times(calculator)
+  spec is_plain =
+    calculator.error() is none and not calculator.is_cleared() and not has_implied_times
 
   claim if is_plain { identical(result.tape, calculator.tape) }
+  claim if has_implied_times and calculator.tape.last_in_calculation() is some(at) {
+    result.tape.state().is_same_calculation(calculator.tape.state_after(at))
+  }
 
   var slipped = copy calculator
   slipped.press(:open)

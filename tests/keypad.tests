@@ -29,7 +29,7 @@ pub type Keypad<A: Arithmetic> {
   pub readonly entries: List<Entry<A.Number>> = [],
   typed: Text? = none,
   is_cleared: Bool = false,
-  // Where a "(" wrote a × of its own.
+  // Where a "(" or a number wrote a × of its own.
   unpressed: Set<Int> = Set(),
   // Whether nothing but operators has been pressed since the latest error came up.
   has_only_operators: Bool = true,
@@ -74,9 +74,7 @@ pub fn Keypad.press(edit self, key: Key) {
       @type_in(if shorter is "" | "-" { "0" } else { shorter })
     } else if ending is :open | :close {
       @rub_out_last()
-      if @unpressed.has(@entries.find_last_where(entry => entry is not :memory_clear) else return) {
-        @rub_out_last()
-      }
+      if ending is :open and @is_times_unpressed(@entries.size) { @rub_out_last() }
     }
     :negate => if @typed is not none or @is_cleared or ending is :nothing | :open | :operator(_) {
       @type_in(digits.strip_prefix("-") else "-{digits}")
@@ -95,18 +93,14 @@ pub fn Keypad.press(edit self, key: Key) {
     }
     :open => {
       if @is_cleared { @rub_out_number() }
-      if ending_of(@entries) is :number | :close {
-        @unpressed.add(@entries.size)
-        @write(:operator(:multiply))
-      }
-
+      if ending_of(@entries) is :number | :close { @write_unpressed_times() }
       @write(:open)
     }
     :close => if @sheet().open_parentheses() > 0 {
       if @is_cleared and ending_of(@entries[..@number_start()]) is :operator(_) { @leave_out() }
       @write(:close)
     }
-    :equals => if @lacks_operand() {
+    :equals => if @lacks_operand() or @is_times_unpressed(@entries.size) {
       @leave_out()
       @write(:total)
     } else if ending is not (:nothing | :answer)
@@ -191,6 +185,13 @@ fn Keypad.lacks_operand(self) -> Bool {
   ending_of(@entries[..end]) is :operator(_)
 }
 
+// Whether the first `count` entries end in a × that nobody pressed, apart from any MC.
+fn Keypad.is_times_unpressed(self, count: Int) -> Bool {
+  @unpressed.has(
+    @entries[..count].find_last_where(entry => entry is not :memory_clear) else return false
+  )
+}
+
 // Rubs out the last operator, and all that follows it.
 fn Keypad.leave_out(edit self) {
   last = @entries.find_last_where(entry => entry is :operator(_))
@@ -222,8 +223,13 @@ fn Keypad.all_clear(edit self) {
 
 fn Keypad.write_operand(edit self, take operand: Entry<A.Number>) {
   @rub_out_number()
-  if ending_of(@entries) is :close { @write(:operator(:multiply)) }
+  if ending_of(@entries) is :close { @write_unpressed_times() }
   @write(operand)
+}
+
+fn Keypad.write_unpressed_times(edit self) {
+  @unpressed.add(@entries.size)
+  @write(:operator(:multiply))
 }
 
 fn Keypad.write(edit self, take entry: Entry<A.Number>) {

@@ -206,6 +206,9 @@ test "parentheses that are taken back leave no trace" (session: Session, slips: 
     var calculator = copy moment
     if is_cleared(calculator) { calculator.press(:digit(0)) }
 
+    // A last × would go with the "(", unless it was pressed.
+    if calculator.pending_operator() == :multiply { calculator.press(:operator(:multiply)) }
+
     var earlier = List<Pocket>()
     for slip in slips {
       after = pressed(calculator, [if slip is :open { Key.open } else { Key.close }])
@@ -336,17 +339,17 @@ test "equals never squares with a × that was neither pressed nor corrected" (
   new_number: Small,
 ) {
   for moment in session.moments() {
-    // A × that came earlier has now been replaced, or else has its operand.
-    var calculator = pressed(moment, [:operator(:add), :digit(1)])
-    if calculator.error() is not none { continue }
+    var calculator = copy moment
     for fumble in fumbles {
       press_all(edit calculator, fumble.keys)
-      if fumble is :mend {
-        last = calculator.entries().find_last_where(entry => entry is :number(_))
-        calculator.correct(last else panic("there's no number"), :number(1)) catch _ {}
+      if fumble is :mend
+          and calculator.entries().find_last_where(entry => entry is :number(_)) is some(at) {
+        calculator.correct(at, :number(1)) catch _ {}
       }
 
-      if calculator.pending_operator() != :multiply { continue }
+      // A × that the session wrote may have been pressed, but no later one was.
+      last = calculator.entries().find_last_where(entry => entry is :operator(_)) else continue
+      if last < moment.entries().size or calculator.pending_operator() != :multiply { continue }
       answered = pressed(calculator, [:equals])
       expect answered.display() == total_text(calculator)
       rest = answered.entries().filter(entry => entry is not :memory_clear)

@@ -199,6 +199,13 @@ test "they agree on every run of three keys" {
   pair.try_every_run(3)
 }
 
+test "they agree on every run of three keys after an implied × has failed and been mended" {
+  var pair = Pair.new(dollars, each(Order.all))
+  pair.press("(8÷0(")
+  pair.correct(3, :number(2))
+  pair.try_every_run(3)
+}
+
 test "they round the same amounts in every run of three keys" {
   var pair = Pair.new(Formulas { has_money: true }, each(Order.all))
   for word in each("1.5", "2+3×4", "(2+3)", "2×(3+(4", "2+3=", "9+200×10%", "2+3×9 C", "5 M+ %")
