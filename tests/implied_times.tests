@@ -62,3 +62,53 @@ test "it's still only implied after a × that's ignored, or a key that's taken b
 test "a × that's pressed where a failed one was taken back isn't taken for it" {
   expect mended("8 ÷ 0 ( ⌫ ×", "=", each(Order.all)).display() == "16.00"
 }
+
+test "backspace takes back a stray digit after a parenthesis, and its ×" {
+  order = each(Order.all)
+  calculator = after("(12 + 5) 9 ⌫", order)
+  expect calculator.display() == "17.00" and calculator.pending_operator() is none
+  expect calculator.entries() == after("(12 + 5)").entries()
+  expect shown("(12 + 5) 9 ⌫ =", order) == "17.00"
+  expect shown("(12 + 5) 9 ⌫ = =", order) == "22.00"
+  expect after("(12 + 5) 9 ⌫ M+", order).memory() == 17
+  expect shown("(12 + 5) 9 ⌫ 2 =", order) == "34.00"
+  expect after("(12 + 5) 9 ⌫ ⌫", order).entries() == after("(12 + 5").entries()
+}
+
+test "they go when a plain 0 would be left, however the number was typed" {
+  order = each(Order.all)
+  stray = each(".", "9 C 8", "0", "9 ±", "9 C ±", "0.5 ⌫", "MR 9", "9 MC 8 ⌫")
+  expect shown("(12 + 5) {stray} ⌫ =", order) == "17.00"
+  expect shown("(12 + 5) 98 ⌫ ⌫ + 3 =", order) == "20.00"
+  expect shown("200 + (10) % 5 ⌫ =", order) == "220.00"
+}
+
+test "until then, backspace only shortens the number" {
+  order = each(Order.all)
+  expect shown("(12 + 5) 98 ⌫ =", order) == "153.00"
+  expect shown("(12 + 5) 0.5 ⌫", order) == "0."
+  expect shown("(12 + 5) . ± ⌫", order) == "-0"
+}
+
+test "an MC stands when the digit before it is taken back" {
+  calculator = after("5 M+ (12 + 5) 9 MC ⌫ =", each(Order.all))
+  expect calculator.memory() is none
+  expect paper(calculator) == "5.00 | M+ 5.00 | ( | 12.00 | + 5.00 | ) 17.00 | MC | = 17.00"
+}
+
+test "a zero still counts if it's typed, or left after a pressed × or an open parenthesis" {
+  keys = each("(12 + 5) × 9 ⌫ =", "(12 + 5) 9 C × 9 ⌫ =", "(12 + 5) 0 =", "12 ( 7 ⌫ =")
+  expect shown(keys, each(Order.all)) == "0.00"
+}
+
+test "a zero still counts if it's left after a × that was corrected" {
+  var calculator = after("(12 + 5) 9", each(Order.all))
+  calculator.correct(5, :operator(:multiply))
+  press_all(edit calculator, "⌫ =")
+  expect calculator.display() == "0.00"
+}
+
+test "backspace also takes back a digit after a × that a mended error left behind" {
+  calculator = mended("8 ÷ 0 (", "5 ⌫", each(Order.all))
+  expect calculator.entries() == after("8 ÷ 2").entries() and calculator.total() == 4
+}
