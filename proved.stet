@@ -2,7 +2,7 @@
 // claims what comes of them. The package's users can't import this file.
 
 import ./arithmetic { Arithmetic, ArithmeticError }
-import ./calckeys { Calculator, CorrectionError, Entry, Key, Operator, recompute }
+import ./calckeys { Calculator, CorrectionError, Digit, Entry, Key, Operator, recompute }
 import ./evaluation
 import ./fixed_point { FixedPoint, InvalidPlaces, MoneyRounding, TwoPlaces }
 import ./tape
@@ -220,6 +220,25 @@ pub fn with_open_taken_back<A: Arithmetic>(calculator: Calculator<A>) -> Calcula
     tape.entries_decide_tape(slipped.tape, calculator.tape)
   }
 
+  slipped
+}
+
+// Backspace after a digit that was typed straight after a ")" leaves the tape, the display and the
+// total as they were.
+pub fn with_digit_taken_back<A: Arithmetic>(
+  calculator: Calculator<A>,
+  digit: Digit,
+) -> Calculator<A> {
+  proved require calculator.error() is none and calculator.tape.state().phase is :closed
+  claim identical(result.tape, calculator.tape)
+  claim result.display() == calculator.display()
+  claim identical(total_of(result), total_of(calculator))
+
+  var slipped = copy calculator
+  slipped.press(:digit(digit))
+
+  // There's nothing to take back if the number type refused the digit.
+  if slipped.entries().size > calculator.entries().size { slipped.press(:backspace) }
   slipped
 }
 

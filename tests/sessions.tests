@@ -222,6 +222,37 @@ test "parentheses that are taken back leave no trace" (session: Session, slips: 
   }
 }
 
+// A digit, or else the point.
+type Typed = Digit?
+
+test "digits that are typed after a parenthesis and backspaced away leave no trace" (
+  session: Session,
+  number: Small,
+  signs: List<Bool>,
+  typed: List<Typed>,
+  next: Key,
+) {
+  for moment in session.moments() {
+    var before = pressed(moment, [:open])
+    before.enter(number)
+    before.press(:close)
+    for is_percent in signs.first_items(2) {
+      before.press(if is_percent { :percent } else { :negate })
+    }
+
+    slipped =
+      pressed(before, typed.map(it => if it is some(digit) { :digit(digit) } else { Key.point }))
+    if typed.is_empty() or slipped.error() is not none { continue }
+
+    // The 0 of "0.5" goes with its point.
+    shown = slipped.display()
+    count = shown.size - if shown.starts_with("0.") { 1 } else { 0 }
+    after = pressed(slipped, List.filled(count, Key.backspace))
+    expect face(after) == face(before) and total_text(after) == total_text(before)
+    expect face(pressed(after, [next, :equals])) == face(pressed(before, [next, :equals]))
+  }
+}
+
 fn is_cleared(calculator: Pocket) -> Bool {
   last = calculator.entries().last_where(entry => entry is not :memory_clear)
   last is some(:number(_)) and calculator.clear_meaning() is :everything
