@@ -26,6 +26,8 @@
 14. Once a key or a number has been ignored during an error, only backspace, clearing everything, a
     correction or a new tape ends that error.
 15. Equals never squares with a × that I neither pressed nor corrected.
+16. If I type digits straight after a ")", with no error, and backspace until they're gone, the
+    display, the tape and the total are as they were before I typed them.
 
 ## Other rules that a user would notice
 - A correction reaches memory, and one that would cause a new error is refused. An entry that
@@ -43,8 +45,8 @@
   unless it's an implied × that equals leaves out.
 - A cleared entry counts as zero once ± is pressed on it, or a ")" after it is taken back.
 - Backspace also takes back a parenthesis, or a ± or % that follows a ")". Typing doesn't carry on,
-  so a digit then replaces the number before it, as it does once an error is taken back. Backspace
-  leaves an answer or a highlighted operator alone, even an implied ×.
+  so a digit then replaces the number before it, as it does once an error or an implied × is taken
+  back. Backspace leaves an answer or a highlighted operator alone, even an implied ×.
 - An operator straight after a "(" gives it a zero, so the totals of `12 × ( −` and `12 × ( 7 C +`
   are 0.
 - `12 × 99 C ( ⌫` leaves a plain `12 ×`, so its total is 12, but equals squares.

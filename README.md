@@ -70,6 +70,7 @@ A key doesn't recompute the tape, so it stays fast on a long one. `lines`, `corr
 | `3 × 2 M+ 4 M+ MR` | 10 | M+ and M− finish the calculation first. |
 | `12 ( ⌫ =` | 12 | Backspace takes back a parenthesis, and an implied × just before a "(", |
 | `(12 + 5) 9 C ( ⌫ =` | 17 | whatever first implied it. |
+| `(12 + 5) 9 ⌫ =` | 17 | Where backspace would leave a plain 0 just after an implied ×, both go. |
 | `8 + 1 ÷ 0 = ⌫ 4 =` | 8.25 | Backspace takes back a key that caused an error. |
 | `5 + 5 + ÷ 2 =` | 7.5 | By precedence, in a type that can't hold 10: an operator replaces one that caused an error, |
 | `5 + 5 + 1 ÷ 2 =` | Number too large | but not once any other key, or an entered number, has been ignored during that error. |
@@ -211,6 +212,6 @@ The proofs say that the display, the total, memory and the tape agree with each 
 Every index and sum in the package is proved safe. Its one `panic`, which is checked at run time, would take 2^63 open parentheses.
 
 ## How the rest is tested
-- tests/side_by_side.tests gives the calculator and a slow, plain one the same keys, and compares their entries, display, highlight, clear key, memory and total after each. It tries every run of three keys from sixteen starting points, with two of the ten digits, and long generated sessions that also have corrections and new tapes. With money rounding, it does the same from eight starting points. The plain one (keypad.tests and worksheet.tests) shares none of the calculator's logic.
+- tests/side_by_side.tests gives the calculator and a slow, plain one the same keys, and compares their entries, display, highlight, clear key, memory and total after each. It tries every run of three keys from seventeen starting points, with two of the ten digits, and long generated sessions that also have corrections and new tapes. With money rounding, it does the same from eight starting points. The plain one (keypad.tests and worksheet.tests) shares none of the calculator's logic.
 - tests/model.tests compares generated expressions with a separate evaluator, and tests/sessions.tests tries each rule in NOTES.md on generated sessions, such as working memory out from the lines' labels and amounts.
 - The scripts in test/ run this page's examples, and check that an app which adds this package can be released. `stet test --scripts` runs them. slow/release_with_any_places.sh tries a release for every number of places, and is run by hand.

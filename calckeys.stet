@@ -351,7 +351,13 @@ fn Calculator.backspace(edit self) {
   claim identical(@memory(), (old self).memory())
 
   if @input is :typing(typed) {
-    @set_draft(typed.shortened())
+    // A plain 0 after an implied × would wipe out the bill, so both go.
+    shorter = typed.shortened()
+    if shorter == Draft() and @trailing_implied_times() is some(at) {
+      @drop_operator(at)
+    } else {
+      @set_draft(shorter)
+    }
   } else if @error() is not none or @tape.state().phase is :opened | :closed {
     @has_missed_input = false
 

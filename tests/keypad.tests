@@ -71,7 +71,12 @@ pub fn Keypad.press(edit self, key: Key) {
     :point => @type_in(if digits.has('.') { digits } else { "{digits}." })
     :backspace => if @typed is not none {
       shorter = digits.first_bytes(digits.size - 1)
-      @type_in(if shorter is "" | "-" { "0" } else { shorter })
+      is_zero = shorter is "" | "-" | "0"
+      if is_zero and @is_times_unpressed(@number_start()) {
+        @leave_out()
+      } else {
+        @type_in(if is_zero { "0" } else { shorter })
+      }
     } else if ending is :open | :close {
       @rub_out_last()
       if ending is :open and @is_times_unpressed(@entries.size) { @rub_out_last() }

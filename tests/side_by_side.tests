@@ -183,6 +183,7 @@ const beginnings: List<Text> = [
   "2+3=",
   "9+200×10%",
   "2+3×9 C",
+  "(2+3)9",
   "(2+3)9 C",
   "2+3= ÷(9 C",
   "(2+3×9 C",
