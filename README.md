@@ -33,7 +33,7 @@ demo/main.stet is a whole program, which prints each key's effect and the tape. 
 |-|-|
 | `Calculator.new(arithmetic, order)` | `2 + 3 × 4` is 20 if the order is `:immediate`, and 14 by `:precedence`. |
 | `press(key)` | Takes `:digit(n)`, `:point`, `:backspace`, `:negate`, `:percent`, `:operator(o)`, `:open`, `:close`, `:equals`, `:clear`, `:clear_entry`, `:all_clear`, `:memory_add`, `:memory_subtract`, `:memory_recall` or `:memory_clear`. The operators are `:add`, `:subtract`, `:multiply` and `:divide`. `Key.from_char` maps a keyboard. |
-| `enter(number)` | Puts in a number without typing it. |
+| `enter(number)` | Puts in a number without typing it. The next number, whether entered, typed or recalled, replaces it unless an operator comes between. So press + between two scanned prices: after `12 +`, entering 3.50 and then 4.50 comes to 16.50, and the 3.50 isn't on the tape. |
 | `display()` | The text to show. `value()` and `error()` give the same as data. |
 | `pending_operator()` | The operator to highlight, if any. |
 | `clear_meaning()` | Whether `:clear` now clears the `:entry` (C) or `:everything` (AC). |

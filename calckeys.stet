@@ -120,7 +120,8 @@ pub fn Calculator.press(edit self, key: Key) {
   }
 }
 
-// Puts in a number without typing it, such as a field's old amount or a scanned price.
+// Puts in a number without typing it, such as a field's old amount or a scanned price. The next
+// number replaces it, unless an operator comes between.
 pub fn Calculator.enter(edit self, take number: A.Number) {
   // Memory is kept, even if the × that's implied after a ")" causes an error.
   claim identical(@memory(), (old self).memory())

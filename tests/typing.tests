@@ -53,3 +53,20 @@ test "a number that's entered whole takes the place of one that's being typed" {
   expect calculator.display() == "1.50"
   expect calculator.entries() == [:number(2), :operator(:add), :number(1.5)]
 }
+
+test "the next number replaces an entered one, unless an operator comes between" {
+  var calculator = after("4.50 M+ 12 +")
+  calculator.enter(3.5)
+  var added = copy calculator
+  if each<Text?>("4.50", "MR", none) is some(keys) {
+    press_all(edit calculator, keys)
+  } else {
+    calculator.enter(4.5)
+  }
+
+  expect calculator.total() == 16.5 and not calculator.entries().has(:number(3.5))
+
+  added.press(:operator(:add))
+  added.enter(4.5)
+  expect added.total() == 20
+}
