@@ -32,7 +32,7 @@ demo/main.stet is a whole program, which prints each key's effect and the tape. 
 | Call | What it does |
 |-|-|
 | `Calculator.new(arithmetic, order)` | `2 + 3 × 4` is 20 if the order is `:immediate`, and 14 by `:precedence`. |
-| `press(key)` | Takes `:digit(n)`, `:point`, `:backspace`, `:negate`, `:percent`, `:operator(o)`, `:open`, `:close`, `:equals`, `:clear`, `:clear_entry`, `:all_clear`, `:memory_add`, `:memory_subtract`, `:memory_recall` or `:memory_clear`. The operators are `:add`, `:subtract`, `:multiply` and `:divide`. `Key.from_char` maps a keyboard. |
+| `press(key)` | Takes `:digit(n)`, `:point`, `:backspace`, `:negate`, `:percent`, `:operator(o)`, `:open`, `:close`, `:equals`, `:clear`, `:clear_entry`, `:all_clear`, `:memory_add`, `:memory_subtract`, `:memory_recall` or `:memory_clear`. The operators are `:add`, `:subtract`, `:multiply` and `:divide`. `Key.from_char` maps a keyboard, as below. |
 | `enter(number)` | Puts in a number without typing it. The next number, whether entered, typed or recalled, replaces it unless an operator comes between. So press + between two scanned prices: after `12 +`, entering 3.50 and then 4.50 comes to 16.50, and the 3.50 isn't on the tape. |
 | `display()` | The text to show. `value()` and `error()` give the same as data. |
 | `pending_operator()` | The operator to highlight, if any. |
@@ -45,6 +45,18 @@ demo/main.stet is a whole program, which prints each key's effect and the tape. 
 | `start_new_tape()` | Drops the tape and the calculation, and keeps memory. The tape grows until you call this. |
 
 A key doesn't recompute the tape, so it stays fast on a long one. `lines`, `correct` and `recompute` take time in proportion to its length.
+
+### A keyboard
+`Key.from_char` gives a key for these characters, and none for any other:
+
+| Characters | Key |
+|-|-|
+| `0` to `9`, and `.` | The digits and the point |
+| `+`, `-` or `−`, `*` or `×`, `/` or `÷` | The operators |
+| `(`, `)`, `%`, `±`, `=`, `⌫` | The parentheses, percent, negate, equals and backspace |
+| `c` or `C` | `:clear` |
+
+**Your app must map or refuse a comma itself.** It stands for no key, since it may be a decimal point or may group thousands. An app that just skips such characters takes `12,50 + 3 =` as 1253.
 
 ## What the keys mean
 | Keys | Display | Rule |

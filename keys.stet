@@ -27,7 +27,8 @@ pub table ClearMeaning | label: Str {
   everything           | "AC"
 }
 
-// The key that a character on a keyboard stands for.
+// The key that a character on a keyboard stands for. A comma stands for none, since it may be a
+// decimal point or may group thousands, so the app must map or refuse it.
 pub fn Key.from_char(char: Char) -> Key? {
   match char {
     '0'..='9' => :digit(Int(char) - Int('0'))
