@@ -43,6 +43,10 @@ pub type Calculator<A: Arithmetic> {
     every earlier in @implied_times[..n] { earlier < at }
   }
   claim if @has_missed_input { @tape.state().error is not none }
+  // Only the × key and a correction make a × that counts as chosen.
+  claim every method except [press, choose_operator, record, correct] {
+    @has_no_new_choice(old self, except: none)
+  }
   // The arithmetic and the order stay the ones that the app chose.
   claim every pub method { identical(@tape.rules, (old self).tape.rules) }
 
@@ -86,6 +90,11 @@ pub fn Calculator.press(edit self, key: Key) {
 
   claim if clears_entry {
     @pending_operator() == last_operator(@entries(), skips_operand: true)
+  }
+
+  // Once something has been ignored during an error, only these three keys do anything.
+  claim if old @has_missed_input and key is not (:backspace | :clear | :all_clear) {
+    identical(self, old self)
   }
 
   // A × only counts as chosen once the × key has put it there.
@@ -133,7 +142,7 @@ pub fn Calculator.enter(edit self, take number: A.Number) {
     (old self).error() is not none or @entries().last() is some(:operator(:multiply))
   }
 
-  claim @has_no_new_choice(old self, except: none)
+  claim if old @has_missed_input { identical(self, old self) }
 
   if @error() is none { @begin_entry(:number(number)) } else { @has_missed_input = true }
 }
@@ -173,7 +182,7 @@ pub fn Calculator.correct(edit self, index: Int, entry: Entry<A.Number>) fails C
   if last_number == index { @input = :idle }
 
   // The user has now chosen that operator, so it counts as pressed.
-  @implied_times.retain(at => at != index)
+  if @implied_times.find_where(at => at == index) is some(n) { _ = @implied_times.remove(n) }
 }
 
 // Drops the tape and the calculation, as for the next customer. Memory is carried over.
@@ -263,6 +272,7 @@ pub fn recompute<A: Arithmetic>(arithmetic: A, order: Order, entries: [Entry<A.N
 }
 
 internal spec fn Calculator.is_cleared(self) -> Bool { @input is :cleared }
+internal spec fn Calculator.is_typing(self) -> Bool { @input is :typing(_) }
 
 // Whether there's a × at this index that the user pressed or corrected.
 internal spec fn Calculator.has_chosen_times_at(self, at: Int) -> Bool {
@@ -300,6 +310,8 @@ fn Calculator.begin_entry(edit self, take entry: Entry<A.Number>) {
 
 fn Calculator.imply_times(edit self) {
   proved require @error() is none
+  claim @tape.extends(old @tape, :operator(:multiply)) and @input is :idle
+  claim @implied_times == old @implied_times + [(old @tape).entries.size]
 
   at = @entries().size
   @record(:operator(:multiply))
@@ -307,7 +319,21 @@ fn Calculator.imply_times(edit self) {
 }
 
 // The index of an implied × that's followed by nothing, or by just one "(" or number, MCs aside.
-fn Calculator.trailing_implied_times(self) -> Size? {
+internal fn Calculator.trailing_implied_times(self) -> Size? {
+  claim if result is some(at) { @tape.is_unused_operator(at) and @implied_times.has(at) }
+  claim if result is some(at) and @tape.last_in_calculation() is some(last) {
+    at <= last and every between in at + 1..last { @tape.entries[between] is :memory_clear }
+  }
+
+  claim if @tape.last_in_calculation() is some(last) and @implied_times.has(last) { result == last }
+  claim if @tape.last_in_calculation() is some(last) and @tape.entries[last] is :open | :number(_) {
+    every at in @implied_times {
+      if at < last and every between in at + 1..last { @tape.entries[between] is :memory_clear } {
+        result == at
+      }
+    }
+  }
+
   at = try @implied_times.last()
   last = try @tape.last_in_calculation()
   if at == last { return at }
@@ -319,6 +345,9 @@ fn Calculator.trailing_implied_times(self) -> Size? {
 fn Calculator.drop_operator(edit self, at: Size) {
   proved require @tape.is_unused_operator(at) and not @has_missed_input
   claim identical(@memory(), (old self).memory())
+  claim identical(@tape.entries, (old @tape).entries_rewound_to(at))
+  claim @error() is none and @tape.state().is_same_calculation((old @tape).state_after(at))
+  claim @input is :idle and not @has_missed_input and identical(@tape.rules, old @tape.rules)
 
   @input = :idle
   if @implied_times.last() == at { _ = @implied_times.pop() }
@@ -332,12 +361,29 @@ fn Calculator.drop_entry(edit self) {
   @tape.undo_phase()
 }
 
-fn Calculator.draft(self) -> Draft {
+internal fn Calculator.draft(self) -> Draft {
   if @input is :typing(typed) { typed } else { Draft() }
 }
 
 fn Calculator.set_draft(edit self, take typed: Draft) {
   claim identical(@memory(), (old self).memory())
+
+  // After a ")", it's refused, or its × fails, or else it's typed after that ×.
+  spec before = old @tape
+
+  claim if before.state().error is none and before.state().phase is :closed {
+    identical(self, old self)
+      or (@implied_times == old @implied_times + [before.entries.size]
+        and if @input is :typing(kept) {
+          kept == old typed
+            and identical(
+              @tape.entries,
+              before.entries + [:operator(:multiply), :number(@tape.state().current)],
+            )
+        } else {
+          @error() is not none and identical(@tape.entries, before.entries + [:operator(:multiply)])
+        })
+  }
 
   number = @tape.rules.arithmetic.parse(typed.digits()) else return
   @enter(number)
@@ -351,6 +397,26 @@ fn Calculator.set_draft(edit self, take typed: Draft) {
 fn Calculator.backspace(edit self) {
   claim identical(@memory(), (old self).memory())
 
+  spec before = old @tape
+  spec takes_back = if old @input is :typing(typed) {
+    typed.shortened() == Draft() and (old self).trailing_implied_times() is not none
+  } else {
+    before.state().error is not none or before.state().phase is :opened | :closed
+  }
+
+  claim if takes_back { @input is :idle }
+  claim if takes_back and (old self).trailing_implied_times() is some(at) {
+    identical(@tape.entries, before.entries_rewound_to(at))
+      and @tape.state().is_same_calculation(before.state_after(at))
+  }
+
+  claim if takes_back
+      and (old self).trailing_implied_times() is none
+      and before.entries.last() is some(last)
+      and last is not :memory_clear {
+    before.extends(@tape, last)
+  }
+
   if @input is :typing(typed) {
     // A plain 0 after an implied × would wipe out the bill, so both go.
     shorter = typed.shortened()
@@ -361,10 +427,18 @@ fn Calculator.backspace(edit self) {
     }
   } else if @error() is not none or @tape.state().phase is :opened | :closed {
     @has_missed_input = false
-
-    // An implied × goes with the "(" after it, since it would be left with no operand.
-    if @trailing_implied_times() is some(at) { @drop_operator(at) } else { @tape.undo() }
+    @take_back()
   }
+}
+
+// Takes back the calculation's last entry. An implied × goes with the "(" after it, since it would
+// be left with no operand.
+fn Calculator.take_back(edit self) {
+  proved require @tape.state().is_unfinished() and @input is :idle and not @has_missed_input
+  claim @error() is none and @input is :idle and not @has_missed_input
+  claim identical(@memory(), (old self).memory())
+
+  if @trailing_implied_times() is some(at) { @drop_operator(at) } else { @tape.undo() }
 }
 
 // Where there's no number yet, this begins a negative one.
@@ -378,25 +452,58 @@ fn Calculator.negate(edit self) {
   }
 }
 
-// Taking the first operator off the tape also undoes whatever it worked out, even an error.
 fn Calculator.choose_operator(edit self, operator: Operator) {
   proved require not @has_missed_input
-  claim identical(@memory(), (old self).memory())
+
+  @make_way_for_operator()
+  @record(:operator(operator))
+}
+
+// Taking an earlier operator off the tape also undoes whatever it worked out, even an error.
+fn Calculator.make_way_for_operator(edit self) {
+  proved require not @has_missed_input
+  claim identical(@memory(), (old self).memory()) and not @has_missed_input
+  claim if (old self).error() is none or (old @tape).state().phase is :operator(_) {
+    @error() is none
+  } else {
+    identical(self, old self)
+  }
+
+  spec at = (old @tape).entries.size - 1
+
+  claim if (old @tape).entries.get(at) is some(:operator(_)) and not (old @implied_times).has(at) {
+    identical(@tape.entries, (old @tape).entries[..at]) and @implied_times == old @implied_times
+  }
 
   if @input is :cleared and @pending_operator() is not none { @drop_entry() }
   match @tape.state().phase {
-    :operator(_) => if @tape.last_in_calculation() is some(at) { @drop_operator(at) }
+    :operator(_) => @take_back()
     :blank | :opened => @record(:number(@tape.rules.arithmetic.zero()))
     :entry | :closed | :result => {}
   }
-
-  @record(:operator(operator))
 }
 
 fn Calculator.open(edit self) {
   proved require @error() is none
   claim @pending_operator() is none
   claim identical(@memory(), (old self).memory())
+
+  spec before = old @tape
+  spec implies_times = before.state().phase is :entry | :closed
+
+  claim @input is :idle and not @has_missed_input
+  claim if old @input is not :cleared and not implies_times {
+    @tape.extends(before, :open) and @implied_times == old @implied_times
+  }
+
+  claim if old @input is not :cleared and implies_times {
+    @implied_times == old @implied_times + [before.entries.size]
+      and if @error() is none {
+        identical(@tape.entries, before.entries + [:operator(:multiply), :open])
+      } else {
+        identical(@tape.entries, before.entries + [:operator(:multiply)])
+      }
+  }
 
   if @input is :cleared { @drop_entry() }
   if @tape.state().phase is :entry | :closed { @imply_times() }
@@ -414,6 +521,7 @@ fn Calculator.close(edit self) {
 
 // An equals with nothing to work out or to round is kept off the tape.
 fn Calculator.equals(edit self) {
+  proved require @error() is none
   claim @pending_operator() is none
   claim identical(@memory(), (old self).memory())
 

@@ -3,6 +3,7 @@
 
 import ./arithmetic { Arithmetic, ArithmeticError }
 import ./calckeys { Calculator, CorrectionError, Digit, Entry, Key, Operator, recompute }
+import ./draft { Draft }
 import ./evaluation
 import ./fixed_point { FixedPoint, InvalidPlaces, MoneyRounding, TwoPlaces }
 import ./tape
@@ -115,7 +116,20 @@ pub fn with_both_and_with_second<A: Arithmetic>(
   // Unless an earlier error blocks both, either operator is added to the same shorter tape.
   spec is_stuck = calculator.has_missed_input
     or (calculator.error() is not none and calculator.tape.state().phase is not :operator(_))
-  prove if not is_stuck { only_first.tape.state().phase is :operator(_) }
+  prove if is_stuck {
+    identical(only_first, calculator) and identical(only_second, calculator)
+  }
+
+  prove if is_stuck { identical(both, calculator) }
+  prove if not is_stuck { only_first.entries().last() is some(:operator(_)) }
+  prove if not is_stuck { not only_first.has_missed_input }
+  prove if not is_stuck {
+    identical(
+      both.entries(),
+      only_first.entries()[..only_first.entries().size - 1] + [:operator(second)],
+    )
+  }
+
   prove if not is_stuck {
     identical(
       only_second.entries(),
@@ -197,23 +211,31 @@ pub fn with_open_taken_back<A: Arithmetic>(calculator: Calculator<A>) -> Calcula
   spec opened = slipped
   slipped.press(:backspace)
 
+  spec size = calculator.entries().size
   spec implies_times = calculator.tape.state().phase is :entry | :closed
+  proof tape.last_entry_decides_calculation(calculator.tape)
   prove if is_plain and not implies_times { opened.tape.extends(calculator.tape, :open) }
+  prove if is_plain and not implies_times { opened.tape.last_in_calculation() == size }
+  prove if is_plain and not implies_times and opened.trailing_implied_times() is some(at) {
+    calculator.tape.last_in_calculation() == at
+  }
+
+  prove if is_plain and not implies_times { opened.trailing_implied_times() is none }
   prove if is_plain and not implies_times { identical(slipped.entries(), calculator.entries()) }
-  prove if is_plain and implies_times and opened.error() is not none {
-    opened.tape.extends(calculator.tape, :operator(:multiply))
+  prove if is_plain and implies_times {
+    opened.tape.last_in_calculation() == opened.entries().size - 1
   }
 
-  prove if is_plain and implies_times and opened.error() is not none {
-    identical(slipped.entries(), calculator.entries())
+  prove if is_plain and implies_times { opened.trailing_implied_times() == size }
+  prove if is_plain and implies_times {
+    identical(opened.tape.entries_rewound_to(size), calculator.entries())
   }
 
-  prove if is_plain and implies_times and opened.error() is none {
-    identical(opened.entries(), calculator.entries() + [:operator(:multiply), :open])
-  }
-
-  prove if is_plain and implies_times and opened.error() is none {
-    identical(slipped.entries(), calculator.entries())
+  prove if is_plain and implies_times { identical(slipped.entries(), calculator.entries()) }
+  prove if has_implied_times { opened.tape.extends(calculator.tape, :open) }
+  prove if has_implied_times { opened.tape.last_in_calculation() == size }
+  prove if has_implied_times {
+    opened.trailing_implied_times() == calculator.tape.last_in_calculation()
   }
 
   prove if is_plain { identical(slipped.tape, calculator.tape) } by {
@@ -236,9 +258,27 @@ pub fn with_digit_taken_back<A: Arithmetic>(
 
   var slipped = copy calculator
   slipped.press(:digit(digit))
+  spec typed = slipped
+  spec size = calculator.entries().size
+  spec is_taken = typed.entries().size > size
+  prove not calculator.is_typing()
+  prove if is_taken and typed.error() is none {
+    typed.is_typing() and typed.draft().shortened() == Draft()
+  }
+
+  prove if is_taken and typed.error() is not none { not typed.is_typing() }
+  prove if not is_taken { identical(typed, calculator) }
+  prove if is_taken { typed.tape.last_in_calculation() == typed.entries().size - 1 }
+  prove if is_taken { typed.trailing_implied_times() == size }
+  prove if is_taken {
+    identical(typed.tape.entries_rewound_to(size), calculator.entries())
+  }
 
   // There's nothing to take back if the number type refused the digit.
   if slipped.entries().size > calculator.entries().size { slipped.press(:backspace) }
+  prove not slipped.is_typing()
+  prove identical(slipped.entries(), calculator.entries())
+  proof tape.entries_decide_tape(slipped.tape, calculator.tape)
   slipped
 }
 
@@ -288,6 +328,24 @@ spec fn ends_in_chosen_times<A: Arithmetic>(calculator: Calculator<A>) -> Bool {
   calculator.tape.last_in_calculation() is some(last) and calculator.has_chosen_times_at(last)
 }
 
+// Where the tape ends in an operator, the calculator finds it just if it's an implied ×.
+proof fn implied_times_is_found<A: Arithmetic>(calculator: Calculator<A>) {
+  spec phase = calculator.tape.state().phase
+
+  claim if phase is :operator(:multiply) and not ends_in_chosen_times(calculator) {
+    calculator.trailing_implied_times() is some(at)
+      and identical(total_of(calculator), total_after(calculator, at))
+  } else if phase is :operator(_) {
+    calculator.trailing_implied_times() is none
+  }
+
+  tape.last_entry_decides_calculation(calculator.tape)
+  if calculator.tape.last_in_calculation() is some(last) {
+    operator_adds_nothing(calculator, last)
+    operator_is_found(calculator, last)
+  }
+}
+
 // The total is the number or the error that equals would show, unless equals would repeat an
 // operation, or square with a × that was pressed or corrected.
 pub fn total_and_answer<A: Arithmetic>(
@@ -307,10 +365,21 @@ pub fn total_and_answer<A: Arithmetic>(
   finished.press(:equals)
 
   // Equals has nothing to do after an answer that's already rounded, but otherwise takes a step.
-  spec is_plain = state.repeat() is none and state.phase is not (:blank | :operator(:multiply))
+  spec is_plain =
+    state.repeat() is none and state.phase is not :blank and not ends_in_chosen_times(calculator)
+  spec is_implied = state.phase is :operator(:multiply)
+  proof implied_times_is_found(calculator)
   spec is_final = state.phase is :result and not calculator.tape.rules.needs_rounding(state)
   prove if is_plain and is_final { identical(total_of(calculator), displayed_by(finished)) }
-  prove if is_plain and not is_final and calculator.abandoned_operator() is none {
+  prove if is_plain and calculator.abandoned_operator() is not none {
+    identical(total_of(calculator), displayed_by(finished))
+  }
+
+  prove if is_plain and is_implied { identical(total_of(calculator), displayed_by(finished)) }
+  prove if is_plain
+      and not is_final
+      and not is_implied
+      and calculator.abandoned_operator() is none {
     identical(total_of(calculator), displayed_by(finished))
   }
 
@@ -446,6 +515,7 @@ pub fn around_second_equals<A: Arithmetic>(
   }
 
   proof operator_is_found(calculator, at)
+  proof implied_times_is_found(calculator)
   var finished = copy calculator
   finished.press(:equals)
   around_equals(finished, new_number)

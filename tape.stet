@@ -188,6 +188,15 @@ pub spec fn Tape.is_unused_operator(self, at: Int) -> Bool {
   }
 }
 
+pub spec fn Tape.entries_rewound_to(self, count: Size) -> [Entry<A.Number>] {
+  kept = @entries.first_items(count)
+  if any at in count..@entries.size { @entries[at] is :memory_clear } {
+    kept + [:memory_clear]
+  } else {
+    kept
+  }
+}
+
 // Takes back an operator and what follows it, and keeps an MC that came after it.
 pub fn Tape.undo_operator(edit self, at: Size) {
   require at <= @entries.size
@@ -197,6 +206,7 @@ pub fn Tape.undo_operator(edit self, at: Size) {
   claim identical(@state().memory, (old self).state().memory)
   claim identical(@rules, old @rules)
   claim at <= @entries.size and identical(@entries[..at], (old @entries)[..at])
+  claim identical(@entries, (old self).entries_rewound_to(at))
 
   @rewind(at)
 }
@@ -259,6 +269,7 @@ fn Tape.truncate(edit self, count: Size) {
 pub fn Tape.correct(edit self, index: Int, entry: Entry<A.Number>) fails CorrectionError {
   claim if fails { identical(self, old self) }
   claim if fails refusal { (old self).justifies(refusal, index, entry) }
+  claim if succeeds { 0 <= index < @entries.size }
   claim if succeeds {
     identical(@entries, (old self).with_correction(index, entry))
   }

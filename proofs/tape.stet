@@ -88,10 +88,14 @@ proof fn operand_follows_its_operator<A: Arithmetic>(tape: Tape<A>, start: Size,
 pub proof fn last_entry_decides_calculation<A: Arithmetic>(tape: Tape<A>) {
   claim if tape.last_in_calculation() is some(last) {
     tape.state().is_same_calculation(tape.states[last + 1])
+  } else {
+    tape.state().phase is :blank
   }
 
   if tape.last_in_calculation() is some(last) {
     memory_clears_change_only_memory(tape, last + 1, tape.entries.size)
+  } else {
+    memory_clears_change_only_memory(tape, 0, tape.entries.size)
   }
 }
 
