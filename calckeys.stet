@@ -272,7 +272,6 @@ pub fn recompute<A: Arithmetic>(arithmetic: A, order: Order, entries: [Entry<A.N
 }
 
 internal spec fn Calculator.is_cleared(self) -> Bool { @input is :cleared }
-internal spec fn Calculator.is_typing(self) -> Bool { @input is :typing(_) }
 
 // Whether there's a × at this index that the user pressed or corrected.
 internal spec fn Calculator.has_chosen_times_at(self, at: Int) -> Bool {
@@ -361,7 +360,7 @@ fn Calculator.drop_entry(edit self) {
   @tape.undo_phase()
 }
 
-internal fn Calculator.draft(self) -> Draft {
+fn Calculator.draft(self) -> Draft {
   if @input is :typing(typed) { typed } else { Draft() }
 }
 
@@ -371,6 +370,7 @@ fn Calculator.set_draft(edit self, take typed: Draft) {
   // After a ")", it's refused, or its × fails, or else it's typed after that ×.
   spec before = old @tape
 
+  claim if before.state().phase is :closed { old @input is :idle }
   claim if before.state().error is none and before.state().phase is :closed {
     identical(self, old self)
       or (@implied_times == old @implied_times + [before.entries.size]

@@ -3,7 +3,6 @@
 
 import ./arithmetic { Arithmetic, ArithmeticError }
 import ./calckeys { Calculator, CorrectionError, Digit, Entry, Key, Operator, recompute }
-import ./draft { Draft }
 import ./evaluation
 import ./fixed_point { FixedPoint, InvalidPlaces, MoneyRounding, TwoPlaces }
 import ./tape
@@ -214,19 +213,12 @@ pub fn with_open_taken_back<A: Arithmetic>(calculator: Calculator<A>) -> Calcula
   spec size = calculator.entries().size
   spec implies_times = calculator.tape.state().phase is :entry | :closed
   proof tape.last_entry_decides_calculation(calculator.tape)
-  prove if is_plain and not implies_times { opened.tape.extends(calculator.tape, :open) }
-  prove if is_plain and not implies_times { opened.tape.last_in_calculation() == size }
-  prove if is_plain and not implies_times and opened.trailing_implied_times() is some(at) {
-    calculator.tape.last_in_calculation() == at
-  }
 
   prove if is_plain and not implies_times { opened.trailing_implied_times() is none }
-  prove if is_plain and not implies_times { identical(slipped.entries(), calculator.entries()) }
   prove if is_plain and implies_times {
     opened.tape.last_in_calculation() == opened.entries().size - 1
   }
 
-  prove if is_plain and implies_times { opened.trailing_implied_times() == size }
   prove if is_plain and implies_times {
     identical(opened.tape.entries_rewound_to(size), calculator.entries())
   }
@@ -258,26 +250,9 @@ pub fn with_digit_taken_back<A: Arithmetic>(
 
   var slipped = copy calculator
   slipped.press(:digit(digit))
-  spec typed = slipped
-  spec size = calculator.entries().size
-  spec is_taken = typed.entries().size > size
-  prove not calculator.is_typing()
-  prove if is_taken and typed.error() is none {
-    typed.is_typing() and typed.draft().shortened() == Draft()
-  }
-
-  prove if is_taken and typed.error() is not none { not typed.is_typing() }
-  prove if not is_taken { identical(typed, calculator) }
-  prove if is_taken { typed.tape.last_in_calculation() == typed.entries().size - 1 }
-  prove if is_taken { typed.trailing_implied_times() == size }
-  prove if is_taken {
-    identical(typed.tape.entries_rewound_to(size), calculator.entries())
-  }
 
   // There's nothing to take back if the number type refused the digit.
   if slipped.entries().size > calculator.entries().size { slipped.press(:backspace) }
-  prove not slipped.is_typing()
-  prove identical(slipped.entries(), calculator.entries())
   proof tape.entries_decide_tape(slipped.tape, calculator.tape)
   slipped
 }

@@ -94,8 +94,6 @@ pub proof fn last_entry_decides_calculation<A: Arithmetic>(tape: Tape<A>) {
 
   if tape.last_in_calculation() is some(last) {
     memory_clears_change_only_memory(tape, last + 1, tape.entries.size)
-  } else {
-    memory_clears_change_only_memory(tape, 0, tape.entries.size)
   }
 }
 
