@@ -171,6 +171,7 @@ pub fn Calculator.correct(edit self, index: Int, entry: Entry<A.Number>) fails C
     identical(self, Calculator { ..old self, tape: @tape, has_missed_input: @has_missed_input })
   }
 
+  // No other × comes to count as chosen.
   claim @has_no_new_choice(old self, except: index)
 
   // Operators stay ignored for just as long as the error stays.
@@ -367,7 +368,7 @@ fn Calculator.draft(self) -> Draft {
 fn Calculator.set_draft(edit self, take typed: Draft) {
   claim identical(@memory(), (old self).memory())
 
-  // After a ")", it's refused, or its × fails, or else it's typed after that ×.
+  // After a ")", the digits are refused, or their × fails, or else they're typed after that ×.
   spec before = old @tape
 
   claim if before.state().phase is :closed { old @input is :idle }
@@ -397,6 +398,7 @@ fn Calculator.set_draft(edit self, take typed: Draft) {
 fn Calculator.backspace(edit self) {
   claim identical(@memory(), (old self).memory())
 
+  // With these claims, the proofs that a slip leaves no trace needn't search this code.
   spec before = old @tape
   spec takes_back = if old @input is :typing(typed) {
     typed.shortened() == Draft() and (old self).trailing_implied_times() is not none

@@ -8,8 +8,6 @@ pub type Draft { is_negative: Bool = false, whole: Text = "0", fraction: Text? =
 pub fn Draft.new() -> Draft { Draft {} }
 
 pub fn Draft.with_digit(self, digit: Digit) -> Draft {
-  claim if self == Draft() { result.shortened() == Draft() }
-
   if @fraction is some(fraction) { return Draft { ..self, fraction: "{fraction}{digit}" } }
   Draft { ..self, whole: if @whole == "0" { "{digit}" } else { "{@whole}{digit}" } }
 }

@@ -157,7 +157,11 @@ pub fn with_error_typed_past<A: Arithmetic>(
   later: [Keystroke<A.Number>],
 ) -> Calculator<A> {
   proved require calculator.error() is not none
-  proved require ignored is not :key(:operator(_) | :backspace | :clear | :all_clear)
+  proved require ignored is not :key(:backspace | :clear | :all_clear)
+
+  // An operator isn't ignored if it can replace the one that brought the error up.
+  proved require ignored is not :key(:operator(_))
+    or calculator.tape.state().phase is not :operator(_)
   proved require every keystroke in later {
     keystroke is not :key(:backspace | :clear | :all_clear)
   }
@@ -167,7 +171,8 @@ pub fn with_error_typed_past<A: Arithmetic>(
   var continued = copy calculator
   give(edit continued, ignored)
   for keystroke in later {
-    invariant identical(continued.tape, calculator.tape) and continued.has_missed_input
+    invariant identical(continued.tape, calculator.tape)
+    invariant continued.has_missed_input or calculator.tape.state().phase is not :operator(_)
 
     give(edit continued, keystroke)
   }
