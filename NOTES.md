@@ -1,9 +1,7 @@
 # Notes
 
 ## Open questions
-- With money rounding, what should correcting the M line to a fraction of a cent do? Memory is meant
-  to hold the amount on that line, but rule 10 keeps it whole, and rule 11 keeps the line's digits.
-  For now the line shows `M 1.459`, and memory holds 1.46. The correction could be refused instead.
+None.
 
 ## Rules that must always hold
 1. Recomputing the tape with the same choice of rounding always gives the result that I see, even
@@ -37,7 +35,8 @@
 - `2 + 3 = 10 =` is 13, and the total never repeats an operation.
 - A number that's being typed always shows "." and "-", with no grouping, whatever `format` does.
 - ± begins a negative number after an operator, a "(" or a clear. Elsewhere it negates what's shown.
-- A digit after an MR or a percentage replaces it. After an answer, it begins a new calculation.
+- A digit after an MR or a percentage replaces it, unless that % follows a ")", where the digit
+  multiplies. After an answer, it begins a new calculation.
 - After `12 × 99 C`, the display shows zero, the × is highlighted again, and another operator
   replaces it. A "(" replaces the cleared entry.
 - An operator that's left out with a cleared entry or a "(" comes off the tape too, and backspace
@@ -52,7 +51,8 @@
 - `12 × 99 C ( ⌫` leaves a plain `12 ×`, so its total is 12, but equals squares.
 - A ")" that closes nothing is ignored.
 - ")", M+, M− and the total leave out a last operator, even a ×. After a ")" that did so, equals
-  still repeats, so `(2 + 3 +) = =` and `(2 + 3 × 9 C) = =` are 8.
+  still repeats, so `(2 + 3 +) = =` and `(2 + 3 × 9 C) = =` are 8. But an operator with
+  nothing after it ends the repeat of an earlier ")", so `((2 + 3) +) = =` is 5.
 - Percent straight after an operator takes the displayed number as its rate.
 - By precedence, `2 + 3 × 4 = =` repeats `+ 12`. `200 + 10 % = =` repeats `+ 20`, and
   `200 × 10 % = =` repeats `× 10%`. An operator, a "(", M+, M− or all-clear ends the repeat.
@@ -73,6 +73,7 @@ With money rounding:
 - An equals after a ± or % on an answer gets a line, even if it has nothing to repeat and rounding
   changes nothing, since a correction may yet give it something to round.
 - A percentage is rounded even if a × or ÷ follows it, so `19.99 × 8.875 % × 100 =` is 177.00.
-- A second % on a finished product is a percentage alone, so `19.99 × 8.875 % %` shows 0.0177.
+- A second % on a finished product is a percentage alone, so `19.99 × 8.875 % %` shows 0.0177. If a
+  + or − is waiting, it's a percentage of what came before that.
 - In immediate order, a × or ÷ that carries out a sum rounds its sides too, so
   `1.459 + 0.256 × 40 =` is 68.80.

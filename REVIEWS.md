@@ -63,6 +63,7 @@ I found none.
 
 ### For the owner to decide
 Each of these follows from a rule or a gap in README.md or NOTES.md, but could cost a user money.
+The owner has since decided: 1 and 3 now follow README.md's table of keys, and the rest stay.
 1. **Typing on past an error can make it vanish, and leave a wrong answer.** Numbers are ignored
    during an error, but a later operator still replaces the one that brought it up. By precedence,
    with an app's type that refuses a negative weight, `3 − 5 + 10 ÷ 2 =` shows 0.5 and no error. It
@@ -107,6 +108,8 @@ I found none.
 
 ### For the owner to decide
 An owner could have wanted each of these, but the first five could cost a user money.
+The owner has since decided: 2 now follows README.md's table of keys, README.md warns of 1 and 3, and
+the rest stay.
 1. **`Key.from_char` has no decimal comma.** An app that skips what it doesn't map, as the demo does,
    takes `12,50 + 3 =` as 1253. Many keyboards' number pads send a comma. It takes `2x3 =` as 23 too.
    A comma can also group thousands, so README.md could just warn of this.
