@@ -201,15 +201,17 @@ The proofs say that the display, the total, memory and the tape agree with each 
 |-|-|-|
 | The display | Recomputing `entries()` gives the displayed number, or the displayed error. A half-typed number reads as that number too. | How digits are spelled as they're typed. |
 | Operators | Two in a row leave the calculator exactly as the second alone does, even if the first caused an error. | |
+| Errors | Once a key or an entered number has been ignored during an error, no later key or number changes the tape or ends the error, apart from backspace and clearing everything. Operators that are ignored for this reason stay ignored after a correction that leaves the error. | That backspace, clearing everything and a correction do end it. |
+| An implied × | A × only counts as pressed if the × key or a correction put it there. After any other last ×, equals shows `total()`, and the next equals repeats nothing. | That equals takes it off the tape, and that a × which was pressed or corrected does square. |
 | The highlight | Pressing an operator highlights it, but nothing is highlighted during an error. The highlighted operator is always the last thing on the tape, apart from an MC or a cleared entry. | |
 | Memory | A key that causes an error, or is pressed during one, leaves memory as it was. So do `enter`, `start_new_tape`, and every key but M+, M− and MC. | |
 | M+ and M− | They show `total()`, and add just that to memory or subtract it. With money rounding, the new memory is rounded too. If any of that fails, they show an error. | |
 | Clearing | Clearing an entry shows zero, and keeps the tape up to its last operator, parenthesis, equals, M+ or M−. Calling `enter` next is the same as calling it without the clear. While a number is being typed, the clear key means C. | Typing in place of a cleared entry, and what the clear key means at other times. |
-| Backspace | "(" and then backspace leave the tape as it was, unless the "(" replaced a cleared entry or was pressed during an error. | Everything else that it takes back. |
+| Backspace | "(" and then backspace leave the tape as it was, unless the "(" replaced a cleared entry or was pressed during an error. If the tape ended in an implied ×, the calculation is as it was before that ×. With no error showing, one digit straight after a ")" and then backspace leave the tape, the display and the total as they were, unless your type refused the digit. | The same for several digits or a point, and everything else that it takes back. |
 | Corrections | A correction replaces only the chosen entry, and puts no new error on the tape. `total()` may still fail afterwards, as when the 4 of an unfinished `12 ÷ 4` is corrected to 0. | |
 | Refused corrections | A correction is only refused if it would put a new error on the tape, if there's no such entry, or if it's of the wrong kind. A refusal gives a true reason, and changes nothing. | That one of the wrong kind is always refused. |
 | Correcting the M line | No correction gives a tape an M line, or takes it away. Correcting it leaves the other entries, typing and a cleared entry as they were. Those entries then work out as if the new amount had been carried over, rounded to money if you chose that. Keys that were ignored during an error aren't entries, and don't come back. | That the M line itself never shows an error, which the proof about later entries assumes. |
-| `total()` | Once a calculation is begun, it's the number or the error that equals would show, unless equals would square or repeat. Where equals would repeat, it's the displayed number, rounded to money if you chose that. | That it's zero before anything is entered. |
+| `total()` | Once a calculation is begun, it's the number or the error that equals would show, unless equals would repeat, or square with a × that was pressed or corrected. Where equals would repeat, it's the displayed number, rounded to money if you chose that. | That it's zero before anything is entered. |
 | An operator with no operand | The total leaves out an operator that's followed by nothing but open parentheses, MCs and a cleared entry, and counts the rest of the tape. So after a ")", an answer or a number that wasn't cleared, pressing an operator doesn't change the total. Nor does then calling `enter` and clearing that number. | What a ")" leaves out, and that what's left out stays off the tape. |
 | A second equals | After an equals that left out an operator, the next one repeats nothing. If you `enter` a number in between, it's at most rounded to money. | |
 | `lines()` | Every entry is on a line, in order, with the right indexes and error. A number or an M line shows its own amount. Any other amount is the number that was on the display at that point, so the % line of `200 + 10 %` shows 20. | The labels, including the operand in a repeated equals' label. |
@@ -224,6 +226,6 @@ The proofs say that the display, the total, memory and the tape agree with each 
 Every index and sum in the package is proved safe. Its one `panic`, which is checked at run time, would take 2^63 open parentheses.
 
 ## How the rest is tested
-- tests/side_by_side.tests gives the calculator and a slow, plain one the same keys, and compares their entries, display, highlight, clear key, memory and total after each. It tries every run of three keys from seventeen starting points, with two of the ten digits, and long generated sessions that also have corrections and new tapes. With money rounding, it does the same from eight starting points. The plain one (keypad.tests and worksheet.tests) shares none of the calculator's logic.
+- tests/side_by_side.tests gives the calculator and a slow, plain one the same keys, and compares their entries, display, highlight, clear key, memory and total after each. It tries every run of three keys from eighteen starting points, with two of the ten digits, and long generated sessions that also have corrections and new tapes. With money rounding, it does the same from eight starting points. The plain one (keypad.tests and worksheet.tests) shares none of the calculator's logic.
 - tests/model.tests compares generated expressions with a separate evaluator, and tests/sessions.tests tries each rule in NOTES.md on generated sessions, such as working memory out from the lines' labels and amounts.
 - The scripts in test/ run this page's examples, and check that an app which adds this package can be released. `stet test --scripts` runs them. slow/release_with_any_places.sh tries a release for every number of places, and is run by hand.
