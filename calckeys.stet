@@ -320,6 +320,7 @@ fn Calculator.imply_times(edit self) {
 
 // The index of an implied × that's followed by nothing, or by just one "(" or number, MCs aside.
 internal fn Calculator.trailing_implied_times(self) -> Size? {
+  claim if result is some(at) { at < @tape.entries.size }
   claim if result is some(at) { @tape.is_unused_operator(at) and @implied_times.has(at) }
   claim if result is some(at) and @tape.last_in_calculation() is some(last) {
     at <= last and every between in at + 1..last { @tape.entries[between] is :memory_clear }
@@ -336,13 +337,17 @@ internal fn Calculator.trailing_implied_times(self) -> Size? {
 
   at = try @implied_times.last()
   last = try @tape.last_in_calculation()
-  if at == last { return at }
+
+  // The × is never after the last entry, but `<=` shows an app's release that the range is safe.
+  if last <= at { return last }
   if @entries()[last] is not (:open | :number(_)) { return none }
   if @entries()[at + 1..last].all(entry => entry is :memory_clear) { at } else { none }
 }
 
 // Takes an operator off the tape, with what follows it. An MC stays.
 fn Calculator.drop_operator(edit self, at: Size) {
+  require at <= @tape.entries.size
+
   proved require @tape.is_unused_operator(at) and not @has_missed_input
   claim identical(@memory(), (old self).memory())
   claim identical(@tape.entries, (old @tape).entries_rewound_to(at))
