@@ -1,4 +1,4 @@
-import calckeys { Entry }
+import calckeys { Entry, Order }
 import ./helpers { Till, Usd, after, largest, press_all }
 
 fn corrected(keys: Str, index: Int, entry: Entry<Usd>) -> Till {
@@ -62,4 +62,24 @@ test "only a number or an operator can be corrected, and only to its own kind" {
   expect calculator.correct(each(-1, 4), :number(1)) fails :no_such_entry
   expect calculator.correct(each(1, 3), :number(1)) fails :wrong_kind
   expect calculator.correct(0, each<Entry<Usd>>(:operator(:add), :equals)) fails :wrong_kind
+}
+
+test "a correction is accepted if only the unfinished total would fail" {
+  var calculator = after("12 ÷ 4", each(Order.all))
+  calculator.correct(2, :number(0))
+  expect calculator.display() == "0.00"
+  expect ("{calculator.total()}" catch error { "{error}" }) == "Can't divide by zero"
+}
+
+fn refusal(index: Int, order: Order) -> Text {
+  var calculator = after("12 ÷ 4 =", order)
+  calculator.correct(index, :number(0)) catch reason { return "{reason}" }
+  "accepted"
+}
+
+test "a refusal says why" {
+  order = each(Order.all)
+  expect refusal(2, order) == "That would cause an error: Can't divide by zero"
+  expect refusal(1, order) == "That entry can't be changed in that way"
+  expect refusal(4, order) == "The tape has no such entry"
 }

@@ -48,6 +48,12 @@ test "an operator that a parenthesis left out doesn't stop a later repeat" {
   expect shown(each("(2 + 3 +) = =", "(2 + 3 × 9 C) = ="), each(Order.all)) == "8.00"
 }
 
+test "an operator ends the repeat of an earlier parenthesis, unless it comes off the tape" {
+  order = each(Order.all)
+  expect shown("((2 + 3) +) = =", order) == "5.00"
+  expect shown("((2 + 3) + 9 C) = =", order) == "8.00"
+}
+
 test "an equals with nothing to do leaves no mark" {
   expect after("= 5 = = =").entries() == [:number(5), :equals]
 }

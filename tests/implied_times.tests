@@ -40,6 +40,24 @@ test "equals takes off the tape an implied × that a mended error left behind" {
   expect mended("8 ÷ 0 (", each("MC =", "( ⌫ =", "⌫ ="), order).display() == "4.00"
 }
 
+test "backspace and M+ leave on the tape an implied × that has nothing after it" {
+  order = each(Order.all)
+  waiting = mended("8 ÷ 0 (", "⌫", order)
+  expect waiting.display() == "4.00" and waiting.pending_operator() == :multiply
+
+  stored = mended("8 ÷ 0 (", "M+", order)
+  expect stored.memory() == 4 and paper(stored) == "8.00 | ÷ 2.00 | × | M+ 4.00"
+}
+
+test "an operator takes the place of an implied × that brought an error up" {
+  order = each(Order.all)
+  expect shown("8 ÷ 0 ( +", order) == "Can't divide by zero"
+
+  waiting = mended("8 ÷ 0 ( +", "", order)
+  expect waiting.display() == "4.00" and waiting.pending_operator() == :add
+  expect mended("8 ÷ 0 ( +", "1 =", order).display() == "5.00"
+}
+
 test "that × can still be given a number, or be pressed or corrected" {
   order = each(Order.all)
   expect mended("8 ÷ 0 (", "5 =", order).display() == "20.00"

@@ -96,6 +96,13 @@ test "a correction of the M line can mend an error" {
   expect calculator.display() == "1.00" and calculator.memory() == 6
 }
 
+test "mending a sale that was keyed in again counts it twice" {
+  var calculator = after("0 M+ NEW 90 ÷ MR M+ AC 2 M+", each(Order.all))
+  expect calculator.memory() == 2
+  calculator.correct(0, :number(45))
+  expect calculator.memory() == 49
+}
+
 test "no correction gives an M line to a tape that was begun with memory empty" {
   var calculator = after("7 + 1 =", each(Order.all))
   calculator.correct(0, :number(54))

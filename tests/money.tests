@@ -191,6 +191,11 @@ test "a percentage that's alone or in parentheses keeps its digits" {
   expect charged("19.99 × 8.875 % %") == "0.0177"
 }
 
+test "a second percentage on a product is of the amount that's waiting for it" {
+  calculator = weighed("200 + 19.99 × 8.875 % %", :precedence)
+  expect calculator.display() == "3.54" and calculator.total() == 203.54
+}
+
 test "money may have no places" {
   expect paper(weighed("498 × 0.355 + 8 % =", each(Order.all), places: 0))
     == "498 | × 0.355 | + 8 | % 14 | = 191"
@@ -204,6 +209,17 @@ test "money is rounded in the way that the app chose" {
 
 test "each step is rounded to the type's places before it's rounded to money" {
   expect charged("0.009999 × 0.5 =") == "0.01"
+}
+
+test "money that's always rounded down or up can be a whole cent out" {
+  expect charged("10 ÷ 3 × 3 =") == "10.00" and charged("20 ÷ 3 × 3 =") == "20.00"
+  expect charged("10 ÷ 3 × 3 =", rounding: :down) == "9.99"
+  expect charged("20 ÷ 3 × 3 =", rounding: :up) == "20.01"
+}
+
+test "a rate that's rounded to cents carries its error into a product" {
+  expect charged("8.875 M+ 1000 + MR % =") == "1088.80"
+  expect weighed("1 + 8.875 % × 1000 =", :immediate).display() == "1090.00"
 }
 
 test "the tape keeps every digit of a number, whatever is rounded after it" (

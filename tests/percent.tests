@@ -36,6 +36,17 @@ test "equals repeats the amount that was added, or the rate that multiplied" {
   expect shown("200 × 7.5 % = 400 =") == "30.00"
 }
 
+test "straight after an operator, percent takes the displayed number as its rate" {
+  order = each(Order.all)
+  expect shown("200 + %", order) == "400.00" and shown("200 + % =", order) == "600.00"
+  expect shown("50 × %", order) == "25.00"
+}
+
+test "a digit multiplies a percentage that follows a parenthesis" {
+  expect shown("200 + (10) % 5 =", :precedence) == "300.00"
+  expect shown("200 + (10) % 5 =", :immediate) == "1100.00"
+}
+
 test "a percentage is cleared or typed over together with its number" {
   expect after("200 × 10 % ± C").entries() == after("200 × 0").entries()
   expect shown("200 + 10 % 5 =") == "205.00"

@@ -22,3 +22,8 @@ test "an error lasts until an all-clear" {
   entries.append([:all_clear, :number(7)])
   expect recompute(dollars, :immediate, entries) == 7
 }
+
+test "a number replaces one just before it, though no keys would put both on a tape" {
+  entries: List<Entry<Usd>> = [:number(2), :operator(:add), :number(3), :number(4), :equals]
+  expect recompute(dollars, each(Order.all), entries) == 6
+}
