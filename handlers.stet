@@ -1,0 +1,244 @@
+// What each key writes on the tape, or takes off it. `press` picks the handler.
+
+part of calckeys
+
+fn Calculator.draft(self) -> Draft {
+  if @input is :typing(typed) { typed } else { Draft() }
+}
+
+fn Calculator.set_draft(edit self, take typed: Draft) {
+  claim identical(@memory(), (old self).memory())
+
+  // After a ")", the digits are refused, or their × fails, or else they're typed after that ×.
+  spec before = old @tape
+
+  claim if before.state().phase is :closed { old @input is :idle }
+  claim if before.state().error is none and before.state().phase is :closed {
+    identical(self, old self)
+      or (@implied_times == old @implied_times + [before.entries.size]
+        and if @input is :typing(kept) {
+          kept == old typed
+            and identical(
+              @tape.entries,
+              before.entries + [:operator(:multiply), :number(@tape.state().current)],
+            )
+        } else {
+          @error() is not none and identical(@tape.entries, before.entries + [:operator(:multiply)])
+        })
+  }
+
+  number = @tape.rules.arithmetic.parse(typed.digits()) else return
+  @enter(number)
+
+  // This comes last, since the × that's implied after a parenthesis may have just failed.
+  if @error() is none { @input = :typing(typed) }
+}
+
+// This also takes back a parenthesis, or a key that caused an error. Otherwise the only way out of
+// those slips would be to clear the whole calculation.
+fn Calculator.backspace(edit self) {
+  claim identical(@memory(), (old self).memory())
+
+  // With these claims, the proofs that a slip leaves no trace needn't search this code.
+  spec before = old @tape
+  spec takes_back = if old @input is :typing(typed) {
+    typed.shortened() == Draft() and (old self).trailing_implied_times() is not none
+  } else {
+    before.state().error is not none or before.state().phase is :opened | :closed
+  }
+
+  claim if takes_back { @input is :idle }
+  claim if takes_back and (old self).trailing_implied_times() is some(at) {
+    identical(@tape.entries, before.entries_rewound_to(at))
+      and @tape.state().is_same_calculation(before.state_after(at))
+  }
+
+  claim if takes_back
+      and (old self).trailing_implied_times() is none
+      and before.entries.last() is some(last)
+      and last is not :memory_clear {
+    before.extends(@tape, last)
+  }
+
+  if @input is :typing(typed) {
+    // A plain 0 after an implied × would wipe out the bill, so both go.
+    shorter = typed.shortened()
+    if shorter == Draft() and @trailing_implied_times() is some(at) {
+      @drop_operator(at)
+    } else {
+      @set_draft(shorter)
+    }
+  } else if @error() is not none or @tape.state().phase is :opened | :closed {
+    @has_missed_input = false
+    @take_back()
+  }
+}
+
+// Where there's no number yet, this begins a negative one.
+fn Calculator.negate(edit self) {
+  claim identical(@memory(), (old self).memory())
+
+  if @input is not :idle or @tape.state().phase is :blank | :opened | :operator(_) {
+    @set_draft(@draft().negated())
+  } else {
+    @record(:negate)
+  }
+}
+
+fn Calculator.choose_operator(edit self, operator: Operator) {
+  proved require not @has_missed_input
+
+  @make_way_for_operator()
+  @record(:operator(operator))
+}
+
+// Taking an earlier operator off the tape also undoes whatever it worked out, even an error.
+fn Calculator.make_way_for_operator(edit self) {
+  proved require not @has_missed_input
+  claim identical(@memory(), (old self).memory()) and not @has_missed_input
+  claim if (old self).error() is none or (old @tape).state().phase is :operator(_) {
+    @error() is none
+  } else {
+    identical(self, old self)
+  }
+
+  spec at = (old @tape).entries.size - 1
+
+  claim if (old @tape).entries.get(at) is some(:operator(_)) and not (old @implied_times).has(at) {
+    identical(@tape.entries, (old @tape).entries[..at]) and @implied_times == old @implied_times
+  }
+
+  if @input is :cleared and @pending_operator() is not none { @drop_entry() }
+  match @tape.state().phase {
+    :operator(_) => @take_back()
+    :blank | :opened => @record(:number(@tape.rules.arithmetic.zero()))
+    :entry | :closed | :result => {}
+  }
+}
+
+fn Calculator.open(edit self) {
+  proved require @error() is none
+  claim @pending_operator() is none
+  claim identical(@memory(), (old self).memory())
+
+  spec before = old @tape
+  spec implies_times = before.state().phase is :entry | :closed
+
+  claim @input is :idle and not @has_missed_input
+  claim if old @input is not :cleared and not implies_times {
+    @tape.extends(before, :open) and @implied_times == old @implied_times
+  }
+
+  claim if old @input is not :cleared and implies_times {
+    @implied_times == old @implied_times + [before.entries.size]
+      and if @error() is none {
+        identical(@tape.entries, before.entries + [:operator(:multiply), :open])
+      } else {
+        identical(@tape.entries, before.entries + [:operator(:multiply)])
+      }
+  }
+
+  if @input is :cleared { @drop_entry() }
+  if @tape.state().phase is :entry | :closed { @imply_times() }
+  @record(:open)
+}
+
+// An operator outside this parenthesis stays, since even an empty one is its operand once closed.
+fn Calculator.close(edit self) {
+  claim identical(@memory(), (old self).memory())
+
+  if @open_parentheses() == 0 { return }
+  if @pending_operator() is not none { @drop_abandoned_operator() }
+  @record(:close)
+}
+
+// An equals with nothing to work out or to round is kept off the tape.
+fn Calculator.equals(edit self) {
+  proved require @error() is none
+  claim @pending_operator() is none
+  claim identical(@memory(), (old self).memory())
+
+  state = @tape.state()
+  is_final = state.phase is :result and not @tape.rules.needs_rounding(state)
+  if (state.phase is :blank or is_final) and state.repeat() is none { return }
+
+  // Only a × that was pressed or corrected may stay to square the number before it.
+  left_out = if state.phase is :operator(_) {
+    @trailing_implied_times()
+  } else {
+    @abandoned_operator()
+  }
+
+  if left_out is some(at) { @drop_operator(at) }
+  @record(if left_out is none { :equals } else { :total })
+}
+
+fn Calculator.clear_entry(edit self) {
+  claim identical(@memory(), (old self).memory())
+
+  if not @has_entry() { return }
+  @drop_entry()
+  @record(:number(@tape.rules.arithmetic.zero()))
+  @input = :cleared
+}
+
+fn Calculator.all_clear(edit self) {
+  @input = :idle
+  @has_missed_input = false
+  if @tape.state().phase is not :blank { @tape.push(:all_clear) }
+}
+
+fn Calculator.accumulate(edit self, take entry: Entry<A.Number>) {
+  proved require entry is :memory_add | :memory_subtract
+  claim @pending_operator() is none
+  claim if @error() is not none or (old self).error() is not none {
+    identical(@memory(), (old self).memory())
+  }
+
+  @drop_abandoned_operator()
+  @record(entry)
+}
+
+// This doesn't interrupt a number that's being typed. It goes on the tape even if memory is empty,
+// since a correction may yet mend an earlier M+ that failed.
+fn Calculator.clear_memory(edit self) {
+  proved require @error() is none
+
+  if @entries().last() is not some(:memory_clear) { @tape.push(:memory_clear) }
+}
+
+fn Calculator.has_entry(self) -> Bool { @error() is none and @tape.state().phase is :entry }
+
+// A new entry takes the place of one that hasn't been used.
+fn Calculator.begin_entry(edit self, take entry: Entry<A.Number>) {
+  proved require entry is :number(_) | :memory_recall and @error() is none
+  claim @pending_operator() is none
+  claim identical(@memory(), (old self).memory())
+
+  if @has_entry() { @drop_entry() }
+  if @tape.state().phase is :closed { @imply_times() }
+  @record(entry)
+}
+
+fn Calculator.drop_entry(edit self) {
+  proved require @has_entry()
+
+  @input = :idle
+  @tape.undo_phase()
+}
+
+fn Calculator.imply_times(edit self) {
+  proved require @error() is none
+  claim @tape.extends(old @tape, :operator(:multiply)) and @input is :idle
+  claim @implied_times == old @implied_times + [(old @tape).entries.size]
+
+  at = @entries().size
+  @record(:operator(:multiply))
+  @implied_times.push(at)
+}
+
+// Ends any typing, and adds an entry to the tape, unless an error has stopped the calculation.
+fn Calculator.record(edit self, take entry: Entry<A.Number>) {
+  @input = :idle
+  if @error() is none { @tape.push(entry) }
+}

@@ -1,0 +1,79 @@
+// Takes an operator off the tape.
+
+part of calckeys
+
+// The index of an operator whose operand was begun but never given: it's followed only by open
+// parentheses, a cleared entry or both. One with nothing after it is left out by `Rules`.
+internal fn Calculator.abandoned_operator(self) -> Size? {
+  claim if result is some(at) { at + 1 < @tape.entries.size }
+  claim if result is some(at) { @tape.is_unused_operator(at) }
+  claim if result is not none {
+    @error() is none
+      and (@tape.state().phase is :opened or (@input is :cleared and @tape.state().phase is :entry))
+  }
+
+  proof tape.last_entry_decides_calculation(@tape)
+  last = try @tape.last_in_calculation()
+  if @input is not :cleared and @entries()[last] is not :open { return none }
+  at = try @tape.operator_before(last)
+  proof tape.unused_operator_is_quiet(@tape, at, @entries().size)
+  at
+}
+
+// The index of an implied × that's followed by nothing, or by just one "(" or number, MCs aside.
+internal fn Calculator.trailing_implied_times(self) -> Size? {
+  claim if result is some(at) { at < @tape.entries.size }
+  claim if result is some(at) { @tape.is_unused_operator(at) and @implied_times.has(at) }
+  claim if result is some(at) and @tape.last_in_calculation() is some(last) {
+    at <= last and every between in at + 1..last { @tape.entries[between] is :memory_clear }
+  }
+
+  claim if @tape.last_in_calculation() is some(last) and @implied_times.has(last) { result == last }
+  claim if @tape.last_in_calculation() is some(last) and @tape.entries[last] is :open | :number(_) {
+    every at in @implied_times {
+      if at < last and every between in at + 1..last { @tape.entries[between] is :memory_clear } {
+        result == at
+      }
+    }
+  }
+
+  at = try @implied_times.last()
+  last = try @tape.last_in_calculation()
+
+  // The × is never after the last entry, but `<=` shows an app's release that the range is safe.
+  if last <= at { return last }
+  if @entries()[last] is not (:open | :number(_)) { return none }
+  if @entries()[at + 1..last].all(entry => entry is :memory_clear) { at } else { none }
+}
+
+// Takes an operator off the tape, with what follows it. An MC stays.
+fn Calculator.drop_operator(edit self, at: Size) {
+  require at <= @tape.entries.size
+
+  proved require @tape.is_unused_operator(at) and not @has_missed_input
+  claim identical(@memory(), (old self).memory())
+  claim identical(@tape.entries, (old @tape).entries_rewound_to(at))
+  claim @error() is none and @tape.state().is_same_calculation((old @tape).state_after(at))
+  claim @input is :idle and not @has_missed_input and identical(@tape.rules, old @tape.rules)
+
+  @input = :idle
+  if @implied_times.last() == at { _ = @implied_times.pop() }
+  @tape.undo_operator(at)
+}
+
+// The operator goes too, so that no correction or backspace can leave a × for equals to square.
+fn Calculator.drop_abandoned_operator(edit self) {
+  claim identical(@memory(), (old self).memory())
+
+  if @abandoned_operator() is some(at) { @drop_operator(at) }
+}
+
+// Takes back the calculation's last entry. An implied × goes with the "(" after it, since it would
+// be left with no operand.
+fn Calculator.take_back(edit self) {
+  proved require @tape.state().is_unfinished() and @input is :idle and not @has_missed_input
+  claim @error() is none and @input is :idle and not @has_missed_input
+  claim identical(@memory(), (old self).memory())
+
+  if @trailing_implied_times() is some(at) { @drop_operator(at) } else { @tape.undo() }
+}
