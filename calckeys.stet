@@ -1,6 +1,9 @@
 // Turns calculator key presses into a display and a running tape, for any number type.
 //
 // This file has the calls that an app makes. What each key does is in handlers.stet.
+//
+// In this code, an entry is anything on the tape, and the number that's being given is the operand.
+// Only the clear key's `:clear_entry` and `:entry` mean the operand, as they do on a keypad.
 
 pub module
 
@@ -26,7 +29,7 @@ pub type Order = evaluation.Order
 pub type Entry<N: Owned + Copy> = evaluation.Entry<N>
 
 // What the tape can't say about its last number: that it's still being typed, and how it's spelled,
-// or that it's the zero which holds the place of a cleared entry.
+// or that it's the zero which holds the place of a cleared operand.
 type Input = idle | typing(Draft) | cleared
 
 pub type Calculator<A: Arithmetic> {
@@ -71,15 +74,15 @@ pub fn Calculator.press(edit self, key: Key) {
   claim key is :memory_add | :memory_subtract | :memory_clear
     or identical(@memory(), (old self).memory())
 
-  // Clearing an entry shows zero, and keeps the tape up to its last operator, parenthesis or
+  // Clearing the operand shows zero, and keeps the tape up to its last operator, parenthesis or
   // answer.
-  spec clears_entry = key is :clear | :clear_entry and (old self).clear_meaning() is :entry
+  spec clears_operand = key is :clear | :clear_entry and (old self).clear_meaning() is :entry
 
-  claim if clears_entry { identical(@value(), @tape.rules.arithmetic.zero()) }
-  claim if clears_entry or key is :clear_entry { @tape.keeps_calculation(old @tape) }
+  claim if clears_operand { identical(@value(), @tape.rules.arithmetic.zero()) }
+  claim if clears_operand or key is :clear_entry { @tape.keeps_calculation(old @tape) }
 
   // Nor does it add anything that would end that calculation, such as an all-clear.
-  claim if clears_entry or key is :clear_entry { (old @tape).keeps_calculation(@tape) }
+  claim if clears_operand or key is :clear_entry { (old @tape).keeps_calculation(@tape) }
 
   // While a number is being typed, the clear key never means all-clear.
   claim if @input is :typing(_) { @clear_meaning() is :entry }
@@ -92,7 +95,7 @@ pub fn Calculator.press(edit self, key: Key) {
     @pending_operator() is none
   }
 
-  claim if clears_entry {
+  claim if clears_operand {
     @pending_operator() == last_operator(@entries(), skips_operand: true)
   }
 
@@ -123,12 +126,12 @@ pub fn Calculator.press(edit self, key: Key) {
     :open => @open()
     :close => @close()
     :equals => @equals()
-    :clear => if @clear_meaning() is :entry { @clear_entry() } else { @all_clear() }
-    :clear_entry => @clear_entry()
+    :clear => if @clear_meaning() is :entry { @clear_operand() } else { @all_clear() }
+    :clear_entry => @clear_operand()
     :all_clear => @all_clear()
     :memory_add => @accumulate(:memory_add)
     :memory_subtract => @accumulate(:memory_subtract)
-    :memory_recall => @begin_entry(:memory_recall)
+    :memory_recall => @put_operand(:memory_recall)
     :memory_clear => @clear_memory()
   }
 }
@@ -148,7 +151,7 @@ pub fn Calculator.enter(edit self, take number: A.Number) {
 
   claim if old @has_missed_input { identical(self, old self) }
 
-  if @error() is none { @begin_entry(:number(number)) } else { @has_missed_input = true }
+  if @error() is none { @put_operand(:number(number)) } else { @has_missed_input = true }
 }
 
 // Replaces the number, MR, operator or M line's amount at an index of `entries()`, and works out
@@ -170,7 +173,7 @@ pub fn Calculator.correct(edit self, index: Int, entry: Entry<A.Number>) fails C
     @tape.has_m_line_at(at) == (old @tape).has_m_line_at(at)
   }
 
-  // Correcting the M line disturbs neither typing, a cleared entry nor an implied ×.
+  // Correcting the M line disturbs neither typing, a cleared operand nor an implied ×.
   claim if (old @tape).has_m_line_at(index) {
     identical(self, Calculator { ..old self, tape: @tape, has_missed_input: @has_missed_input })
   }
@@ -252,7 +255,7 @@ pub fn Calculator.pending_operator(self) -> Operator? {
 
 // What the `clear` key would clear now.
 pub fn Calculator.clear_meaning(self) -> ClearMeaning {
-  if @has_entry() and @input is not :cleared { :entry } else { :everything }
+  if @is_giving_operand() and @input is not :cleared { :entry } else { :everything }
 }
 
 // This is none while memory is empty, which is when to hide the M indicator.

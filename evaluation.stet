@@ -14,6 +14,7 @@ pub table Operator | symbol: Str | is_additive: Bool {
 // 2 + 3 × 4 is 20 if it's `immediate`, and 14 by `precedence`.
 pub type Order = immediate | precedence
 
+// Anything on the tape.
 pub type Entry<N: Owned + Copy> =
   | number(N)
   | negate
@@ -36,8 +37,9 @@ pub type Entry<N: Owned + Copy> =
   // digit of this amount, and memory gets it rounded.
   | memory_corrected(N)
 
-// What came last. An `entry` is a number that the user gave, and hasn't yet used.
-pub type Phase = blank | entry | operator(Operator) | opened | closed | result
+// What came last. An `operand` is the number that the user is giving, with any ± or % on it. It
+// lasts until a key such as an operator uses it.
+pub type Phase = blank | operand | operator(Operator) | opened | closed | result
 
 pub spec fn Phase.waiting_operator(self) -> Operator? {
   if self is :operator(operator) { operator } else { none }
@@ -140,8 +142,8 @@ pub fn Rules.needs_rounding(self, state: State<A.Number>) -> Bool {
 
 fn phase_after<N: Owned + Copy>(entry: Entry<N>, before: Phase, has_failed: Bool) -> Phase {
   match entry {
-    :number(_) | :memory_recall => :entry
-    :negate | :percent => if before is :closed | :result { before } else { :entry }
+    :number(_) | :memory_recall => :operand
+    :negate | :percent => if before is :closed | :result { before } else { :operand }
     :operator(operator) => :operator(operator)
     :open => :opened
     :close => :closed

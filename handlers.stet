@@ -108,11 +108,11 @@ fn Calculator.make_way_for_operator(edit self) {
     identical(@tape.entries, (old @tape).entries[..at]) and @implied_times == old @implied_times
   }
 
-  if @input is :cleared and @pending_operator() is not none { @drop_entry() }
+  if @input is :cleared and @pending_operator() is not none { @drop_operand() }
   match @tape.state().phase {
     :operator(_) => @take_back()
     :blank | :opened => @record(:number(@tape.rules.arithmetic.zero()))
-    :entry | :closed | :result => {}
+    :operand | :closed | :result => {}
   }
 }
 
@@ -122,7 +122,7 @@ fn Calculator.open(edit self) {
   claim identical(@memory(), (old self).memory())
 
   spec before = old @tape
-  spec implies_times = before.state().phase is :entry | :closed
+  spec implies_times = before.state().phase is :operand | :closed
 
   claim @input is :idle and not @has_missed_input
   claim if old @input is not :cleared and not implies_times {
@@ -138,8 +138,8 @@ fn Calculator.open(edit self) {
       }
   }
 
-  if @input is :cleared { @drop_entry() }
-  if @tape.state().phase is :entry | :closed { @imply_times() }
+  if @input is :cleared { @drop_operand() }
+  if @tape.state().phase is :operand | :closed { @imply_times() }
   @record(:open)
 }
 
@@ -173,11 +173,11 @@ fn Calculator.equals(edit self) {
   @record(if left_out is none { :equals } else { :total })
 }
 
-fn Calculator.clear_entry(edit self) {
+fn Calculator.clear_operand(edit self) {
   claim identical(@memory(), (old self).memory())
 
-  if not @has_entry() { return }
-  @drop_entry()
+  if not @is_giving_operand() { return }
+  @drop_operand()
   @record(:number(@tape.rules.arithmetic.zero()))
   @input = :cleared
 }
@@ -207,21 +207,23 @@ fn Calculator.clear_memory(edit self) {
   if @entries().last() is not some(:memory_clear) { @tape.push(:memory_clear) }
 }
 
-fn Calculator.has_entry(self) -> Bool { @error() is none and @tape.state().phase is :entry }
+fn Calculator.is_giving_operand(self) -> Bool {
+  @error() is none and @tape.state().phase is :operand
+}
 
-// A new entry takes the place of one that hasn't been used.
-fn Calculator.begin_entry(edit self, take entry: Entry<A.Number>) {
-  proved require entry is :number(_) | :memory_recall and @error() is none
+// A new operand takes the place of one that hasn't been used.
+fn Calculator.put_operand(edit self, take operand: Entry<A.Number>) {
+  proved require operand is :number(_) | :memory_recall and @error() is none
   claim @pending_operator() is none
   claim identical(@memory(), (old self).memory())
 
-  if @has_entry() { @drop_entry() }
+  if @is_giving_operand() { @drop_operand() }
   if @tape.state().phase is :closed { @imply_times() }
-  @record(entry)
+  @record(operand)
 }
 
-fn Calculator.drop_entry(edit self) {
-  proved require @has_entry()
+fn Calculator.drop_operand(edit self) {
+  proved require @is_giving_operand()
 
   @input = :idle
   @tape.undo_phase()

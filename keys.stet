@@ -22,6 +22,7 @@ pub type Key =
   | memory_recall
   | memory_clear
 
+// The `entry` that C clears is the number that's being given.
 pub table ClearMeaning | label: Str {
   entry                | "C"
   everything           | "AC"

@@ -3,13 +3,14 @@
 part of calckeys
 
 // The index of an operator whose operand was begun but never given: it's followed only by open
-// parentheses, a cleared entry or both. One with nothing after it is left out by `Rules`.
+// parentheses, a cleared operand or both. One with nothing after it is left out by `Rules`.
 internal fn Calculator.abandoned_operator(self) -> Size? {
   claim if result is some(at) { at + 1 < @tape.entries.size }
   claim if result is some(at) { @tape.is_unused_operator(at) }
   claim if result is not none {
     @error() is none
-      and (@tape.state().phase is :opened or (@input is :cleared and @tape.state().phase is :entry))
+      and (@tape.state().phase is :opened
+        or (@input is :cleared and @tape.state().phase is :operand))
   }
 
   proof tape.last_entry_decides_calculation(@tape)

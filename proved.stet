@@ -197,7 +197,8 @@ pub fn with_clear_and_without<A: Arithmetic>(
 }
 
 // Backspace straight after a "(" leaves the tape as it was, unless the "(" took the place of a
-// cleared entry, or was ignored during an error. If the tape ended in an implied ×, that goes too.
+// cleared operand, or was ignored during an error. If the tape ended in an implied ×, that goes
+// too.
 pub fn with_open_taken_back<A: Arithmetic>(calculator: Calculator<A>) -> Calculator<A> {
   spec has_implied_times = calculator.pending_operator() == :multiply
     and not calculator.is_cleared()
@@ -216,7 +217,7 @@ pub fn with_open_taken_back<A: Arithmetic>(calculator: Calculator<A>) -> Calcula
   slipped.press(:backspace)
 
   spec size = calculator.entries().size
-  spec implies_times = calculator.tape.state().phase is :entry | :closed
+  spec implies_times = calculator.tape.state().phase is :operand | :closed
   proof tape.last_entry_decides_calculation(calculator.tape)
 
   prove if is_plain and not implies_times { opened.trailing_implied_times() is none }
@@ -263,7 +264,7 @@ pub fn with_digit_taken_back<A: Arithmetic>(
 }
 
 // Whether there's an operator at this index, and nothing after it but open parentheses, MCs and a
-// cleared entry. This checks the calculator's own search, so it mustn't call that.
+// cleared operand. This checks the calculator's own search, so it mustn't call that.
 spec fn has_no_operand<A: Arithmetic>(calculator: Calculator<A>, at: Int) -> Bool {
   entries = calculator.entries()
   entries.get(at) is some(:operator(_)) and every later in at + 1..entries.size {
@@ -442,7 +443,7 @@ pub fn totals_around_slip<A: Arithmetic>(
   slip: A.Number,
 ) -> (Outcome<A.Number>, Outcome<A.Number>) {
   spec has_number =
-    calculator.tape.state().phase is :entry | :closed | :result and not calculator.is_cleared()
+    calculator.tape.state().phase is :operand | :closed | :result and not calculator.is_cleared()
 
   claim if has_number { identical(result.0, result.1) }
 
@@ -543,7 +544,7 @@ pub fn totals_around_operator<A: Arithmetic>(
   calculator: Calculator<A>,
   operator: Operator,
 ) -> (Outcome<A.Number>, Outcome<A.Number>) {
-  claim if calculator.tape.state().phase is :entry | :closed | :result
+  claim if calculator.tape.state().phase is :operand | :closed | :result
       and calculator.pending_operator() is none
       and not lacks_operand(calculator) {
     identical(result.0, result.1)

@@ -173,9 +173,9 @@ pub fn Tape.undo(edit self) {
 
 // Takes back the entries of the current phase, such as a number and its percent sign.
 pub fn Tape.undo_phase(edit self) {
-  proved require @state().phase is :entry
+  proved require @state().phase is :operand
   claim @state().error is none and @keeps_calculation(old self)
-  claim (old self).keeps_calculation(self) and @state().phase is not :entry
+  claim (old self).keeps_calculation(self) and @state().phase is not :operand
   claim identical(@state().memory, (old self).state().memory)
 
   @rewind(@phase_start())
@@ -221,12 +221,12 @@ pub fn Tape.operator_before(self, count: Size) -> Size? {
 }
 
 pub fn Tape.previous_phase(self) -> Phase {
-  claim if @state().phase is :entry {
+  claim if @state().phase is :operand {
     result.waiting_operator() == last_operator(@entries, skips_operand: true)
   }
 
   proof phase_has_last_operator(self, @phase_start())
-  prove if @state().phase is :entry {
+  prove if @state().phase is :operand {
     last_operator(@entries, skips_operand: true) == @states[@phase_start()].phase.waiting_operator()
   } by {
     operand_follows_its_operator(self, @phase_start(), @entries.size)

@@ -70,7 +70,7 @@ pub proof fn phase_has_last_operator<A: Arithmetic>(tape: Tape<A>, count: Size) 
   spec phase = tape.state_after(count).phase
 
   claim phase.waiting_operator() == last_operator(tape.entries[..count], skips_operand: false)
-  claim phase is :entry
+  claim phase is :operand
     or phase.waiting_operator() == last_operator(tape.entries[..count], skips_operand: true)
 
   if count > 0 { phase_has_last_operator(tape, count - 1) }
@@ -78,7 +78,7 @@ pub proof fn phase_has_last_operator<A: Arithmetic>(tape: Tape<A>, count: Size) 
 
 proof fn operand_follows_its_operator<A: Arithmetic>(tape: Tape<A>, start: Size, end: Size) {
   require start <= end <= tape.entries.size
-  require every at in start..end { tape.states[at + 1].phase is :entry }
+  require every at in start..end { tape.states[at + 1].phase is :operand }
   claim last_operator(tape.entries[..end], skips_operand: true)
     == last_operator(tape.entries[..start], skips_operand: true)
 
