@@ -37,8 +37,9 @@ pub type Calculator<A: Arithmetic> {
   input: Input = :idle,
   // The index of each × that was only implied, in order. The tape shows it as if it were pressed.
   implied_times: List<Size> = [],
-  // Whether a key or a number has been ignored during the error that's showing.
-  internal readonly has_missed_input: Bool = false,
+  // Whether a key or a number has been ignored during the error that's showing. `press`,
+  // `enter` and `correct` keep this up to date, and no handler changes it.
+  internal readonly has_typed_past_error: Bool = false,
 }
   // The digits on the display are the number on the tape.
   claim if @input is :typing(typed) {
@@ -49,7 +50,7 @@ pub type Calculator<A: Arithmetic> {
   claim every n, at in @implied_times {
     every earlier in @implied_times[..n] { earlier < at }
   }
-  claim if @has_missed_input { @tape.state().error is not none }
+  claim if @has_typed_past_error { @tape.state().error is not none }
   // Only the × key and a correction make a × that counts as chosen.
   claim every method except [press, choose_operator, record, correct] {
     @has_no_new_choice(old self, except: none)
@@ -100,21 +101,20 @@ pub fn Calculator.press(edit self, key: Key) {
   }
 
   // Once something has been ignored during an error, only these three keys do anything.
-  claim if old @has_missed_input and key is not (:backspace | :clear | :all_clear) {
+  claim if old @has_typed_past_error and key is not (:backspace | :clear | :all_clear) {
     identical(self, old self)
   }
 
   // A × only counts as chosen once the × key has put it there.
-  claim if key is :operator(:multiply) and not old @has_missed_input {
+  claim if key is :operator(:multiply) and not old @has_typed_past_error {
     @has_no_new_choice(old self, except: @entries().size - 1)
   } else {
     @has_no_new_choice(old self, except: none)
   }
 
-  if @ignores(key) {
-    @has_missed_input = true
-    return
-  }
+  // Once this is true, the only keys that aren't ignored are those that end the error.
+  @has_typed_past_error = @ignores(key)
+  if @has_typed_past_error { return }
 
   match key {
     :digit(digit) => @set_draft(@draft().with_digit(digit))
@@ -149,9 +149,9 @@ pub fn Calculator.enter(edit self, take number: A.Number) {
     (old self).error() is not none or @entries().last() is some(:operator(:multiply))
   }
 
-  claim if old @has_missed_input { identical(self, old self) }
+  claim if old @has_typed_past_error { identical(self, old self) }
 
-  if @error() is none { @put_operand(:number(number)) } else { @has_missed_input = true }
+  if @error() is none { @put_operand(:number(number)) } else { @has_typed_past_error = true }
 }
 
 // Replaces the number, MR, operator or M line's amount at an index of `entries()`, and works out
@@ -175,18 +175,22 @@ pub fn Calculator.correct(edit self, index: Int, entry: Entry<A.Number>) fails C
 
   // Correcting the M line disturbs neither typing, a cleared operand nor an implied ×.
   claim if (old @tape).has_m_line_at(index) {
-    identical(self, Calculator { ..old self, tape: @tape, has_missed_input: @has_missed_input })
+    identical(self, Calculator {
+      ..old self,
+      tape: @tape,
+      has_typed_past_error: @has_typed_past_error,
+    })
   }
 
   // No other × comes to count as chosen.
   claim @has_no_new_choice(old self, except: index)
 
   // Operators stay ignored for just as long as the error stays.
-  claim @has_missed_input == (old @has_missed_input and @error() is not none)
+  claim @has_typed_past_error == (old @has_typed_past_error and @error() is not none)
 
   last_number = @entries().find_last_where(other => other is :number(_))
   @tape.correct(index, entry)
-  if @tape.state().error is none { @has_missed_input = false }
+  if @tape.state().error is none { @has_typed_past_error = false }
   if last_number == index { @input = :idle }
 
   // The user has now chosen that operator, so it counts as pressed.
@@ -297,7 +301,7 @@ spec fn Calculator.has_no_new_choice(self, earlier: Calculator<A>, except: Int?)
 fn Calculator.ignores(self, key: Key) -> Bool {
   @error() is not none and match key {
     :backspace | :clear | :all_clear => false
-    :operator(_) => @has_missed_input
+    :operator(_) => @has_typed_past_error
     else => true
   }
 }

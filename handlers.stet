@@ -37,6 +37,7 @@ fn Calculator.set_draft(edit self, take typed: Draft) {
 // This also takes back a parenthesis, or a key that caused an error. Otherwise the only way out of
 // those slips would be to clear the whole calculation.
 fn Calculator.backspace(edit self) {
+  proved require not @has_typed_past_error
   claim identical(@memory(), (old self).memory())
 
   // With these claims, the proofs that a slip leaves no trace needn't search this code.
@@ -69,7 +70,6 @@ fn Calculator.backspace(edit self) {
       @set_draft(shorter)
     }
   } else if @error() is not none or @tape.state().phase is :opened | :closed {
-    @has_missed_input = false
     @take_back()
   }
 }
@@ -86,7 +86,7 @@ fn Calculator.negate(edit self) {
 }
 
 fn Calculator.choose_operator(edit self, operator: Operator) {
-  proved require not @has_missed_input
+  proved require not @has_typed_past_error
 
   @make_way_for_operator()
   @record(:operator(operator))
@@ -94,8 +94,8 @@ fn Calculator.choose_operator(edit self, operator: Operator) {
 
 // Taking an earlier operator off the tape also undoes whatever it worked out, even an error.
 fn Calculator.make_way_for_operator(edit self) {
-  proved require not @has_missed_input
-  claim identical(@memory(), (old self).memory()) and not @has_missed_input
+  proved require not @has_typed_past_error
+  claim identical(@memory(), (old self).memory()) and not @has_typed_past_error
   claim if (old self).error() is none or (old @tape).state().phase is :operator(_) {
     @error() is none
   } else {
@@ -124,7 +124,7 @@ fn Calculator.open(edit self) {
   spec before = old @tape
   spec implies_times = before.state().phase is :operand | :closed
 
-  claim @input is :idle and not @has_missed_input
+  claim @input is :idle and not @has_typed_past_error
   claim if old @input is not :cleared and not implies_times {
     @tape.extends(before, :open) and @implied_times == old @implied_times
   }
@@ -183,8 +183,9 @@ fn Calculator.clear_operand(edit self) {
 }
 
 fn Calculator.all_clear(edit self) {
+  proved require not @has_typed_past_error
+
   @input = :idle
-  @has_missed_input = false
   if @tape.state().phase is not :blank { @tape.push(:all_clear) }
 }
 

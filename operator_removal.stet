@@ -51,11 +51,11 @@ internal fn Calculator.trailing_implied_times(self) -> Size? {
 fn Calculator.drop_operator(edit self, at: Size) {
   require at <= @tape.entries.size
 
-  proved require @tape.is_unused_operator(at) and not @has_missed_input
+  proved require @tape.is_unused_operator(at) and not @has_typed_past_error
   claim identical(@memory(), (old self).memory())
   claim identical(@tape.entries, (old @tape).entries_rewound_to(at))
   claim @error() is none and @tape.state().is_same_calculation((old @tape).state_after(at))
-  claim @input is :idle and not @has_missed_input and identical(@tape.rules, old @tape.rules)
+  claim @input is :idle and not @has_typed_past_error and identical(@tape.rules, old @tape.rules)
 
   @input = :idle
   if @implied_times.last() == at { _ = @implied_times.pop() }
@@ -72,8 +72,8 @@ fn Calculator.drop_abandoned_operator(edit self) {
 // Takes back the calculation's last entry. An implied × goes with the "(" after it, since it would
 // be left with no operand.
 fn Calculator.take_back(edit self) {
-  proved require @tape.state().is_unfinished() and @input is :idle and not @has_missed_input
-  claim @error() is none and @input is :idle and not @has_missed_input
+  proved require @tape.state().is_unfinished() and @input is :idle and not @has_typed_past_error
+  claim @error() is none and @input is :idle and not @has_typed_past_error
   claim identical(@memory(), (old self).memory())
 
   if @trailing_implied_times() is some(at) { @drop_operator(at) } else { @tape.undo() }

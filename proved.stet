@@ -113,7 +113,7 @@ pub fn with_both_and_with_second<A: Arithmetic>(
   only_second.press(:operator(second))
 
   // Unless an earlier error blocks both, either operator is added to the same shorter tape.
-  spec is_stuck = calculator.has_missed_input
+  spec is_stuck = calculator.has_typed_past_error
     or (calculator.error() is not none and calculator.tape.state().phase is not :operator(_))
   prove if is_stuck {
     identical(only_first, calculator) and identical(only_second, calculator)
@@ -121,7 +121,7 @@ pub fn with_both_and_with_second<A: Arithmetic>(
 
   prove if is_stuck { identical(both, calculator) }
   prove if not is_stuck { only_first.entries().last() is some(:operator(_)) }
-  prove if not is_stuck { not only_first.has_missed_input }
+  prove if not is_stuck { not only_first.has_typed_past_error }
   prove if not is_stuck {
     identical(
       both.entries(),
@@ -172,7 +172,7 @@ pub fn with_error_typed_past<A: Arithmetic>(
   give(edit continued, ignored)
   for keystroke in later {
     invariant identical(continued.tape, calculator.tape)
-    invariant continued.has_missed_input or calculator.tape.state().phase is not :operator(_)
+    invariant continued.has_typed_past_error or calculator.tape.state().phase is not :operator(_)
 
     give(edit continued, keystroke)
   }
