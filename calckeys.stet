@@ -188,10 +188,12 @@ pub fn Calculator.correct(edit self, index: Int, entry: Entry<A.Number>) fails C
   // Operators stay ignored for just as long as the error stays.
   claim @has_typed_past_error == (old @has_typed_past_error and @error() is not none)
 
-  last_number = @entries().find_last_where(other => other is :number(_))
   @tape.correct(index, entry)
   if @tape.state().error is none { @has_typed_past_error = false }
-  if last_number == index { @input = :idle }
+
+  // A number that's being typed, or was cleared, is the calculation's last entry. Once that's
+  // corrected, the typed digits no longer spell it, and it's no longer just a placeholder.
+  if @tape.last_in_calculation() == index { @input = :idle }
 
   // The user has now chosen that operator, so it counts as pressed.
   if @implied_times.find_where(at => at == index) is some(n) { _ = @implied_times.remove(n) }
