@@ -129,8 +129,7 @@ pub fn Calculator.press(edit self, key: Key) {
     :clear => if @clear_meaning() is :entry { @clear_operand() } else { @all_clear() }
     :clear_entry => @clear_operand()
     :all_clear => @all_clear()
-    :memory_add => @accumulate(:memory_add)
-    :memory_subtract => @accumulate(:memory_subtract)
+    :memory_add | :memory_subtract => @accumulate(key)
     :memory_recall => @put_operand(:memory_recall)
     :memory_clear => @clear_memory()
   }

@@ -64,13 +64,13 @@ fn Calculator.backspace(edit self) {
   if @input is :typing(typed) {
     // A plain 0 after an implied × would wipe out the bill, so both go.
     shorter = typed.shortened()
-    if shorter == Draft() and @trailing_implied_times() is some(at) {
+    if shorter == Draft() and @operator_dropped_by(:backspace) is some(at) {
       @drop_operator(at)
     } else {
       @set_draft(shorter)
     }
   } else if @error() is not none or @tape.state().phase is :opened | :closed {
-    @take_back()
+    if @operator_dropped_by(:backspace) is some(at) { @drop_operator(at) } else { @tape.undo() }
   }
 }
 
@@ -88,12 +88,13 @@ fn Calculator.negate(edit self) {
 fn Calculator.choose_operator(edit self, operator: Operator) {
   proved require not @has_typed_past_error
 
-  @make_way_for_operator()
+  @make_way_for(operator)
   @record(:operator(operator))
 }
 
-// Taking an earlier operator off the tape also undoes whatever it worked out, even an error.
-fn Calculator.make_way_for_operator(edit self) {
+// Leaves the tape ending in a left operand, which is zero if there's no other. Taking an earlier
+// operator off the tape also undoes whatever it worked out, even an error.
+fn Calculator.make_way_for(edit self, operator: Operator) {
   proved require not @has_typed_past_error
   claim identical(@memory(), (old self).memory()) and not @has_typed_past_error
   claim if (old self).error() is none or (old @tape).state().phase is :operator(_) {
@@ -109,10 +110,10 @@ fn Calculator.make_way_for_operator(edit self) {
   }
 
   if @input is :cleared and @pending_operator() is not none { @drop_operand() }
-  match @tape.state().phase {
-    :operator(_) => @take_back()
-    :blank | :opened => @record(:number(@tape.rules.arithmetic.zero()))
-    :operand | :closed | :result => {}
+  if @operator_dropped_by(:operator(operator)) is some(at) {
+    @drop_operator(at)
+  } else if @tape.state().phase is :blank | :opened {
+    @record(:number(@tape.rules.arithmetic.zero()))
   }
 }
 
@@ -143,12 +144,11 @@ fn Calculator.open(edit self) {
   @record(:open)
 }
 
-// An operator outside this parenthesis stays, since even an empty one is its operand once closed.
 fn Calculator.close(edit self) {
   claim identical(@memory(), (old self).memory())
 
   if @open_parentheses() == 0 { return }
-  if @pending_operator() is not none { @drop_abandoned_operator() }
+  if @operator_dropped_by(:close) is some(at) { @drop_operator(at) }
   @record(:close)
 }
 
@@ -162,15 +162,12 @@ fn Calculator.equals(edit self) {
   is_final = state.phase is :result and not @tape.rules.needs_rounding(state)
   if (state.phase is :blank or is_final) and state.repeat() is none { return }
 
-  // Only a × that was pressed or corrected may stay to square the number before it.
-  left_out = if state.phase is :operator(_) {
-    @trailing_implied_times()
+  if @operator_dropped_by(:equals) is some(at) {
+    @drop_operator(at)
+    @record(:total)
   } else {
-    @abandoned_operator()
+    @record(:equals)
   }
-
-  if left_out is some(at) { @drop_operator(at) }
-  @record(if left_out is none { :equals } else { :total })
 }
 
 fn Calculator.clear_operand(edit self) {
@@ -189,15 +186,15 @@ fn Calculator.all_clear(edit self) {
   if @tape.state().phase is not :blank { @tape.push(:all_clear) }
 }
 
-fn Calculator.accumulate(edit self, take entry: Entry<A.Number>) {
-  proved require entry is :memory_add | :memory_subtract
+fn Calculator.accumulate(edit self, key: Key) {
+  proved require key is :memory_add | :memory_subtract
   claim @pending_operator() is none
   claim if @error() is not none or (old self).error() is not none {
     identical(@memory(), (old self).memory())
   }
 
-  @drop_abandoned_operator()
-  @record(entry)
+  if @operator_dropped_by(key) is some(at) { @drop_operator(at) }
+  @record(if key is :memory_add { :memory_add } else { :memory_subtract })
 }
 
 // This doesn't interrupt a number that's being typed. It goes on the tape even if memory is empty,

@@ -1,6 +1,47 @@
-// Takes an operator off the tape.
+// Takes off the tape an operator that never got its operand.
+//
+// A key's handler asks `operator_dropped_by` whether one should go, and passes its index to
+// `drop_operator`. There are two searches behind that answer: `abandoned_operator` for an operator
+// whose operand was only begun, and `trailing_implied_times` for a × that nobody pressed.
+//
+// An operator that stays here may still be left out of the answer, by `Rules`. This file is about
+// those that have to go, so that no later key or correction can make them count.
 
 part of calckeys
+
+// The index of the operator that this key takes off the tape. It's for the key's handler to ask,
+// once that has found that the key does something.
+inline fn Calculator.operator_dropped_by(self, key: Key) -> Size? {
+  ends_in_operator = @tape.state().phase is :operator(_)
+  match key {
+    // 2 + ×: a second operator replaces the first.
+    :operator(_) if ends_in_operator => @tape.last_in_calculation()
+    // 12 ( ⌫: an implied × goes with the "(" or the digit that's taken back.
+    :backspace => @trailing_implied_times()
+    // (12 × 9 C ): one outside this parenthesis stays, since even an empty one is its operand.
+    :close if @pending_operator() is not none => @abandoned_operator()
+    // 5 × =: only a × that was pressed or corrected may stay to square the number before it.
+    :equals if ends_in_operator => @trailing_implied_times()
+    // 12 × 9 C = and 12 × ( M+: the answer leaves it out, as `total` does.
+    :equals | :memory_add | :memory_subtract => @abandoned_operator()
+    else => none
+  }
+}
+
+// Takes an operator off the tape, with what follows it. An MC stays.
+fn Calculator.drop_operator(edit self, at: Size) {
+  require at <= @tape.entries.size
+
+  proved require @tape.is_unused_operator(at) and not @has_typed_past_error
+  claim identical(@memory(), (old self).memory())
+  claim identical(@tape.entries, (old @tape).entries_rewound_to(at))
+  claim @error() is none and @tape.state().is_same_calculation((old @tape).state_after(at))
+  claim @input is :idle and not @has_typed_past_error and identical(@tape.rules, old @tape.rules)
+
+  @input = :idle
+  if @implied_times.last() == at { _ = @implied_times.pop() }
+  @tape.undo_operator(at)
+}
 
 // The index of an operator whose operand was begun but never given: it's followed only by open
 // parentheses, a cleared operand or both. One with nothing after it is left out by `Rules`.
@@ -45,36 +86,4 @@ internal fn Calculator.trailing_implied_times(self) -> Size? {
   if last <= at { return last }
   if @entries()[last] is not (:open | :number(_)) { return none }
   if @entries()[at + 1..last].all(entry => entry is :memory_clear) { at } else { none }
-}
-
-// Takes an operator off the tape, with what follows it. An MC stays.
-fn Calculator.drop_operator(edit self, at: Size) {
-  require at <= @tape.entries.size
-
-  proved require @tape.is_unused_operator(at) and not @has_typed_past_error
-  claim identical(@memory(), (old self).memory())
-  claim identical(@tape.entries, (old @tape).entries_rewound_to(at))
-  claim @error() is none and @tape.state().is_same_calculation((old @tape).state_after(at))
-  claim @input is :idle and not @has_typed_past_error and identical(@tape.rules, old @tape.rules)
-
-  @input = :idle
-  if @implied_times.last() == at { _ = @implied_times.pop() }
-  @tape.undo_operator(at)
-}
-
-// The operator goes too, so that no correction or backspace can leave a × for equals to square.
-fn Calculator.drop_abandoned_operator(edit self) {
-  claim identical(@memory(), (old self).memory())
-
-  if @abandoned_operator() is some(at) { @drop_operator(at) }
-}
-
-// Takes back the calculation's last entry. An implied × goes with the "(" after it, since it would
-// be left with no operand.
-fn Calculator.take_back(edit self) {
-  proved require @tape.state().is_unfinished() and @input is :idle and not @has_typed_past_error
-  claim @error() is none and @input is :idle and not @has_typed_past_error
-  claim identical(@memory(), (old self).memory())
-
-  if @trailing_implied_times() is some(at) { @drop_operator(at) } else { @tape.undo() }
 }
