@@ -85,8 +85,8 @@ pub fn State.open_parentheses(self) -> Int { @level.depth }
 
 fn State.is_outside_parentheses(self) -> Bool { @level.depth == 0 }
 
-// The operation that equals would repeat now.
-pub fn State.repeat(self) -> Operation<N>? {
+// What equals would repeat now. `Rules.repeat` carries it out.
+pub fn State.operation_to_repeat(self) -> Operation<N>? {
   if @is_after_equals { @last_operation } else { none }
 }
 
@@ -130,8 +130,7 @@ pub fn Rules.total(self, state: State<A.Number>) -> A.Number fails ArithmeticErr
 
   if state.error is some(error) { fail error }
   var finished = copy state
-  @finish_all(edit finished)
-  @round_answer(edit finished)
+  @end_calculation(edit finished, repeats: false)
   finished.current
 }
 
@@ -173,7 +172,7 @@ fn Rules.carry_out(self, edit state: State<A.Number>, entry: Entry<A.Number>) {
       state.forget_repeat()
       @finish_product(edit state)
       if operator.is_additive or @order is :immediate { @finish_sum(edit state) }
-      if operator.is_additive and state.is_outside_parentheses() { @round_answer(edit state) }
+      if operator.is_additive and state.is_outside_parentheses() { @round_current(edit state) }
     }
     :open => {
       state.forget_repeat()
@@ -186,17 +185,10 @@ fn Rules.carry_out(self, edit state: State<A.Number>, entry: Entry<A.Number>) {
     :equals => {
       // 5 × = squares. Any other last operator is left out, or 12 + 5 + = would double a bill.
       if state.phase is :operator(:multiply) { state.begin_operand() }
-      @finish_all(edit state)
-      if state.repeat() is some(operation) { @repeat(edit state, operation) }
-      @round_answer(edit state)
-      state.is_after_equals = true
-      if state.phase is :operator(:add | :subtract | :divide) { state.forget_repeat() }
+      leaves_out_operator = state.phase is :operator(:add | :subtract | :divide)
+      @end_calculation(edit state, repeats: not leaves_out_operator)
     }
-    :total => {
-      @finish_all(edit state)
-      @round_answer(edit state)
-      state.forget_repeat()
-    }
+    :total => @end_calculation(edit state, repeats: false)
     :all_clear => state = State { ..@start(), memory: state.memory }
     :memory_add => @accumulate(edit state, :add)
     :memory_subtract => @accumulate(edit state, :subtract)
@@ -244,9 +236,24 @@ fn Rules.take_percent(self, edit state: State<A.Number>) {
   if follows_operator and state.is_outside_parentheses() { @round(edit state.current) }
 }
 
+// Every answer comes from here: that of equals, M+, M− and the total. With `repeats`, it carries
+// out what an earlier equals left to repeat, and leaves its last operation for the next. Otherwise
+// it does neither.
+inline fn Rules.end_calculation(self, edit state: State<A.Number>, repeats: Bool) {
+  @finish_all(edit state)
+  if repeats {
+    if state.operation_to_repeat() is some(operation) { @repeat(edit state, operation) }
+    state.is_after_equals = true
+  } else {
+    state.forget_repeat()
+  }
+
+  @round_current(edit state)
+}
+
 // This works as it would outside parentheses, wherever the operation was first carried out.
 fn Rules.repeat(self, edit state: State<A.Number>, take operation: Operation<A.Number>) {
-  if operation.operator.is_additive { @round_answer(edit state) }
+  if operation.operator.is_additive { @round_current(edit state) }
   @round_item(edit operation)
   state.current = @apply(state.current, operation)
   state.is_rounded = false
@@ -257,7 +264,8 @@ pub fn Rules.round_item(self, edit operation: Operation<A.Number>) fails Arithme
   if operation.operator.is_additive { @round(edit operation.operand) }
 }
 
-fn Rules.round_answer(self, edit state: State<A.Number>) {
+// Rounds the displayed number to money, once. That may be an answer, or the bill so far.
+fn Rules.round_current(self, edit state: State<A.Number>) {
   if not @needs_rounding(state) { return }
   @round(edit state.current)
   state.is_rounded = true
@@ -267,12 +275,10 @@ fn Rules.round(self, edit number: A.Number) {
   if @arithmetic.has_money_rounding() { number = @arithmetic.round_to_money(number) }
 }
 
-// Finishes the calculation, and adds its answer to memory or subtracts it. Memory is rounded too,
+// Ends the calculation, and adds its answer to memory or subtracts it. Memory is rounded too,
 // since in a type such as F64, a sum of whole cents needn't be whole.
 fn Rules.accumulate(self, edit state: State<A.Number>, operator: Operator) {
-  @finish_all(edit state)
-  @round_answer(edit state)
-  state.forget_repeat()
+  @end_calculation(edit state, repeats: false)
   held = state.memory else @arithmetic.zero()
   var amount = @apply(held, Operation { operator, operand: state.current })
   @round(edit amount)

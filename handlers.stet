@@ -160,7 +160,7 @@ fn Calculator.equals(edit self) {
 
   state = @tape.state()
   is_final = state.phase is :result and not @tape.rules.needs_rounding(state)
-  if (state.phase is :blank or is_final) and state.repeat() is none { return }
+  if (state.phase is :blank or is_final) and state.operation_to_repeat() is none { return }
 
   if @operator_dropped_by(:equals) is some(at) {
     @drop_operator(at)

@@ -65,7 +65,7 @@ fn label_for<A: Arithmetic>(
     :open => "("
     :close => ")"
     :equals => {
-      var repeat = before.repeat() else return "="
+      var repeat = before.operation_to_repeat() else return "="
 
       // If the operand can't be rounded, that's the error on this line.
       rules.round_item(edit repeat) catch _ {}

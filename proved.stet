@@ -297,7 +297,7 @@ proof fn found_operator_has_no_operand<A: Arithmetic>(calculator: Calculator<A>)
   claim if calculator.abandoned_operator() is some(at) {
     has_no_operand(calculator, at)
       and calculator.error() is none
-      and calculator.tape.state().repeat() is none
+      and calculator.tape.state().operation_to_repeat() is none
   }
 
   if calculator.abandoned_operator() is some(at) {
@@ -334,7 +334,7 @@ pub fn total_and_answer<A: Arithmetic>(
 ) -> (Outcome<A.Number>, Outcome<A.Number>) {
   spec state = calculator.tape.state()
 
-  claim if state.repeat() is none
+  claim if state.operation_to_repeat() is none
       and state.phase is not :blank
       and not ends_in_chosen_times(calculator) {
     identical(result.0, result.1)
@@ -346,8 +346,9 @@ pub fn total_and_answer<A: Arithmetic>(
   finished.press(:equals)
 
   // Equals has nothing to do after an answer that's already rounded, but otherwise takes a step.
-  spec is_plain =
-    state.repeat() is none and state.phase is not :blank and not ends_in_chosen_times(calculator)
+  spec is_plain = state.operation_to_repeat() is none
+    and state.phase is not :blank
+    and not ends_in_chosen_times(calculator)
   spec is_implied = state.phase is :operator(:multiply)
   proof implied_times_is_found(calculator)
   spec is_final = state.phase is :result and not calculator.tape.rules.needs_rounding(state)
@@ -373,7 +374,7 @@ pub fn total_and_displayed<A: Arithmetic>(
 ) -> (Outcome<A.Number>, Outcome<A.Number>) {
   spec state = calculator.tape.state()
 
-  claim if state.repeat() is not none {
+  claim if state.operation_to_repeat() is not none {
     identical(result.0, if state.is_rounded { result.1 } else { as_answer(calculator, result.1) })
   }
 
@@ -509,7 +510,7 @@ fn around_equals<A: Arithmetic>(
   spec state = calculator.tape.state()
   spec is_settled = state.error is none
     and state.phase is :result
-    and state.repeat() is none
+    and state.operation_to_repeat() is none
     and not calculator.tape.rules.needs_rounding(state)
 
   claim if state.error is not none { identical(result.0, result.1) and result.0 is :error(_) }
@@ -528,7 +529,7 @@ fn around_equals<A: Arithmetic>(
   }
 
   prove if is_settled { continued.abandoned_operator() is none }
-  prove if is_settled { continued.tape.state().repeat() is none }
+  prove if is_settled { continued.tape.state().operation_to_repeat() is none }
   prove if is_settled and new_number is some(number) {
     identical(total_of(continued), as_answer(calculator, :number(number)))
   }
