@@ -1,27 +1,29 @@
 // Takes off the tape an operator that never got its operand.
 //
 // A key's handler asks `operator_dropped_by` whether one should go, and passes its index to
-// `drop_operator`. There are two searches behind that answer: `abandoned_operator` for an operator
-// whose operand was only begun, and `trailing_implied_times` for a × that nobody pressed.
+// `drop_operator`. Three searches are behind that answer:
+// - `bare_operator` finds one with nothing after it.
+// - `abandoned_operator` finds one whose operand was only begun.
+// - `trailing_implied_times` finds a × that nobody pressed.
 //
-// An operator that stays here may still be left out of the answer, by `Rules`. This file is about
-// those that have to go, so that no later key or correction can make them count.
+// An operator goes so that no later key or correction can make it count. One that stays on the tape
+// may still be left out of the answer, by `Rules`. The only other way off the tape is for backspace
+// to take back an operator that caused an error, as it does any key.
 
 part of calckeys
 
 // The index of the operator that this key takes off the tape. It's for the key's handler to ask,
 // once that has found that the key does something.
 inline fn Calculator.operator_dropped_by(self, key: Key) -> Size? {
-  ends_in_operator = @tape.state().phase is :operator(_)
   match key {
     // 2 + ×: a second operator replaces the first.
-    :operator(_) if ends_in_operator => @tape.last_in_calculation()
+    :operator(_) => @bare_operator()
     // 12 ( ⌫: an implied × goes with the "(" or the digit that's taken back.
     :backspace => @trailing_implied_times()
-    // (12 × 9 C ): one outside this parenthesis stays, since even an empty one is its operand.
+    // (12 × 9 C ): the × goes. In 12 × ( ) it stays, since even an empty parenthesis is an operand.
     :close if @pending_operator() is not none => @abandoned_operator()
     // 5 × =: only a × that was pressed or corrected may stay to square the number before it.
-    :equals if ends_in_operator => @trailing_implied_times()
+    :equals if @tape.state().phase is :operator(_) => @trailing_implied_times()
     // 12 × 9 C = and 12 × ( M+: the answer leaves it out, as `total` does.
     :equals | :memory_add | :memory_subtract => @abandoned_operator()
     else => none
@@ -37,14 +39,27 @@ fn Calculator.drop_operator(edit self, at: Size) {
   claim identical(@tape.entries, (old @tape).entries_rewound_to(at))
   claim @error() is none and @tape.state().is_same_calculation((old @tape).state_after(at))
   claim @input is :idle and not @has_typed_past_error and identical(@tape.rules, old @tape.rules)
+  claim if not (old @implied_times).has(at) { @implied_times == old @implied_times }
 
   @input = :idle
   if @implied_times.last() == at { _ = @implied_times.pop() }
   @tape.undo_operator(at)
 }
 
+// The index of an operator that's followed by nothing, MCs aside.
+fn Calculator.bare_operator(self) -> Size? {
+  claim (result is not none) == (@tape.state().phase is :operator(_))
+  claim if result is some(at) { at < @tape.entries.size }
+  claim if result is some(at) {
+    @tape.is_unused_operator(at) and @tape.last_in_calculation() == at
+  }
+
+  proof tape.last_entry_decides_calculation(@tape)
+  if @tape.state().phase is :operator(_) { @tape.last_in_calculation() } else { none }
+}
+
 // The index of an operator whose operand was begun but never given: it's followed only by open
-// parentheses, a cleared operand or both. One with nothing after it is left out by `Rules`.
+// parentheses, a cleared operand or both.
 internal fn Calculator.abandoned_operator(self) -> Size? {
   claim if result is some(at) { at + 1 < @tape.entries.size }
   claim if result is some(at) { @tape.is_unused_operator(at) }
