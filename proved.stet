@@ -27,7 +27,7 @@ spec fn as_answer<A: Arithmetic>(
 }
 
 // Recomputing the tape gives the displayed number, or the displayed error.
-pub fn displayed_and_recomputed<A: Arithmetic>(
+pub fn recomputing_gives_the_display<A: Arithmetic>(
   calculator: Calculator<A>,
 ) -> (Outcome<A.Number>, Outcome<A.Number>) {
   claim identical(result.0, result.1)
@@ -61,7 +61,7 @@ pub proof fn tape_accounts_for_memory<A: Arithmetic>(calculator: Calculator<A>) 
 
 // Correcting the M line changes no other entry. From that line on, the calculation and memory are
 // what they'd be if the amount, rounded to money if that's chosen, had been carried over.
-pub fn with_m_line_corrected<A: Arithmetic>(
+pub fn corrected_m_line_acts_as_carried<A: Arithmetic>(
   calculator: Calculator<A>,
   amount: A.Number,
   count: Size,
@@ -99,7 +99,7 @@ pub fn with_m_line_corrected<A: Arithmetic>(
 }
 
 // Two operators in a row leave the calculator exactly as the second alone does, tape and all.
-pub fn with_both_and_with_second<A: Arithmetic>(
+pub fn only_second_operator_counts<A: Arithmetic>(
   calculator: Calculator<A>,
   first: Operator,
   second: Operator,
@@ -151,7 +151,7 @@ fn give<A: Arithmetic>(edit calculator: Calculator<A>, keystroke: Keystroke<A.Nu
 
 // Once a key or a number has been ignored during an error, no run of keys and numbers changes the
 // tape, and so none ends the error, unless it has a backspace or clears everything.
-pub fn with_error_typed_past<A: Arithmetic>(
+pub fn error_outlasts_later_keys<A: Arithmetic>(
   calculator: Calculator<A>,
   ignored: Keystroke<A.Number>,
   later: [Keystroke<A.Number>],
@@ -182,7 +182,7 @@ pub fn with_error_typed_past<A: Arithmetic>(
 
 // A number that's entered after a clear leaves the calculator exactly as if it had been entered in
 // place of the cleared one.
-pub fn with_clear_and_without<A: Arithmetic>(
+pub fn cleared_operand_leaves_no_trace<A: Arithmetic>(
   calculator: Calculator<A>,
   number: A.Number,
 ) -> (Calculator<A>, Calculator<A>) {
@@ -199,7 +199,7 @@ pub fn with_clear_and_without<A: Arithmetic>(
 // Backspace straight after a "(" leaves the tape as it was, unless the "(" took the place of a
 // cleared operand, or was ignored during an error. If the tape ended in an implied ×, that goes
 // too.
-pub fn with_open_taken_back<A: Arithmetic>(calculator: Calculator<A>) -> Calculator<A> {
+pub fn backspace_undoes_open<A: Arithmetic>(calculator: Calculator<A>) -> Calculator<A> {
   spec has_implied_times = calculator.pending_operator() == :multiply
     and not calculator.is_cleared()
     and not ends_in_chosen_times(calculator)
@@ -245,7 +245,7 @@ pub fn with_open_taken_back<A: Arithmetic>(calculator: Calculator<A>) -> Calcula
 
 // Backspace after a digit that was typed straight after a ")" leaves the tape, the display and the
 // total as they were.
-pub fn with_digit_taken_back<A: Arithmetic>(
+pub fn backspace_undoes_stray_digit<A: Arithmetic>(
   calculator: Calculator<A>,
   digit: Digit,
 ) -> Calculator<A> {
@@ -278,7 +278,7 @@ spec fn lacks_operand<A: Arithmetic>(calculator: Calculator<A>) -> Bool {
   any at in 0..calculator.entries().size { has_no_operand(calculator, at) }
 }
 
-// The calculator finds such an operator, unless only MCs follow it.
+// The calculator finds an operator that has no operand, unless only MCs follow it.
 proof fn operator_is_found<A: Arithmetic>(calculator: Calculator<A>, at: Size) {
   claim if has_no_operand(calculator, at) and calculator.tape.last_in_calculation() != at {
     calculator.abandoned_operator() == at
@@ -293,6 +293,7 @@ proof fn operator_is_found<A: Arithmetic>(calculator: Calculator<A>, at: Size) {
   tape.last_entry_decides_calculation(calculator.tape)
 }
 
+// What the calculator finds has no operand, and leaves no error and nothing to repeat.
 proof fn found_operator_has_no_operand<A: Arithmetic>(calculator: Calculator<A>) {
   claim if calculator.abandoned_operator() is some(at) {
     has_no_operand(calculator, at)
@@ -305,6 +306,7 @@ proof fn found_operator_has_no_operand<A: Arithmetic>(calculator: Calculator<A>)
   }
 }
 
+// Whether the calculation ends in a × that was pressed or corrected.
 spec fn ends_in_chosen_times<A: Arithmetic>(calculator: Calculator<A>) -> Bool {
   calculator.tape.last_in_calculation() is some(last) and calculator.has_chosen_times_at(last)
 }
@@ -329,7 +331,7 @@ proof fn implied_times_is_found<A: Arithmetic>(calculator: Calculator<A>) {
 
 // The total is the number or the error that equals would show, unless equals would repeat an
 // operation, or square with a × that was pressed or corrected.
-pub fn total_and_answer<A: Arithmetic>(
+pub fn equals_shows_the_total<A: Arithmetic>(
   calculator: Calculator<A>,
 ) -> (Outcome<A.Number>, Outcome<A.Number>) {
   spec state = calculator.tape.state()
@@ -369,7 +371,7 @@ pub fn total_and_answer<A: Arithmetic>(
 }
 
 // Where equals would repeat an operation, the total is just what's displayed, as an answer.
-pub fn total_and_displayed<A: Arithmetic>(
+pub fn total_never_repeats<A: Arithmetic>(
   calculator: Calculator<A>,
 ) -> (Outcome<A.Number>, Outcome<A.Number>) {
   spec state = calculator.tape.state()
@@ -382,6 +384,7 @@ pub fn total_and_displayed<A: Arithmetic>(
   (total_of(calculator), displayed_by(calculator))
 }
 
+// What the tape's first `count` entries come to.
 fn total_after<A: Arithmetic>(calculator: Calculator<A>, count: Size) -> Outcome<A.Number> {
   require count <= calculator.entries().size
 
@@ -389,6 +392,7 @@ fn total_after<A: Arithmetic>(calculator: Calculator<A>, count: Size) -> Outcome
   (:number(recorded.rules.total(recorded.state_after(count)))) catch error { :error(error) }
 }
 
+// The tape comes to the same just before an operator as just after it.
 proof fn operator_adds_nothing<A: Arithmetic>(calculator: Calculator<A>, at: Size) {
   claim if calculator.entries().get(at) is some(:operator(_)) {
     identical(total_after(calculator, at), total_after(calculator, at + 1))
@@ -405,7 +409,10 @@ proof fn operator_adds_nothing<A: Arithmetic>(calculator: Calculator<A>, at: Siz
 
 // The total is what the tape came to before an operator that has no operand yet. If there's no such
 // operator, it's what the whole tape comes to.
-pub fn total_as_it_stands<A: Arithmetic>(calculator: Calculator<A>, at: Size) -> Outcome<A.Number> {
+pub fn total_leaves_out_lone_operator<A: Arithmetic>(
+  calculator: Calculator<A>,
+  at: Size,
+) -> Outcome<A.Number> {
   spec size = calculator.entries().size
 
   claim if has_no_operand(calculator, at) { identical(result, total_after(calculator, at)) }
@@ -418,7 +425,10 @@ pub fn total_as_it_stands<A: Arithmetic>(calculator: Calculator<A>, at: Size) ->
 }
 
 // M+ and M− show the total, and change memory by just that. Or else they show an error.
-pub fn after_memory_key<A: Arithmetic>(calculator: Calculator<A>, adds: Bool) -> Calculator<A> {
+pub fn memory_keys_take_the_total<A: Arithmetic>(
+  calculator: Calculator<A>,
+  adds: Bool,
+) -> Calculator<A> {
   spec rules = calculator.tape.rules
   spec held = calculator.memory() else rules.arithmetic.zero()
 
@@ -438,7 +448,7 @@ pub fn after_memory_key<A: Arithmetic>(calculator: Calculator<A>, adds: Bool) ->
 }
 
 // Neither an operator nor a number that's then cleared changes the total.
-pub fn totals_around_slip<A: Arithmetic>(
+pub fn slip_keeps_the_total<A: Arithmetic>(
   calculator: Calculator<A>,
   operator: Operator,
   slip: A.Number,
@@ -461,12 +471,16 @@ pub fn totals_around_slip<A: Arithmetic>(
   }
 
   prove if has_number { identical(total_of(calculator), total_after(waiting, at)) }
-  slipped = with_slip_cleared(slipped, slip)
+  slipped = cleared_slip_leaves_zero(slipped, slip)
   proof operator_adds_nothing(waiting, at)
   (total_of(calculator), total_of(slipped))
 }
 
-fn with_slip_cleared<A: Arithmetic>(waiting: Calculator<A>, slip: A.Number) -> Calculator<A> {
+// After an operator, a number that's entered and cleared leaves only a cleared zero on the tape.
+fn cleared_slip_leaves_zero<A: Arithmetic>(
+  waiting: Calculator<A>,
+  slip: A.Number,
+) -> Calculator<A> {
   spec is_waiting = waiting.error() is none and waiting.tape.state().phase is :operator(_)
 
   claim if waiting.error() is not none { identical(result.tape, waiting.tape) }
@@ -484,7 +498,7 @@ fn with_slip_cleared<A: Arithmetic>(waiting: Calculator<A>, slip: A.Number) -> C
 }
 
 // After an equals that left out an operator, another changes nothing, and only rounds a new number.
-pub fn around_second_equals<A: Arithmetic>(
+pub fn second_equals_repeats_nothing<A: Arithmetic>(
   calculator: Calculator<A>,
   at: Size,
   new_number: A.Number?,
@@ -500,10 +514,12 @@ pub fn around_second_equals<A: Arithmetic>(
   proof implied_times_is_found(calculator)
   var finished = copy calculator
   finished.press(:equals)
-  around_equals(finished, new_number)
+  equals_leaves_settled_answer(finished, new_number)
 }
 
-fn around_equals<A: Arithmetic>(
+// Equals changes neither an error nor an answer with nothing to repeat, and only rounds a number
+// that's entered after that answer.
+fn equals_leaves_settled_answer<A: Arithmetic>(
   calculator: Calculator<A>,
   new_number: A.Number?,
 ) -> (Outcome<A.Number>, Outcome<A.Number>) {
@@ -541,7 +557,7 @@ fn around_equals<A: Arithmetic>(
 }
 
 // Pressing an operator doesn't change the total, unless an earlier one still has no operand.
-pub fn totals_around_operator<A: Arithmetic>(
+pub fn operator_keeps_the_total<A: Arithmetic>(
   calculator: Calculator<A>,
   operator: Operator,
 ) -> (Outcome<A.Number>, Outcome<A.Number>) {
@@ -559,7 +575,7 @@ pub fn totals_around_operator<A: Arithmetic>(
 }
 
 // The total is a whole amount of money.
-pub fn total_in_money<A: Arithmetic>(calculator: Calculator<A>) -> Outcome<A.Number> {
+pub fn total_is_money<A: Arithmetic>(calculator: Calculator<A>) -> Outcome<A.Number> {
   claim if result is :number(total) { calculator.tape.rules.is_money(total) }
 
   proof tape.rounded_state_is_money(
@@ -569,9 +585,9 @@ pub fn total_in_money<A: Arithmetic>(calculator: Calculator<A>) -> Outcome<A.Num
   total_of(calculator)
 }
 
-// So is whatever equals, M+ or M− shows, even if it squares, repeats or has nothing to work out.
-// Before anything is entered, equals leaves the display alone.
-pub fn answer_in_money<A: Arithmetic>(calculator: Calculator<A>, key: Key) -> Outcome<A.Number> {
+// Whatever equals, M+ or M− shows is a whole amount of money, even if it squares, repeats or has
+// nothing to work out. The exception is an equals before anything is entered.
+pub fn answers_are_money<A: Arithmetic>(calculator: Calculator<A>, key: Key) -> Outcome<A.Number> {
   spec rules = calculator.tape.rules
 
   claim if rules.arithmetic.has_money_rounding()
@@ -586,16 +602,18 @@ pub fn answer_in_money<A: Arithmetic>(calculator: Calculator<A>, key: Key) -> Ou
   displayed_by(finished)
 }
 
-// So is memory, if that's what the tape began with. It's then what the next tape begins with.
-pub proof fn memory_in_money<A: Arithmetic>(calculator: Calculator<A>) {
+// Memory is a whole amount of money, if the tape began with one or with none. That amount is then
+// what the next tape begins with.
+pub proof fn memory_is_money<A: Arithmetic>(calculator: Calculator<A>) {
   require calculator.tape.carried_money()
   claim if calculator.memory() is some(held) { calculator.tape.rules.is_money(held) }
 
   tape.memory_is_money(calculator.tape, calculator.entries().size)
 }
 
-// No correction changes that, even one of the M line to a fraction of a cent.
-pub fn corrected_in_money<A: Arithmetic>(
+// Memory is still a whole amount of money after any correction, even one of the M line to a
+// fraction of a cent.
+pub fn correction_keeps_memory_money<A: Arithmetic>(
   calculator: Calculator<A>,
   index: Int,
   entry: Entry<A.Number>,
@@ -614,7 +632,7 @@ pub fn corrected_in_money<A: Arithmetic>(
     cases at == index
   }
 
-  proof memory_in_money(corrected)
+  proof memory_is_money(corrected)
   corrected
 }
 
