@@ -1,5 +1,12 @@
-// The rules in NOTES.md that span several calls. Each is a function that makes the real calls, and
-// claims what comes of them. The package's users can't import this file.
+// The way from each rule in NOTES.md to its claims, in the same order.
+//
+// A rule about one call is claimed on that call, and its heading below says which. A rule that
+// spans several is a function here, which makes the real calls and claims what comes of them. The
+// terms that those claims use are at the end. README.md says where each proof stops.
+//
+// The package's users can't import this file.
+
+part proofs/lemmas, proofs/decimal_types
 
 import ./arithmetic { Arithmetic, ArithmeticError }
 import ./calckeys { Calculator, CorrectionError, Digit, Entry, Key, Operator, recompute }
@@ -7,24 +14,8 @@ import ./evaluation
 import ./fixed_point { FixedPoint, InvalidPlaces, MoneyRounding, TwoPlaces }
 import ./tape
 
-pub type Outcome<N: Owned + Copy> = number(N) | error(ArithmeticError)
-
-fn displayed_by<A: Arithmetic>(calculator: Calculator<A>) -> Outcome<A.Number> {
-  (:number(calculator.value())) catch error { :error(error) }
-}
-
-fn total_of<A: Arithmetic>(calculator: Calculator<A>) -> Outcome<A.Number> {
-  (:number(calculator.total())) catch error { :error(error) }
-}
-
-// An outcome once it's rounded to money, if the calculator does that.
-spec fn as_answer<A: Arithmetic>(
-  calculator: Calculator<A>,
-  outcome: Outcome<A.Number>,
-) -> Outcome<A.Number> {
-  :number(number) = outcome else return outcome
-  (:number(calculator.tape.rules.in_money(number))) catch error { :error(error) }
-}
+// Rule 1: Recomputing the tape gives the result that I see.
+// `Calculator.display` claims that its text shows that result.
 
 // Recomputing the tape gives the displayed number, or the displayed error.
 pub fn recomputing_gives_the_display<A: Arithmetic>(
@@ -43,60 +34,7 @@ pub fn recomputing_gives_the_display<A: Arithmetic>(
   (displayed_by(calculator), recomputed)
 }
 
-// Memory is empty where a tape begins, and each entry accounts for what becomes of it.
-pub proof fn tape_accounts_for_memory<A: Arithmetic>(calculator: Calculator<A>) {
-  spec recorded = calculator.tape
-
-  claim recorded.state_after(0).memory is none
-  claim every at, entry in recorded.entries {
-    recorded.rules.accounts_for_memory(
-      recorded.state_after(at),
-      entry,
-      recorded.state_after(at + 1),
-    )
-  }
-
-  claim identical(calculator.memory(), recorded.state_after(recorded.entries.size).memory)
-}
-
-// Correcting the M line changes no other entry. From that line on, the calculation and memory are
-// what they'd be if the amount, rounded to money if that's chosen, had been carried over.
-pub fn corrected_m_line_acts_as_carried<A: Arithmetic>(
-  calculator: Calculator<A>,
-  amount: A.Number,
-  count: Size,
-) -> Calculator<A> fails CorrectionError {
-  proved require calculator.tape.has_m_line_at(0) and count < calculator.entries().size
-
-  // A new tape never begins with an error, and no correction causes one.
-  proved require calculator.tape.state_after(1).error is none
-
-  spec rules = calculator.tape.rules
-  spec later = calculator.entries()[1..]
-
-  claim if fails refusal { refusal is :causes(_) }
-  claim if succeeds {
-    result.tape.has_m_line_at(0) and identical(result.entries()[1..], later)
-  }
-
-  claim if succeeds {
-    rules.in_money(amount) returns carried
-      and identical(
-        result.tape.state_after(count + 1),
-        rules.state_after([:memory_carried(carried)] + later[..count]),
-      )
-  }
-
-  var corrected = copy calculator
-  corrected.correct(0, :number(amount))
-
-  // The M line puts the amount into memory, and does nothing else.
-  spec held = corrected.tape.state_after(1).memory else amount
-  prove rules.in_money(amount) returns carried and identical(carried, held)
-  prove identical(corrected.tape.state_after(1), rules.step(rules.start(), :memory_carried(held)))
-  proof tape.first_entry_can_be_swapped(corrected.tape, :memory_carried(held), count)
-  corrected
-}
+// Rule 2: Only the second of two operators counts.
 
 // Two operators in a row leave the calculator exactly as the second alone does, tape and all.
 pub fn only_second_operator_counts<A: Arithmetic>(
@@ -140,45 +78,11 @@ pub fn only_second_operator_counts<A: Arithmetic>(
   (both, only_second)
 }
 
-pub type Keystroke<N: Owned + Copy> = key(Key) | number(N)
+// Rule 3: An error never changes memory.
+// This is claimed on `Calculator.press`, `Calculator.enter` and `Calculator.start_new_tape`.
 
-fn give<A: Arithmetic>(edit calculator: Calculator<A>, keystroke: Keystroke<A.Number>) {
-  match keystroke {
-    :key(key) => calculator.press(key)
-    :number(number) => calculator.enter(number)
-  }
-}
-
-// Once a key or a number has been ignored during an error, no run of keys and numbers changes the
-// tape, and so none ends the error, unless it has a backspace or clears everything.
-pub fn error_outlasts_later_keys<A: Arithmetic>(
-  calculator: Calculator<A>,
-  ignored: Keystroke<A.Number>,
-  later: [Keystroke<A.Number>],
-) -> Calculator<A> {
-  proved require calculator.error() is not none
-  proved require ignored is not :key(:backspace | :clear | :all_clear)
-
-  // An operator isn't ignored if it can replace the one that brought the error up.
-  proved require ignored is not :key(:operator(_))
-    or calculator.tape.state().phase is not :operator(_)
-  proved require every keystroke in later {
-    keystroke is not :key(:backspace | :clear | :all_clear)
-  }
-
-  claim identical(result.tape, calculator.tape)
-
-  var continued = copy calculator
-  give(edit continued, ignored)
-  for keystroke in later {
-    invariant identical(continued.tape, calculator.tape)
-    invariant continued.has_typed_past_error or calculator.tape.state().phase is not :operator(_)
-
-    give(edit continued, keystroke)
-  }
-
-  continued
-}
+// Rule 4: Clearing an entry keeps the calculation before it.
+// `Calculator.press` claims what stays on the tape.
 
 // A number that's entered after a clear leaves the calculator exactly as if it had been entered in
 // place of the cleared one.
@@ -196,216 +100,34 @@ pub fn cleared_operand_leaves_no_trace<A: Arithmetic>(
   (cleared, replaced)
 }
 
-// Backspace straight after a "(" leaves the tape as it was, unless the "(" took the place of a
-// cleared operand, or was ignored during an error. If the tape ended in an implied ×, that goes
-// too.
-pub fn backspace_undoes_open<A: Arithmetic>(calculator: Calculator<A>) -> Calculator<A> {
-  spec has_implied_times = calculator.pending_operator() == :multiply
-    and not calculator.is_cleared()
-    and not ends_in_chosen_times(calculator)
-  spec is_plain =
-    calculator.error() is none and not calculator.is_cleared() and not has_implied_times
+// Rule 5: A correction changes only the chosen entry.
+// This is claimed on `Calculator.correct`.
 
-  claim if is_plain { identical(result.tape, calculator.tape) }
-  claim if has_implied_times and calculator.tape.last_in_calculation() is some(at) {
-    result.tape.state().is_same_calculation(calculator.tape.state_after(at))
-  }
+// Rule 6: The answer is the one that I'd get on paper.
+// Only each step of arithmetic has claims, which are in fixed_point.stet.
 
-  var slipped = copy calculator
-  slipped.press(:open)
-  spec opened = slipped
-  slipped.press(:backspace)
+// Rule 7: Each amount on the tape is the one that its line stands for.
+// This is claimed on `Calculator.lines`.
 
-  spec size = calculator.entries().size
-  spec implies_times = calculator.tape.state().phase is :operand | :closed
-  proof tape.last_entry_decides_calculation(calculator.tape)
+// Rule 8: Memory can be worked out from the lines alone.
 
-  prove if is_plain and not implies_times { opened.trailing_implied_times() is none }
-  prove if is_plain and implies_times {
-    opened.tape.last_in_calculation() == opened.entries().size - 1
-  }
+// Memory is empty where a tape begins, and each entry accounts for what becomes of it.
+pub proof fn tape_accounts_for_memory<A: Arithmetic>(calculator: Calculator<A>) {
+  spec recorded = calculator.tape
 
-  prove if is_plain and implies_times {
-    identical(opened.tape.entries_rewound_to(size), calculator.entries())
-  }
-
-  prove if is_plain and implies_times { identical(slipped.entries(), calculator.entries()) }
-  prove if has_implied_times { opened.tape.extends(calculator.tape, :open) }
-  prove if has_implied_times { opened.tape.last_in_calculation() == size }
-  prove if has_implied_times {
-    opened.trailing_implied_times() == calculator.tape.last_in_calculation()
-  }
-
-  prove if is_plain { identical(slipped.tape, calculator.tape) } by {
-    tape.entries_decide_tape(slipped.tape, calculator.tape)
-  }
-
-  slipped
-}
-
-// Backspace after a digit that was typed straight after a ")" leaves the tape, the display and the
-// total as they were.
-pub fn backspace_undoes_stray_digit<A: Arithmetic>(
-  calculator: Calculator<A>,
-  digit: Digit,
-) -> Calculator<A> {
-  proved require calculator.error() is none and calculator.tape.state().phase is :closed
-  claim identical(result.tape, calculator.tape)
-  claim result.display() == calculator.display()
-  claim identical(total_of(result), total_of(calculator))
-
-  var slipped = copy calculator
-  slipped.press(:digit(digit))
-
-  // There's nothing to take back if the number type refused the digit.
-  if slipped.entries().size > calculator.entries().size { slipped.press(:backspace) }
-  proof tape.entries_decide_tape(slipped.tape, calculator.tape)
-  slipped
-}
-
-// Whether there's an operator at this index, and nothing after it but open parentheses, MCs and a
-// cleared operand. This checks the calculator's own search, so it mustn't call that.
-spec fn has_no_operand<A: Arithmetic>(calculator: Calculator<A>, at: Int) -> Bool {
-  entries = calculator.entries()
-  entries.get(at) is some(:operator(_)) and every later in at + 1..entries.size {
-    entries[later] is :open | :memory_clear
-      or (calculator.is_cleared()
-        and every rest in later + 1..entries.size { entries[rest] is :memory_clear })
-  }
-}
-
-spec fn lacks_operand<A: Arithmetic>(calculator: Calculator<A>) -> Bool {
-  any at in 0..calculator.entries().size { has_no_operand(calculator, at) }
-}
-
-// The calculator finds an operator that has no operand, unless only MCs follow it.
-proof fn operator_is_found<A: Arithmetic>(calculator: Calculator<A>, at: Size) {
-  claim if has_no_operand(calculator, at) and calculator.tape.last_in_calculation() != at {
-    calculator.abandoned_operator() == at
-  }
-
-  claim if has_no_operand(calculator, at) and calculator.tape.last_in_calculation() == at {
-    calculator.abandoned_operator() is none
-      and calculator.tape.state().is_same_calculation(calculator.tape.state_after(at + 1))
-      and calculator.tape.state().phase is :operator(_)
-  }
-
-  tape.last_entry_decides_calculation(calculator.tape)
-}
-
-// What the calculator finds has no operand, and leaves no error and nothing to repeat.
-proof fn found_operator_has_no_operand<A: Arithmetic>(calculator: Calculator<A>) {
-  claim if calculator.abandoned_operator() is some(at) {
-    has_no_operand(calculator, at)
-      and calculator.error() is none
-      and calculator.tape.state().operation_to_repeat() is none
-  }
-
-  if calculator.abandoned_operator() is some(at) {
-    tape.unused_operator_is_quiet(calculator.tape, at, calculator.entries().size)
-  }
-}
-
-// Whether the calculation ends in a × that was pressed or corrected.
-spec fn ends_in_chosen_times<A: Arithmetic>(calculator: Calculator<A>) -> Bool {
-  calculator.tape.last_in_calculation() is some(last) and calculator.has_chosen_times_at(last)
-}
-
-// Where the tape ends in an operator, the calculator finds it just if it's an implied ×.
-proof fn implied_times_is_found<A: Arithmetic>(calculator: Calculator<A>) {
-  spec phase = calculator.tape.state().phase
-
-  claim if phase is :operator(:multiply) and not ends_in_chosen_times(calculator) {
-    calculator.trailing_implied_times() is some(at)
-      and identical(total_of(calculator), total_after(calculator, at))
-  } else if phase is :operator(_) {
-    calculator.trailing_implied_times() is none
-  }
-
-  tape.last_entry_decides_calculation(calculator.tape)
-  if calculator.tape.last_in_calculation() is some(last) {
-    operator_adds_nothing(calculator, last)
-    operator_is_found(calculator, last)
-  }
-}
-
-// The total is the number or the error that equals would show, unless equals would repeat an
-// operation, or square with a × that was pressed or corrected.
-pub fn equals_shows_the_total<A: Arithmetic>(
-  calculator: Calculator<A>,
-) -> (Outcome<A.Number>, Outcome<A.Number>) {
-  spec state = calculator.tape.state()
-
-  claim if state.operation_to_repeat() is none
-      and state.phase is not :blank
-      and not ends_in_chosen_times(calculator) {
-    identical(result.0, result.1)
-  }
-
-  proof evaluation.equals_shows_total(calculator.tape.rules, state)
-  proof found_operator_has_no_operand(calculator)
-  var finished = copy calculator
-  finished.press(:equals)
-
-  // Equals has nothing to do after an answer that's already rounded, but otherwise takes a step.
-  spec is_plain = state.operation_to_repeat() is none
-    and state.phase is not :blank
-    and not ends_in_chosen_times(calculator)
-  spec is_implied = state.phase is :operator(:multiply)
-  proof implied_times_is_found(calculator)
-  spec is_final = state.phase is :result and not calculator.tape.rules.needs_rounding(state)
-  prove if is_plain and is_final { identical(total_of(calculator), displayed_by(finished)) }
-  prove if is_plain and calculator.abandoned_operator() is not none {
-    identical(total_of(calculator), displayed_by(finished))
-  }
-
-  prove if is_plain and is_implied { identical(total_of(calculator), displayed_by(finished)) }
-  prove if is_plain
-      and not is_final
-      and not is_implied
-      and calculator.abandoned_operator() is none {
-    identical(total_of(calculator), displayed_by(finished))
-  }
-
-  (total_of(calculator), displayed_by(finished))
-}
-
-// Where equals would repeat an operation, the total is just what's displayed, as an answer.
-pub fn total_never_repeats<A: Arithmetic>(
-  calculator: Calculator<A>,
-) -> (Outcome<A.Number>, Outcome<A.Number>) {
-  spec state = calculator.tape.state()
-
-  claim if state.operation_to_repeat() is not none {
-    identical(result.0, if state.is_rounded { result.1 } else { as_answer(calculator, result.1) })
-  }
-
-  proof found_operator_has_no_operand(calculator)
-  (total_of(calculator), displayed_by(calculator))
-}
-
-// What the tape's first `count` entries come to.
-fn total_after<A: Arithmetic>(calculator: Calculator<A>, count: Size) -> Outcome<A.Number> {
-  require count <= calculator.entries().size
-
-  recorded = calculator.tape
-  (:number(recorded.rules.total(recorded.state_after(count)))) catch error { :error(error) }
-}
-
-// The tape comes to the same just before an operator as just after it.
-proof fn operator_adds_nothing<A: Arithmetic>(calculator: Calculator<A>, at: Size) {
-  claim if calculator.entries().get(at) is some(:operator(_)) {
-    identical(total_after(calculator, at), total_after(calculator, at + 1))
-  }
-
-  if calculator.entries().get(at) is some(:operator(operator)) {
-    evaluation.operator_keeps_total(
-      calculator.tape.rules,
-      calculator.tape.state_after(at),
-      operator,
+  claim recorded.state_after(0).memory is none
+  claim every at, entry in recorded.entries {
+    recorded.rules.accounts_for_memory(
+      recorded.state_after(at),
+      entry,
+      recorded.state_after(at + 1),
     )
   }
+
+  claim identical(calculator.memory(), recorded.state_after(recorded.entries.size).memory)
 }
+
+// Rule 9: Neither the total nor memory counts an operator that has no operand yet.
 
 // The total is what the tape came to before an operator that has no operand yet. If there's no such
 // operator, it's what the whole tape comes to.
@@ -424,27 +146,22 @@ pub fn total_leaves_out_lone_operator<A: Arithmetic>(
   total_of(calculator)
 }
 
-// M+ and M− show the total, and change memory by just that. Or else they show an error.
-pub fn memory_keys_take_the_total<A: Arithmetic>(
+// Pressing an operator doesn't change the total, unless an earlier one still has no operand.
+pub fn operator_keeps_the_total<A: Arithmetic>(
   calculator: Calculator<A>,
-  adds: Bool,
-) -> Calculator<A> {
-  spec rules = calculator.tape.rules
-  spec held = calculator.memory() else rules.arithmetic.zero()
-
-  claim if calculator.total() returns total {
-    if rules.memory_after(held, total, adds) returns amount {
-      identical(result.memory(), some(amount)) and identical(result.value(), total)
-    } else {
-      result.error() is not none
-    }
-  } else {
-    result.error() is not none
+  operator: Operator,
+) -> (Outcome<A.Number>, Outcome<A.Number>) {
+  claim if calculator.tape.state().phase is :operand | :closed | :result
+      and calculator.pending_operator() is none
+      and not lacks_operand(calculator) {
+    identical(result.0, result.1)
   }
 
-  var stored = copy calculator
-  stored.press(if adds { :memory_add } else { :memory_subtract })
-  stored
+  proof found_operator_has_no_operand(calculator)
+  var continued = copy calculator
+  continued.press(:operator(operator))
+  proof evaluation.operator_keeps_total(calculator.tape.rules, calculator.tape.state(), operator)
+  (total_of(calculator), total_of(continued))
 }
 
 // Neither an operator nor a number that's then cleared changes the total.
@@ -476,103 +193,31 @@ pub fn slip_keeps_the_total<A: Arithmetic>(
   (total_of(calculator), total_of(slipped))
 }
 
-// After an operator, a number that's entered and cleared leaves only a cleared zero on the tape.
-fn cleared_slip_leaves_zero<A: Arithmetic>(
-  waiting: Calculator<A>,
-  slip: A.Number,
+// M+ and M− show the total, and change memory by just that. Or else they show an error.
+pub fn memory_keys_take_the_total<A: Arithmetic>(
+  calculator: Calculator<A>,
+  adds: Bool,
 ) -> Calculator<A> {
-  spec is_waiting = waiting.error() is none and waiting.tape.state().phase is :operator(_)
+  spec rules = calculator.tape.rules
+  spec held = calculator.memory() else rules.arithmetic.zero()
 
-  claim if waiting.error() is not none { identical(result.tape, waiting.tape) }
-  claim if is_waiting {
-    result.is_cleared()
-      and result.tape.extends(waiting.tape, :number(waiting.tape.rules.arithmetic.zero()))
+  claim if calculator.total() returns total {
+    if rules.memory_after(held, total, adds) returns amount {
+      identical(result.memory(), some(amount)) and identical(result.value(), total)
+    } else {
+      result.error() is not none
+    }
+  } else {
+    result.error() is not none
   }
 
-  var slipped = copy waiting
-  slipped.enter(slip)
-  prove if is_waiting { slipped.tape.extends(waiting.tape, :number(slip)) }
-  prove if waiting.error() is not none { identical(slipped.tape, waiting.tape) }
-  slipped.press(:clear_entry)
-  slipped
+  var stored = copy calculator
+  stored.press(if adds { :memory_add } else { :memory_subtract })
+  stored
 }
 
-// After an equals that left out an operator, another changes nothing, and only rounds a new number.
-pub fn second_equals_repeats_nothing<A: Arithmetic>(
-  calculator: Calculator<A>,
-  at: Size,
-  new_number: A.Number?,
-) -> (Outcome<A.Number>, Outcome<A.Number>) {
-  spec phase = calculator.tape.state().phase
-
-  claim if (phase is :operator(_) and not ends_in_chosen_times(calculator))
-      or (phase is not :operator(_) and has_no_operand(calculator, at)) {
-    identical(result.1, if new_number is none { result.0 } else { as_answer(calculator, result.0) })
-  }
-
-  proof operator_is_found(calculator, at)
-  proof implied_times_is_found(calculator)
-  var finished = copy calculator
-  finished.press(:equals)
-  equals_leaves_settled_answer(finished, new_number)
-}
-
-// Equals changes neither an error nor an answer with nothing to repeat, and only rounds a number
-// that's entered after that answer.
-fn equals_leaves_settled_answer<A: Arithmetic>(
-  calculator: Calculator<A>,
-  new_number: A.Number?,
-) -> (Outcome<A.Number>, Outcome<A.Number>) {
-  spec state = calculator.tape.state()
-  spec is_settled = state.error is none
-    and state.phase is :result
-    and state.operation_to_repeat() is none
-    and not calculator.tape.rules.needs_rounding(state)
-
-  claim if state.error is not none { identical(result.0, result.1) and result.0 is :error(_) }
-  claim if is_settled {
-    identical(result.1, if new_number is none { result.0 } else { as_answer(calculator, result.0) })
-  }
-
-  var continued = copy calculator
-  if new_number is some(number) { continued.enter(number) }
-  prove if is_settled and new_number is some(number) {
-    continued.tape.extends(calculator.tape, :number(number))
-  }
-
-  prove if is_settled and new_number is some(number) {
-    identical(continued.tape.state(), calculator.tape.rules.step(state, :number(number)))
-  }
-
-  prove if is_settled { continued.abandoned_operator() is none }
-  prove if is_settled { continued.tape.state().operation_to_repeat() is none }
-  prove if is_settled and new_number is some(number) {
-    identical(total_of(continued), as_answer(calculator, :number(number)))
-  }
-
-  proof evaluation.equals_shows_total(continued.tape.rules, continued.tape.state())
-  before = displayed_by(continued)
-  continued.press(:equals)
-  (before, displayed_by(continued))
-}
-
-// Pressing an operator doesn't change the total, unless an earlier one still has no operand.
-pub fn operator_keeps_the_total<A: Arithmetic>(
-  calculator: Calculator<A>,
-  operator: Operator,
-) -> (Outcome<A.Number>, Outcome<A.Number>) {
-  claim if calculator.tape.state().phase is :operand | :closed | :result
-      and calculator.pending_operator() is none
-      and not lacks_operand(calculator) {
-    identical(result.0, result.1)
-  }
-
-  proof found_operator_has_no_operand(calculator)
-  var continued = copy calculator
-  continued.press(:operator(operator))
-  proof evaluation.operator_keeps_total(calculator.tape.rules, calculator.tape.state(), operator)
-  (total_of(calculator), total_of(continued))
-}
+// Rule 10: With money rounding, the total, memory and every answer are whole amounts of money.
+// `MoneyRounding.round_to_money` claims that its amounts have no fraction of a cent.
 
 // The total is a whole amount of money.
 pub fn total_is_money<A: Arithmetic>(calculator: Calculator<A>) -> Outcome<A.Number> {
@@ -636,35 +281,287 @@ pub fn correction_keeps_memory_money<A: Arithmetic>(
   corrected
 }
 
-type NoPlaces = Decimal(0)
-type ThreePlaces = Decimal(3)
-type SixPlaces = Decimal(6)
-type MostPlaces = Decimal(18)
+// Rule 11: Rounding never changes a number that I gave.
+// This has no claim.
 
-// FixedPoint's claims are only proved for the Decimal types that some code uses it with.
-pub fn use_fixed_point() fails ArithmeticError {
-  use_arithmetic(FixedPoint<NoPlaces> {})
-  use_arithmetic(FixedPoint<TwoPlaces> {})
-  use_arithmetic(FixedPoint<ThreePlaces> {})
-  use_arithmetic(FixedPoint<MostPlaces> {})
+// Rule 12: A corrected M line acts as if that amount had been carried over.
+
+// Correcting the M line changes no other entry. From that line on, the calculation and memory are
+// what they'd be if the amount, rounded to money if that's chosen, had been carried over.
+pub fn corrected_m_line_acts_as_carried<A: Arithmetic>(
+  calculator: Calculator<A>,
+  amount: A.Number,
+  count: Size,
+) -> Calculator<A> fails CorrectionError {
+  proved require calculator.tape.has_m_line_at(0) and count < calculator.entries().size
+
+  // A new tape never begins with an error, and no correction causes one.
+  proved require calculator.tape.state_after(1).error is none
+
+  spec rules = calculator.tape.rules
+  spec later = calculator.entries()[1..]
+
+  claim if fails refusal { refusal is :causes(_) }
+  claim if succeeds {
+    result.tape.has_m_line_at(0) and identical(result.entries()[1..], later)
+  }
+
+  claim if succeeds {
+    rules.in_money(amount) returns carried
+      and identical(
+        result.tape.state_after(count + 1),
+        rules.state_after([:memory_carried(carried)] + later[..count]),
+      )
+  }
+
+  var corrected = copy calculator
+  corrected.correct(0, :number(amount))
+
+  // The M line puts the amount into memory, and does nothing else.
+  spec held = corrected.tape.state_after(1).memory else amount
+  prove rules.in_money(amount) returns carried and identical(carried, held)
+  prove identical(corrected.tape.state_after(1), rules.step(rules.start(), :memory_carried(held)))
+  proof tape.first_entry_can_be_swapped(corrected.tape, :memory_carried(held), count)
+  corrected
 }
 
-pub fn use_money_rounding(places: Int) fails ArithmeticError | InvalidPlaces {
-  use_arithmetic(MoneyRounding.new(FixedPoint<NoPlaces> {}, places))
-  use_arithmetic(MoneyRounding.new(FixedPoint<SixPlaces> {}, places))
-  use_arithmetic(MoneyRounding.new(FixedPoint<MostPlaces> {}, places))
+// Rule 13: An error outlasts whatever is typed past it.
+// `Calculator.correct` claims that operators stay ignored for as long as the error stays.
+
+// Once a key or a number has been ignored during an error, no run of keys and numbers changes the
+// tape, and so none ends the error, unless it has a backspace or clears everything.
+pub fn error_outlasts_later_keys<A: Arithmetic>(
+  calculator: Calculator<A>,
+  ignored: Keystroke<A.Number>,
+  later: [Keystroke<A.Number>],
+) -> Calculator<A> {
+  proved require calculator.error() is not none
+  proved require ignored is not :key(:backspace | :clear | :all_clear)
+
+  // An operator isn't ignored if it can replace the one that brought the error up.
+  proved require ignored is not :key(:operator(_))
+    or calculator.tape.state().phase is not :operator(_)
+  proved require every keystroke in later {
+    keystroke is not :key(:backspace | :clear | :all_clear)
+  }
+
+  claim identical(result.tape, calculator.tape)
+
+  var continued = copy calculator
+  give(edit continued, ignored)
+  for keystroke in later {
+    invariant identical(continued.tape, calculator.tape)
+    invariant continued.has_typed_past_error or calculator.tape.state().phase is not :operator(_)
+
+    give(edit continued, keystroke)
+  }
+
+  continued
 }
 
-fn use_arithmetic<A: Arithmetic>(arithmetic: A) fails ArithmeticError {
-  one = arithmetic.parse("1") else arithmetic.zero()
-  _ = arithmetic.format(one)
-  _ = arithmetic.round_to_money(one)
-  _ = arithmetic.add(one, one)
-  _ = arithmetic.subtract(one, one)
-  _ = arithmetic.multiply(one, one)
-  _ = arithmetic.divide(one, one)
-  _ = arithmetic.hundredth(one)
-  _ = arithmetic.multiply_by_percent(one, one)
-  _ = arithmetic.divide_by_percent(one, one)
-  _ = arithmetic.scale(one, one, arithmetic.hundred())
+// Rule 14: Equals never squares with a × that I neither pressed nor corrected.
+// `Calculator`, its `press` and its `correct` claim that no other × counts as chosen.
+
+// The total is the number or the error that equals would show, unless equals would repeat an
+// operation, or square with a × that was pressed or corrected.
+pub fn equals_shows_the_total<A: Arithmetic>(
+  calculator: Calculator<A>,
+) -> (Outcome<A.Number>, Outcome<A.Number>) {
+  spec state = calculator.tape.state()
+
+  claim if state.operation_to_repeat() is none
+      and state.phase is not :blank
+      and not ends_in_chosen_times(calculator) {
+    identical(result.0, result.1)
+  }
+
+  proof evaluation.equals_shows_total(calculator.tape.rules, state)
+  proof found_operator_has_no_operand(calculator)
+  var finished = copy calculator
+  finished.press(:equals)
+
+  // Equals has nothing to do after an answer that's already rounded, but otherwise takes a step.
+  spec is_plain = state.operation_to_repeat() is none
+    and state.phase is not :blank
+    and not ends_in_chosen_times(calculator)
+  spec is_implied = state.phase is :operator(:multiply)
+  proof implied_times_is_found(calculator)
+  spec is_final = state.phase is :result and not calculator.tape.rules.needs_rounding(state)
+  prove if is_plain and is_final { identical(total_of(calculator), displayed_by(finished)) }
+  prove if is_plain and calculator.abandoned_operator() is not none {
+    identical(total_of(calculator), displayed_by(finished))
+  }
+
+  prove if is_plain and is_implied { identical(total_of(calculator), displayed_by(finished)) }
+  prove if is_plain
+      and not is_final
+      and not is_implied
+      and calculator.abandoned_operator() is none {
+    identical(total_of(calculator), displayed_by(finished))
+  }
+
+  (total_of(calculator), displayed_by(finished))
+}
+
+// After an equals that left out an operator, another changes nothing, and only rounds a new number.
+pub fn second_equals_repeats_nothing<A: Arithmetic>(
+  calculator: Calculator<A>,
+  at: Size,
+  new_number: A.Number?,
+) -> (Outcome<A.Number>, Outcome<A.Number>) {
+  spec phase = calculator.tape.state().phase
+
+  claim if (phase is :operator(_) and not ends_in_chosen_times(calculator))
+      or (phase is not :operator(_) and has_no_operand(calculator, at)) {
+    identical(result.1, if new_number is none { result.0 } else { as_answer(calculator, result.0) })
+  }
+
+  proof operator_is_found(calculator, at)
+  proof implied_times_is_found(calculator)
+  var finished = copy calculator
+  finished.press(:equals)
+  equals_leaves_settled_answer(finished, new_number)
+}
+
+// Rule 15: Digits after a ")" can be backspaced away.
+
+// Backspace after a digit that was typed straight after a ")" leaves the tape, the display and the
+// total as they were.
+pub fn backspace_undoes_stray_digit<A: Arithmetic>(
+  calculator: Calculator<A>,
+  digit: Digit,
+) -> Calculator<A> {
+  proved require calculator.error() is none and calculator.tape.state().phase is :closed
+  claim identical(result.tape, calculator.tape)
+  claim result.display() == calculator.display()
+  claim identical(total_of(result), total_of(calculator))
+
+  var slipped = copy calculator
+  slipped.press(:digit(digit))
+
+  // There's nothing to take back if the number type refused the digit.
+  if slipped.entries().size > calculator.entries().size { slipped.press(:backspace) }
+  proof tape.entries_decide_tape(slipped.tape, calculator.tape)
+  slipped
+}
+
+// Two more rules, which README.md gives.
+
+// Backspace straight after a "(" leaves the tape as it was, unless the "(" took the place of a
+// cleared operand, or was ignored during an error. If the tape ended in an implied ×, that goes
+// too.
+pub fn backspace_undoes_open<A: Arithmetic>(calculator: Calculator<A>) -> Calculator<A> {
+  spec has_implied_times = calculator.pending_operator() == :multiply
+    and not calculator.is_cleared()
+    and not ends_in_chosen_times(calculator)
+  spec is_plain =
+    calculator.error() is none and not calculator.is_cleared() and not has_implied_times
+
+  claim if is_plain { identical(result.tape, calculator.tape) }
+  claim if has_implied_times and calculator.tape.last_in_calculation() is some(at) {
+    result.tape.state().is_same_calculation(calculator.tape.state_after(at))
+  }
+
+  var slipped = copy calculator
+  slipped.press(:open)
+  spec opened = slipped
+  slipped.press(:backspace)
+
+  spec size = calculator.entries().size
+  spec implies_times = calculator.tape.state().phase is :operand | :closed
+  proof tape.last_entry_decides_calculation(calculator.tape)
+
+  prove if is_plain and not implies_times { opened.trailing_implied_times() is none }
+  prove if is_plain and implies_times {
+    opened.tape.last_in_calculation() == opened.entries().size - 1
+  }
+
+  prove if is_plain and implies_times {
+    identical(opened.tape.entries_rewound_to(size), calculator.entries())
+  }
+
+  prove if is_plain and implies_times { identical(slipped.entries(), calculator.entries()) }
+  prove if has_implied_times { opened.tape.extends(calculator.tape, :open) }
+  prove if has_implied_times { opened.tape.last_in_calculation() == size }
+  prove if has_implied_times {
+    opened.trailing_implied_times() == calculator.tape.last_in_calculation()
+  }
+
+  prove if is_plain { identical(slipped.tape, calculator.tape) } by {
+    tape.entries_decide_tape(slipped.tape, calculator.tape)
+  }
+
+  slipped
+}
+
+// Where equals would repeat an operation, the total is just what's displayed, as an answer.
+pub fn total_never_repeats<A: Arithmetic>(
+  calculator: Calculator<A>,
+) -> (Outcome<A.Number>, Outcome<A.Number>) {
+  spec state = calculator.tape.state()
+
+  claim if state.operation_to_repeat() is not none {
+    identical(result.0, if state.is_rounded { result.1 } else { as_answer(calculator, result.1) })
+  }
+
+  proof found_operator_has_no_operand(calculator)
+  (total_of(calculator), displayed_by(calculator))
+}
+
+// The terms that the claims above use.
+
+pub type Outcome<N: Owned + Copy> = number(N) | error(ArithmeticError)
+
+fn displayed_by<A: Arithmetic>(calculator: Calculator<A>) -> Outcome<A.Number> {
+  (:number(calculator.value())) catch error { :error(error) }
+}
+
+fn total_of<A: Arithmetic>(calculator: Calculator<A>) -> Outcome<A.Number> {
+  (:number(calculator.total())) catch error { :error(error) }
+}
+
+// What the tape's first `count` entries come to.
+fn total_after<A: Arithmetic>(calculator: Calculator<A>, count: Size) -> Outcome<A.Number> {
+  require count <= calculator.entries().size
+
+  recorded = calculator.tape
+  (:number(recorded.rules.total(recorded.state_after(count)))) catch error { :error(error) }
+}
+
+// An outcome once it's rounded to money, if the calculator does that.
+spec fn as_answer<A: Arithmetic>(
+  calculator: Calculator<A>,
+  outcome: Outcome<A.Number>,
+) -> Outcome<A.Number> {
+  :number(number) = outcome else return outcome
+  (:number(calculator.tape.rules.in_money(number))) catch error { :error(error) }
+}
+
+// Whether there's an operator at this index, and nothing after it but open parentheses, MCs and a
+// cleared operand. This checks the calculator's own search, so it mustn't call that.
+spec fn has_no_operand<A: Arithmetic>(calculator: Calculator<A>, at: Int) -> Bool {
+  entries = calculator.entries()
+  entries.get(at) is some(:operator(_)) and every later in at + 1..entries.size {
+    entries[later] is :open | :memory_clear
+      or (calculator.is_cleared()
+        and every rest in later + 1..entries.size { entries[rest] is :memory_clear })
+  }
+}
+
+spec fn lacks_operand<A: Arithmetic>(calculator: Calculator<A>) -> Bool {
+  any at in 0..calculator.entries().size { has_no_operand(calculator, at) }
+}
+
+// Whether the calculation ends in a × that was pressed or corrected.
+spec fn ends_in_chosen_times<A: Arithmetic>(calculator: Calculator<A>) -> Bool {
+  calculator.tape.last_in_calculation() is some(last) and calculator.has_chosen_times_at(last)
+}
+
+pub type Keystroke<N: Owned + Copy> = key(Key) | number(N)
+
+fn give<A: Arithmetic>(edit calculator: Calculator<A>, keystroke: Keystroke<A.Number>) {
+  match keystroke {
+    :key(key) => calculator.press(key)
+    :number(number) => calculator.enter(number)
+  }
 }
