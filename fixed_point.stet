@@ -2,6 +2,9 @@
 
 pub module
 
+// No amount may crash a checkout screen. calckeys.stet's line doesn't reach this module.
+must only panic explicitly
+
 import ./arithmetic { Arithmetic, ArithmeticError }
 
 // An amount of most currencies. The compiler only finds a Decimal's methods if the program declares

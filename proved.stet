@@ -146,51 +146,36 @@ pub fn total_leaves_out_lone_operator<A: Arithmetic>(
   total_of(calculator)
 }
 
-// Pressing an operator doesn't change the total, unless an earlier one still has no operand.
-pub fn operator_keeps_the_total<A: Arithmetic>(
+// Pressing an operator doesn't change the total, unless an earlier one still has no operand. Nor
+// does then entering a number by mistake, and clearing it.
+pub fn operator_and_slip_keep_the_total<A: Arithmetic>(
   calculator: Calculator<A>,
   operator: Operator,
+  slip: A.Number?,
 ) -> (Outcome<A.Number>, Outcome<A.Number>) {
-  claim if calculator.tape.state().phase is :operand | :closed | :result
-      and calculator.pending_operator() is none
-      and not lacks_operand(calculator) {
-    identical(result.0, result.1)
-  }
+  spec has_left_operand = calculator.tape.state().phase is :operand | :closed | :result
+    and (not calculator.is_cleared()
+      or (calculator.pending_operator() is none and not lacks_operand(calculator)))
 
+  claim if has_left_operand { identical(result.0, result.1) }
+
+  spec at = calculator.entries().size
   proof found_operator_has_no_operand(calculator)
   var continued = copy calculator
   continued.press(:operator(operator))
-  proof evaluation.operator_keeps_total(calculator.tape.rules, calculator.tape.state(), operator)
-  (total_of(calculator), total_of(continued))
-}
-
-// Neither an operator nor a number that's then cleared changes the total.
-pub fn slip_keeps_the_total<A: Arithmetic>(
-  calculator: Calculator<A>,
-  operator: Operator,
-  slip: A.Number,
-) -> (Outcome<A.Number>, Outcome<A.Number>) {
-  spec has_number =
-    calculator.tape.state().phase is :operand | :closed | :result and not calculator.is_cleared()
-
-  claim if has_number { identical(result.0, result.1) }
-
-  spec at = calculator.entries().size
-  var slipped = copy calculator
-  slipped.press(:operator(operator))
-  spec waiting = slipped
-  prove if has_number and calculator.error() is none {
+  spec waiting = continued
+  prove if has_left_operand and calculator.error() is none {
     waiting.tape.extends(calculator.tape, :operator(operator))
   }
 
-  prove if has_number and calculator.error() is not none {
+  prove if has_left_operand and calculator.error() is not none {
     identical(waiting.tape, calculator.tape)
   }
 
-  prove if has_number { identical(total_of(calculator), total_after(waiting, at)) }
-  slipped = cleared_slip_leaves_zero(slipped, slip)
+  prove if has_left_operand { identical(total_of(calculator), total_after(waiting, at)) }
+  if slip is some(number) { continued = cleared_slip_leaves_zero(continued, number) }
   proof operator_adds_nothing(waiting, at)
-  (total_of(calculator), total_of(slipped))
+  (total_of(calculator), total_of(continued))
 }
 
 // M+ and M− show the total, and change memory by just that. Or else they show an error.
@@ -368,12 +353,11 @@ pub fn equals_shows_the_total<A: Arithmetic>(
   calculator: Calculator<A>,
 ) -> (Outcome<A.Number>, Outcome<A.Number>) {
   spec state = calculator.tape.state()
+  spec only_finishes = state.operation_to_repeat() is none
+    and state.phase is not :blank
+    and not ends_in_chosen_times(calculator)
 
-  claim if state.operation_to_repeat() is none
-      and state.phase is not :blank
-      and not ends_in_chosen_times(calculator) {
-    identical(result.0, result.1)
-  }
+  claim if only_finishes { identical(result.0, result.1) }
 
   proof evaluation.equals_shows_total(calculator.tape.rules, state)
   proof found_operator_has_no_operand(calculator)
@@ -381,19 +365,16 @@ pub fn equals_shows_the_total<A: Arithmetic>(
   finished.press(:equals)
 
   // Equals has nothing to do after an answer that's already rounded, but otherwise takes a step.
-  spec is_plain = state.operation_to_repeat() is none
-    and state.phase is not :blank
-    and not ends_in_chosen_times(calculator)
   spec is_implied = state.phase is :operator(:multiply)
   proof implied_times_is_found(calculator)
   spec is_final = state.phase is :result and not calculator.tape.rules.needs_rounding(state)
-  prove if is_plain and is_final { identical(total_of(calculator), displayed_by(finished)) }
-  prove if is_plain and calculator.abandoned_operator() is not none {
+  prove if only_finishes and is_final { identical(total_of(calculator), displayed_by(finished)) }
+  prove if only_finishes and calculator.abandoned_operator() is not none {
     identical(total_of(calculator), displayed_by(finished))
   }
 
-  prove if is_plain and is_implied { identical(total_of(calculator), displayed_by(finished)) }
-  prove if is_plain
+  prove if only_finishes and is_implied { identical(total_of(calculator), displayed_by(finished)) }
+  prove if only_finishes
       and not is_final
       and not is_implied
       and calculator.abandoned_operator() is none {
@@ -454,10 +435,10 @@ pub fn backspace_undoes_open<A: Arithmetic>(calculator: Calculator<A>) -> Calcul
   spec has_implied_times = calculator.pending_operator() == :multiply
     and not calculator.is_cleared()
     and not ends_in_chosen_times(calculator)
-  spec is_plain =
+  spec takes_only_the_slip =
     calculator.error() is none and not calculator.is_cleared() and not has_implied_times
 
-  claim if is_plain { identical(result.tape, calculator.tape) }
+  claim if takes_only_the_slip { identical(result.tape, calculator.tape) }
   claim if has_implied_times and calculator.tape.last_in_calculation() is some(at) {
     result.tape.state().is_same_calculation(calculator.tape.state_after(at))
   }
@@ -471,23 +452,26 @@ pub fn backspace_undoes_open<A: Arithmetic>(calculator: Calculator<A>) -> Calcul
   spec implies_times = calculator.tape.state().phase is :operand | :closed
   proof tape.last_entry_decides_calculation(calculator.tape)
 
-  prove if is_plain and not implies_times { opened.trailing_implied_times() is none }
-  prove if is_plain and implies_times {
+  prove if takes_only_the_slip and not implies_times { opened.trailing_implied_times() is none }
+  prove if takes_only_the_slip and implies_times {
     opened.tape.last_in_calculation() == opened.entries().size - 1
   }
 
-  prove if is_plain and implies_times {
+  prove if takes_only_the_slip and implies_times {
     identical(opened.tape.entries_rewound_to(size), calculator.entries())
   }
 
-  prove if is_plain and implies_times { identical(slipped.entries(), calculator.entries()) }
+  prove if takes_only_the_slip and implies_times {
+    identical(slipped.entries(), calculator.entries())
+  }
+
   prove if has_implied_times { opened.tape.extends(calculator.tape, :open) }
   prove if has_implied_times { opened.tape.last_in_calculation() == size }
   prove if has_implied_times {
     opened.trailing_implied_times() == calculator.tape.last_in_calculation()
   }
 
-  prove if is_plain { identical(slipped.tape, calculator.tape) } by {
+  prove if takes_only_the_slip { identical(slipped.tape, calculator.tape) } by {
     tape.entries_decide_tape(slipped.tape, calculator.tape)
   }
 

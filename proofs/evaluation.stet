@@ -6,10 +6,14 @@ pub proof fn equals_shows_total<A: Arithmetic>(rules: Rules<A>, state: State<A.N
   require state.answer_is_final()
 
   spec after = rules.step(state, :equals)
-  spec is_plain = state.operation_to_repeat() is none and state.phase is not :operator(:multiply)
+  spec only_finishes =
+    state.operation_to_repeat() is none and state.phase is not :operator(:multiply)
 
-  claim if is_plain and rules.plain_total(state) returns total { identical(after.value(), total) }
-  claim if is_plain and rules.plain_total(state) fails error { after.error == error }
+  claim if only_finishes and rules.plain_total(state) returns total {
+    identical(after.value(), total)
+  }
+
+  claim if only_finishes and rules.plain_total(state) fails error { after.error == error }
 }
 
 pub proof fn operator_keeps_total<A: Arithmetic>(
