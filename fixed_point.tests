@@ -1,12 +1,9 @@
-type Usd = Decimal(2)
-
-const dollars = FixedPoint<Usd> {}
-const largest = Usd.units(Int.max_value())
+import ./tests/helpers { Ether, Fine, Usd, Yen, dollars, ether, largest_usd, money_with }
 
 test "only amounts that fit can be typed" {
   expect dollars.parse("12.5") == 12.50
   expect dollars.parse("-0") == 0
-  expect dollars.parse("92233720368547758.07") == largest
+  expect dollars.parse("92233720368547758.07") == largest_usd
   expect dollars.parse(each("1.505", "1.500", "92233720368547758.08")) is none
 }
 
@@ -19,16 +16,16 @@ test "products and quotients are rounded as the app chose" {
 
 test "an answer that doesn't exist or doesn't fit is an error" {
   expect dollars.divide(1, 0) fails :division_by_zero
-  expect dollars.add(largest, 0.01) fails :overflow
-  expect dollars.subtract(-1, largest) fails :overflow
-  expect dollars.multiply(largest, 2) fails :overflow
-  expect dollars.divide(largest, 0.5) fails :overflow
+  expect dollars.add(largest_usd, 0.01) fails :overflow
+  expect dollars.subtract(-1, largest_usd) fails :overflow
+  expect dollars.multiply(largest_usd, 2) fails :overflow
+  expect dollars.divide(largest_usd, 0.5) fails :overflow
 }
 
 test "a share is rounded once, and may pass through a product that wouldn't fit" {
   expect dollars.scale(0.99, 0.5, 100) == 0
-  expect dollars.scale(largest, 100, 100) == largest
-  expect dollars.scale(largest, 101, 100) fails :overflow
+  expect dollars.scale(largest_usd, 100, 100) == largest_usd
+  expect dollars.scale(largest_usd, 101, 100) fails :overflow
   expect dollars.scale(1, 100, 0) fails :division_by_zero
 }
 
@@ -77,9 +74,7 @@ test "the most negative amount fits, but its opposite doesn't" {
   expect dollars.divide(smallest, -1) fails :overflow
 }
 
-type Yen = Decimal(0)
 type Dinar = Decimal(3)
-type Ether = Decimal(18)
 
 test "other types keep to their own places" {
   yen = FixedPoint<Yen> {}
@@ -89,7 +84,6 @@ test "other types keep to their own places" {
   expect dinars.parse("1.500") == 1.5 and dinars.parse("1.5000") is none
   expect dinars.divide(2, 3) == 0.667 and dinars.hundred() == 100
 
-  ether = FixedPoint<Ether> {}
   expect ether.format(ether.divide(2, 3)) == "0.666666666666666667"
   expect ether.hundred() fails :overflow
 }
@@ -115,12 +109,6 @@ test "products, quotients and shares are those that an app's own Decimal calls g
 
 test "any amount that's shown can be typed" (amount: Usd) {
   expect dollars.parse(dollars.format(amount)) == amount
-}
-
-type Fine = Decimal(6)
-
-fn money_with(places: Int, rounding: Round = :half_up) -> MoneyRounding<Fine> {
-  MoneyRounding.new(FixedPoint<Fine> {}, places, rounding)
 }
 
 test "money has from no places up to the type's own" {

@@ -1,53 +1,47 @@
 import calckeys { Entry, Order }
-import ./helpers { Till, Usd, after, largest, press_all }
-
-fn corrected(keys: Str, index: Int, entry: Entry<Usd>) -> Till {
-  var calculator = after(keys)
-  calculator.correct(index, entry)
-  calculator
-}
+import ./helpers { Usd, after, corrected, largest_usd, press_all }
 
 test "a correction reaches later answers, percentages and repeats" {
-  expect corrected("2 + 3 = × 10 =", 0, :number(4)).display() == "70.00"
-  expect corrected("200 + 10 % =", 0, :number(300)).display() == "330.00"
-  expect corrected("2 + 3 = = =", 2, :number(10)).display() == "32.00"
-  expect corrected("5 × =", 0, :number(6)).display() == "36.00"
+  expect corrected(after("2 + 3 = × 10 ="), 0, :number(4)).display() == "70.00"
+  expect corrected(after("200 + 10 % ="), 0, :number(300)).display() == "330.00"
+  expect corrected(after("2 + 3 = = ="), 2, :number(10)).display() == "32.00"
+  expect corrected(after("5 × ="), 0, :number(6)).display() == "36.00"
 }
 
 test "a corrected operator brings its own precedence" {
-  expect corrected("2 + 3 + 4 =", 3, :operator(:multiply)).display() == "14.00"
-  expect corrected("2 + 3 +", 3, :operator(:multiply)).pending_operator() == :multiply
+  expect corrected(after("2 + 3 + 4 ="), 3, :operator(:multiply)).display() == "14.00"
+  expect corrected(after("2 + 3 +"), 3, :operator(:multiply)).pending_operator() == :multiply
 }
 
 test "a correction reaches memory, and what was recalled from it" {
-  calculator = corrected("3 × 2.5 M+ AC 2 × 4 M+ MR", 0, :number(4))
+  calculator = corrected(after("3 × 2.5 M+ AC 2 × 4 M+ MR"), 0, :number(4))
   expect calculator.memory() == 18 and calculator.display() == "18.00"
-  expect corrected("5 M+ 2 + MR =", 4, :number(1)).display() == "3.00"
+  expect corrected(after("5 M+ 2 + MR ="), 4, :number(1)).display() == "3.00"
 }
 
 test "typing carries on, unless it's that number that was corrected" {
-  expect corrected("2 + 3.", 0, :number(4)).display() == "3."
-  expect corrected(each("2 + 3.", "2 + 3. MC"), 2, :number(4)).display() == "4.00"
+  expect corrected(after("2 + 3."), 0, :number(4)).display() == "3."
+  expect corrected(after(each("2 + 3.", "2 + 3. MC")), 2, :number(4)).display() == "4.00"
 }
 
 test "a correction can mend an error" {
-  var calculator = corrected("8 ÷ 0 +", 2, :number(2))
+  var calculator = corrected(after("8 ÷ 0 +"), 2, :number(2))
   press_all(edit calculator, "1 =")
   expect calculator.display() == "5.00"
 }
 
 test "an error that's already on the tape doesn't block a correction" {
-  expect corrected("8 ÷ 0 =", 0, :number(9)).error() == :division_by_zero
-  expect corrected("5 M+ 8 ÷ 0 = AC MR", 0, :number(6)).display() == "6.00"
+  expect corrected(after("8 ÷ 0 ="), 0, :number(9)).error() == :division_by_zero
+  expect corrected(after("5 M+ 8 ÷ 0 = AC MR"), 0, :number(6)).display() == "6.00"
 }
 
 test "a correction may change an entry's error, but not bring one up sooner" {
-  expect corrected("{largest} ÷ 0 =", 2, :number(0.5)).error() == :overflow
-  expect corrected("8 ÷ 2 + 1 ÷ 0 =", 2, :number(0)) fails :causes(:division_by_zero)
+  expect corrected(after("{largest_usd} ÷ 0 ="), 2, :number(0.5)).error() == :overflow
+  expect corrected(after("8 ÷ 2 + 1 ÷ 0 ="), 2, :number(0)) fails :causes(:division_by_zero)
 }
 
 test "mending an M+ doesn't get past a later MC" {
-  expect corrected("8 ÷ 0 M+ AC MC 5 M+", 2, :number(2)).memory() == 5
+  expect corrected(after("8 ÷ 0 M+ AC MC 5 M+"), 2, :number(2)).memory() == 5
 }
 
 test "a correction that would cause an error is refused, and memory is kept" {
@@ -71,15 +65,12 @@ test "a correction is accepted if only the unfinished total would fail" {
   expect ("{calculator.total()}" catch error { "{error}" }) == "Can't divide by zero"
 }
 
-fn refusal(index: Int, order: Order) -> Text {
-  var calculator = after("12 ÷ 4 =", order)
-  calculator.correct(index, :number(0)) catch reason { return "{reason}" }
-  "accepted"
-}
-
 test "a refusal says why" {
-  order = each(Order.all)
-  expect refusal(2, order) == "That would cause an error: Can't divide by zero"
-  expect refusal(1, order) == "That entry can't be changed in that way"
-  expect refusal(4, order) == "The tape has no such entry"
+  calculator = after("12 ÷ 4 =", each(Order.all))
+  (index, reason) = each(
+    (2, "That would cause an error: Can't divide by zero"),
+    (1, "That entry can't be changed in that way"),
+    (4, "The tape has no such entry"),
+  )
+  expect (corrected(calculator, index, :number(0)).display() catch error { "{error}" }) == reason
 }

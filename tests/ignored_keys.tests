@@ -2,45 +2,38 @@
 
 import calckeys { Calculator }
 import calckeys/fixed_point { FixedPoint }
-import ./helpers { press_all }
+import ./helpers { Ether, ether, keyed, press_all }
 
-// 10 doesn't fit.
-type Ether = Decimal(18)
-type Wallet = Calculator<FixedPoint<Ether>>
-
-fn keyed(keys: Str) -> Wallet {
-  var calculator = Calculator.new(FixedPoint<Ether> {}, :precedence)
-  press_all(edit calculator, keys)
-  calculator
-}
-
-fn expect_first_error(calculator: Wallet) {
+fn expect_first_error(calculator: Calculator<FixedPoint<Ether>>) {
   expect calculator.display() == "Number too large" and calculator.memory() is none
   expect calculator.entries() == [:number(5), :operator(:add), :number(5), :operator(:add)]
 }
 
 test "an operator is ignored once another key has been" {
-  expect_first_error(keyed("5 + 5 + {each("1 ÷ 2 =", "= ÷ 2 =", "( 1 ÷ 2 ) =", "MR ÷ 2 M+")}"))
+  expect_first_error(
+    keyed(ether, "5 + 5 + {each("1 ÷ 2 =", "= ÷ 2 =", "( 1 ÷ 2 ) =", "MR ÷ 2 M+")}")
+  )
 }
 
 test "an operator is ignored once an entered number has been" {
-  var calculator = keyed("5 + 5 +")
+  var calculator = keyed(ether, "5 + 5 +")
   calculator.enter(1)
   press_all(edit calculator, "÷ 2 =")
   expect_first_error(calculator)
 }
 
 test "until then, an operator replaces the one that brought the error up" {
-  expect keyed(each("5 + 5 + ÷ 2 =", "5 + 5 + − ÷ 2 =")).value() == 7.5
+  expect keyed(ether, each("5 + 5 + ÷ 2 =", "5 + 5 + − ÷ 2 =")).value() == 7.5
 }
 
 test "backspace, clearing everything and a new tape still end the error" {
-  expect keyed("5 + 5 + 1 ÷ ⌫ ÷ 2 =").value() == 7.5
-  expect keyed("5 + 5 + 1 ÷ {each("⌫", "C 5 + 5", "AC 5 + 5", "NEW 5 + 5")} + ÷ 2 =").value() == 7.5
+  expect keyed(ether, "5 + 5 + 1 ÷ ⌫ ÷ 2 =").value() == 7.5
+  expect keyed(ether, "5 + 5 + 1 ÷ {each("⌫", "C 5 + 5", "AC 5 + 5", "NEW 5 + 5")} + ÷ 2 =").value()
+    == 7.5
 }
 
 test "operators work again once a correction mends the error" {
-  var calculator = keyed("5 + 5 + 1 ÷")
+  var calculator = keyed(ether, "5 + 5 + 1 ÷")
   calculator.correct(2, :number(3))
   expect calculator.value() == 8 and calculator.pending_operator() == :add
   press_all(edit calculator, "− 2 =")
@@ -48,7 +41,7 @@ test "operators work again once a correction mends the error" {
 }
 
 test "operators are still ignored after a correction that leaves the error" {
-  var calculator = keyed("5 + 5 + 1")
+  var calculator = keyed(ether, "5 + 5 + 1")
   calculator.correct(2, :number(6))
   expect calculator.error() == :overflow
   press_all(edit calculator, "÷ 2 =")

@@ -1,7 +1,7 @@
 // The × that a number or a "(" implies, which nobody pressed.
 
 import calckeys { Order }
-import ./helpers { Till, after, largest, paper, press_all, shown }
+import ./helpers { after, continued, corrected, largest_usd, paper, press_all, shown }
 
 test "backspace takes an implied × back with a parenthesis, whatever implied it" {
   var calculator = after("(12 + 5) {each("9", "MR")} C ( ⌫", each(Order.all))
@@ -21,64 +21,61 @@ test "a × that was pressed still squares" {
   expect shown("12 × 99 C ( ⌫ =", order) == "144.00"
 }
 
-// Corrects the first 0 to 2, and presses some more keys.
-fn mended(keys: Str, later: Str, order: Order) -> Till {
-  var calculator = after(keys, order)
-  calculator.correct(calculator.entries().find(:number(0)) else panic("there's no 0"), :number(2))
-  press_all(edit calculator, later)
-  calculator
-}
-
 test "equals takes off the tape an implied × that a mended error left behind" {
   order = each(Order.all)
-  waiting = mended("8 ÷ 0 (", "", order)
+  waiting = corrected(after("8 ÷ 0 (", order), 2, :number(2))
   expect waiting.display() == "4.00" and waiting.pending_operator() == :multiply
 
-  calculator = mended("8 ÷ 0 (", each("=", "= ="), order)
+  calculator = continued(waiting, each("=", "= ="))
   expect calculator.display() == "4.00" and paper(calculator) == "8.00 | ÷ 2.00 | = 4.00"
-  expect mended("8 ÷ (0) 5", "=", order).display() == "4.00"
-  expect mended("8 ÷ 0 (", each("MC =", "( ⌫ =", "⌫ ="), order).display() == "4.00"
+  expect continued(waiting, each("MC =", "( ⌫ =", "⌫ =")).display() == "4.00"
+
+  implied_by_digit = corrected(after("8 ÷ (0) 5", order), 3, :number(2))
+  expect continued(implied_by_digit, "=").display() == "4.00"
 }
 
 test "backspace and M+ leave on the tape an implied × that has nothing after it" {
-  order = each(Order.all)
-  waiting = mended("8 ÷ 0 (", "⌫", order)
-  expect waiting.display() == "4.00" and waiting.pending_operator() == :multiply
+  waiting = corrected(after("8 ÷ 0 (", each(Order.all)), 2, :number(2))
+  backspaced = continued(waiting, "⌫")
+  expect backspaced.display() == "4.00" and backspaced.pending_operator() == :multiply
 
-  stored = mended("8 ÷ 0 (", "M+", order)
+  stored = continued(waiting, "M+")
   expect stored.memory() == 4 and paper(stored) == "8.00 | ÷ 2.00 | × | M+ 4.00"
 }
 
 test "an operator takes the place of an implied × that brought an error up" {
-  order = each(Order.all)
-  expect shown("8 ÷ 0 ( +", order) == "Can't divide by zero"
+  failed = after("8 ÷ 0 ( +", each(Order.all))
+  expect failed.display() == "Can't divide by zero"
 
-  waiting = mended("8 ÷ 0 ( +", "", order)
+  waiting = corrected(failed, 2, :number(2))
   expect waiting.display() == "4.00" and waiting.pending_operator() == :add
-  expect mended("8 ÷ 0 ( +", "1 =", order).display() == "5.00"
+  expect continued(waiting, "1 =").display() == "5.00"
 }
 
-test "that × can still be given a number, or be pressed or corrected" {
+test "an implied × that was left behind can be given a number, or be pressed or corrected" {
   order = each(Order.all)
-  expect mended("8 ÷ 0 (", "5 =", order).display() == "20.00"
-  expect mended("8 ÷ 0 (", "× =", order).display() == "16.00"
-  expect mended("8 ÷ 0 ( ×", "=", order).display() == "16.00"
+  waiting = corrected(after("8 ÷ 0 (", order), 2, :number(2))
+  expect continued(waiting, "5 =").display() == "20.00"
+  expect continued(waiting, "× =").display() == "16.00"
+  expect continued(corrected(waiting, 3, :operator(:multiply)), "=").display() == "16.00"
 
-  var calculator = mended("8 ÷ 0 (", "", order)
-  calculator.correct(3, :operator(:multiply))
-  calculator.press(:equals)
-  expect calculator.display() == "16.00"
+  pressed_during_error = corrected(after("8 ÷ 0 ( ×", order), 2, :number(2))
+  expect continued(pressed_during_error, "=").display() == "16.00"
 }
 
-test "it's still only implied after a × that's ignored, or a key that's taken back" {
-  order = each(Order.all)
-  expect mended("8 ÷ 0 ( 5 ×", "=", order).display() == "4.00"
-  expect mended("(8 ÷ 0 (", ") ⌫ =", order).display() == "4.00"
-  expect mended("{largest} M+ 8 ÷ 0 (", "M+ ⌫ =", order).display() == "4.00"
+test "a × is still only implied after a × that's ignored, or a key that's taken back" {
+  (keys, zero_at, later) = each<(Text, Int, Text)>(
+    ("8 ÷ 0 ( 5 ×", 2, "="),
+    ("(8 ÷ 0 (", 3, ") ⌫ ="),
+    ("{largest_usd} M+ 8 ÷ 0 (", 4, "M+ ⌫ ="),
+  )
+  waiting = corrected(after(keys, each(Order.all)), zero_at, :number(2))
+  expect continued(waiting, later).display() == "4.00"
 }
 
 test "a × that's pressed where a failed one was taken back isn't taken for it" {
-  expect mended("8 ÷ 0 ( ⌫ ×", "=", each(Order.all)).display() == "16.00"
+  waiting = corrected(after("8 ÷ 0 ( ⌫ ×", each(Order.all)), 2, :number(2))
+  expect continued(waiting, "=").display() == "16.00"
 }
 
 test "backspace takes back a stray digit after a parenthesis, and its ×" {
@@ -127,6 +124,7 @@ test "a zero still counts if it's left after a × that was corrected" {
 }
 
 test "backspace also takes back a digit after a × that a mended error left behind" {
-  calculator = mended("8 ÷ 0 (", "5 ⌫", each(Order.all))
+  waiting = corrected(after("8 ÷ 0 (", each(Order.all)), 2, :number(2))
+  calculator = continued(waiting, "5 ⌫")
   expect calculator.entries() == after("8 ÷ 2").entries() and calculator.total() == 4
 }

@@ -1,7 +1,7 @@
 // An operator that has no operand yet, because that was cleared or never given.
 
 import calckeys { Operator, Order }
-import ./helpers { after, largest, paper, shown }
+import ./helpers { after, largest_usd, paper, shown }
 
 test "a cleared slip doesn't wipe out the bill" {
   var calculator = after("12 × 99 C", each(Order.all))
@@ -95,14 +95,14 @@ test "correcting anything else doesn't make a cleared entry count" {
 test "taking back the key that left it out doesn't bring it back" {
   order = each(Order.all)
   expect shown(each("(12 × 99 C ) ⌫ =", "((12) 9 C ) ⌫ ="), order) == "12.00"
-  expect shown("{largest} M+ 12 {each("× 99 C", "(")} M+ ⌫ =", order) == "12.00"
+  expect shown("{largest_usd} M+ 12 {each("× 99 C", "(")} M+ ⌫ =", order) == "12.00"
 }
 
 test "an error in what's left still shows, and leaves memory alone" {
-  calculator = after("5 M+ {largest} + 1 × 9 C {each("=", "M+")}", :precedence)
+  calculator = after("5 M+ {largest_usd} + 1 × 9 C {each("=", "M+")}", :precedence)
   expect calculator.error() == :overflow and calculator.memory() == 5
 }
 
 test "a × that's pressed where an implied one was left out isn't taken for it" {
-  expect after("{largest} M+ 2 ( M+ ⌫ × ( ⌫").pending_operator() == :multiply
+  expect after("{largest_usd} M+ 2 ( M+ ⌫ × ( ⌫").pending_operator() == :multiply
 }

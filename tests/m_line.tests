@@ -1,27 +1,19 @@
 // Correcting the amount that was carried over.
 
 import calckeys { Entry, Order }
-import ./helpers { Till, Usd, after, largest, paper, press_all }
-
-fn carried(keys: Str, order: Order) -> Till { after("45 M+ NEW {keys}", order) }
-
-fn corrected(keys: Str, amount: Usd, order: Order) -> Till {
-  var calculator = carried(keys, order)
-  calculator.correct(0, :number(amount))
-  calculator
-}
+import ./helpers { Usd, after, corrected, largest_usd, paper, press_all }
 
 test "a corrected M line is still the M line, and its amount stays off the display" {
   order = each(Order.all)
-  expect carried("", order).lines()[0].number_index == 0
+  expect after("45 M+ NEW", order).lines()[0].number_index == 0
 
-  calculator = corrected("", 54, order)
+  calculator = corrected(after("45 M+ NEW", order), 0, :number(54))
   expect paper(calculator) == "M 54.00" and calculator.entries() == [:memory_carried(54)]
   expect calculator.memory() == 54 and calculator.display() == "0.00" and calculator.total() == 0
 }
 
 test "the M line can only be corrected to a number" {
-  var calculator = corrected("", 54, each(Order.all))
+  var calculator = corrected(after("45 M+ NEW", each(Order.all)), 0, :number(54))
   entry =
     each<Entry<Usd>>(:operator(:add), :memory_recall, :memory_carried(1), :memory_corrected(1))
   expect calculator.correct(0, entry) fails :wrong_kind
@@ -29,7 +21,7 @@ test "the M line can only be corrected to a number" {
 }
 
 test "memory is worked out again, and the next tape carries that over" {
-  var calculator = corrected("12 + 8 M+", 54, each(Order.all))
+  var calculator = corrected(after("45 M+ NEW 12 + 8 M+", each(Order.all)), 0, :number(54))
   expect paper(calculator) == "M 54.00 | 12.00 | + 8.00 | M+ 20.00"
   expect calculator.display() == "20.00" and calculator.memory() == 74
 
@@ -41,9 +33,9 @@ test "memory is worked out again, and the next tape carries that over" {
 
 test "an MR is worked out again, and equals still repeats" {
   order = each(Order.all)
-  expect carried("MR × 2 =", order).display() == "90.00"
+  expect after("45 M+ NEW MR × 2 =", order).display() == "90.00"
 
-  var calculator = corrected("MR × 2 =", 54, order)
+  var calculator = corrected(after("45 M+ NEW MR × 2 =", order), 0, :number(54))
   expect calculator.display() == "108.00"
   expect paper(calculator) == "M 54.00 | MR 54.00 | × 2.00 | = 108.00"
   calculator.press(:equals)
@@ -51,46 +43,46 @@ test "an MR is worked out again, and equals still repeats" {
 }
 
 test "an MR that equals repeats is the corrected amount" {
-  var calculator = corrected("2 + MR =", 54, each(Order.all))
+  var calculator = corrected(after("45 M+ NEW 2 + MR =", each(Order.all)), 0, :number(54))
   expect calculator.display() == "56.00"
   calculator.press(:equals)
   expect calculator.display() == "110.00"
 }
 
 test "a correction of the M line is refused if it would cause an error" {
-  var calculator = carried("90 ÷ MR =", each(Order.all))
+  var calculator = after("45 M+ NEW 90 ÷ MR =", each(Order.all))
   expect calculator.correct(0, :number(0)) fails :causes(:division_by_zero)
   expect calculator.display() == "2.00" and calculator.memory() == 45
 }
 
 test "an MC still empties memory" {
   order = each(Order.all)
-  calculator = corrected("MC 3 M+", 0, order)
+  calculator = corrected(after("45 M+ NEW MC 3 M+", order), 0, :number(0))
   expect paper(calculator) == "M 0.00 | MC | 3.00 | M+ 3.00" and calculator.memory() == 3
-  expect corrected("MC", 54, order).memory() is none
+  expect corrected(after("45 M+ NEW MC", order), 0, :number(54)).memory() is none
 }
 
 test "typing carries on" {
-  var calculator = corrected("12 + 3.", 54, each(Order.all))
+  var calculator = corrected(after("45 M+ NEW 12 + 3.", each(Order.all)), 0, :number(54))
   expect calculator.display() == "3."
   press_all(edit calculator, "5 =")
   expect calculator.display() == "15.50"
 }
 
 test "a cleared entry stays cleared" {
-  calculator = corrected("12 × 99 C", 54, each(Order.all))
+  calculator = corrected(after("45 M+ NEW 12 × 99 C", each(Order.all)), 0, :number(54))
   expect calculator.pending_operator() == :multiply and calculator.total() == 12
 }
 
 test "zero leaves the M line on the tape, and memory holding zero" {
-  var calculator = corrected("", 0, each(Order.all))
+  var calculator = corrected(after("45 M+ NEW", each(Order.all)), 0, :number(0))
   expect paper(calculator) == "M 0.00" and calculator.memory() == 0
   calculator.start_new_tape()
   expect paper(calculator) == "M 0.00"
 }
 
 test "a correction of the M line can mend an error" {
-  var calculator = after("{largest} M+ NEW 1 M+", each(Order.all))
+  var calculator = after("{largest_usd} M+ NEW 1 M+", each(Order.all))
   expect calculator.display() == "Number too large"
   calculator.correct(0, :number(5))
   expect calculator.display() == "1.00" and calculator.memory() == 6

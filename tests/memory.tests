@@ -1,4 +1,4 @@
-import ./helpers { Usd, after, largest, shown }
+import ./helpers { after, largest_usd, shown }
 
 test "M+ and M- finish the calculation, and take its answer" {
   expect shown("3 × 2.5 M+") == "7.50"
@@ -34,8 +34,8 @@ test "an error that an entered number brings to light leaves memory alone" {
 }
 
 test "an overflow of memory itself leaves it alone" {
-  calculator = after("{largest} M+ 1 M+")
-  expect calculator.error() == :overflow and calculator.memory() == Usd.read(largest)
+  calculator = after("{largest_usd} M+ 1 M+")
+  expect calculator.error() == :overflow and calculator.memory() == largest_usd
 }
 
 test "MC doesn't disturb the calculation, and isn't undone with it" {

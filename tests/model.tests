@@ -1,7 +1,7 @@
 // Compares the calculator with a plain evaluator of whole expressions.
 
 import calckeys { Calculator, Digit, Key, Operator, Order }
-import ./helpers { press_all }
+import ./helpers { keyed }
 import ./number_types { Formulas, formula }
 
 type Operand = digit(Digit) | group(Operand, List<Link>) | negated_group(Operand, List<Link>)
@@ -63,9 +63,7 @@ fn operand_formula(operand: Operand, order: Order) -> Text {
 }
 
 test "a formula shows what was worked out" {
-  var calculator = Calculator.new(Formulas {}, :precedence)
-  press_all(edit calculator, "1.50 - 2 × 3 % =")
-  expect calculator.display() == "(1.50 − ((2 × 3) ÷ 100))"
+  expect keyed(Formulas {}, "1.50 - 2 × 3 % =").display() == "(1.50 − ((2 × 3) ÷ 100))"
 }
 
 test "any expression comes to what it does on paper" (

@@ -1,38 +1,27 @@
 // Money rounding, for weights and rates with more places than the money.
 
-import calckeys { Calculator, Order, recompute }
+import calckeys { Order, recompute }
 import calckeys/arithmetic { Arithmetic }
-import calckeys/fixed_point { FixedPoint, MoneyRounding }
-import ./helpers { Fine, paper, press_all, shown }
-
-type Scales = Calculator<MoneyRounding<Fine>>
-
-const largest = Fine.units(Int.max_value())
-
-fn weighed(keys: Str, order: Order, places: Int = 2, rounding: Round = :half_up) -> Scales {
-  money = MoneyRounding.new(FixedPoint<Fine> {}, places, rounding)
-  var calculator = Calculator.new(money, order)
-  press_all(edit calculator, keys)
-  expect recompute(money, order, calculator.entries()) == calculator.value()
-  calculator
-}
+import calckeys/fixed_point { FixedPoint }
+import ./helpers { Fine, cents, keyed, largest_fine, money_with, paper, press_all, shown }
 
 // What's shown in both orders of evaluation.
-fn charged(keys: Str, places: Int = 2, rounding: Round = :half_up) -> Text {
-  display = weighed(keys, :immediate, places, rounding).display()
-  expect weighed(keys, :precedence, places, rounding).display() == display
+fn charged(keys: Str, rounding: Round = :half_up) -> Text {
+  money = money_with(2, rounding)
+  display = keyed(money, keys, :immediate).display()
+  expect keyed(money, keys, :precedence).display() == display
   display
 }
 
 test "a weight keeps its digits, and the answer is money" {
   expect charged("1.459 × 40 =") == "58.36"
-  expect paper(weighed("1.459 × 40 =", each(Order.all))) == "1.459 | × 40.00 | = 58.36"
+  expect paper(keyed(cents, "1.459 × 40 =", each(Order.all))) == "1.459 | × 40.00 | = 58.36"
 }
 
 test "nothing is rounded to money in a run of × and ÷" {
   expect charged("1.459 × 3 × 40 =") == "175.08"
   expect charged("100 ÷ 12 ×") == "8.333333"
-  expect weighed("100 ÷ 12 ×", each(Order.all)).total() == 8.33
+  expect keyed(cents, "100 ÷ 12 ×", each(Order.all)).total() == 8.33
   expect charged("100 ÷ 12 × 7 =") == "58.33"
 }
 
@@ -42,32 +31,31 @@ test "what comes after an answer goes on from the rounded amount" {
 
 test "a number alone is shown as it's typed, and rounded as an answer" {
   expect charged("1.459") == "1.459" and charged("1.5") == "1.5" and charged("1.4590") == "1.4590"
-  expect weighed("1.459", each(Order.all)).total() == 1.46
+  expect keyed(cents, "1.459", each(Order.all)).total() == 1.46
   expect charged("1.459 =") == "1.46"
   expect charged("1.005 ± =") == "-1.01" and charged("0.004 ± =") == "0.00"
 }
 
 test "the total is rounded when it leaves out an operator" {
-  expect weighed(each("1.459 × 9 C", "1.459 × ("), each(Order.all)).total() == 1.46
+  expect keyed(cents, each("1.459 × 9 C", "1.459 × ("), each(Order.all)).total() == 1.46
 }
 
 test "memory holds only money" {
   order = each(Order.all)
-  expect weighed("2.99 × 1.245 M+ 5.49 × 0.815 M+", order).memory() == 8.19
-  expect paper(weighed("2.99 × 1.245 M+ 5.49 × 0.815 M+ NEW", order)) == "M 8.19"
-  expect weighed("1.459 M-", order).memory() == -1.46
+  expect keyed(cents, "2.99 × 1.245 M+ 5.49 × 0.815 M+", order).memory() == 8.19
+  expect paper(keyed(cents, "2.99 × 1.245 M+ 5.49 × 0.815 M+ NEW", order)) == "M 8.19"
+  expect keyed(cents, "1.459 M-", order).memory() == -1.46
 }
 
 test "a corrected M line is rounded on its way into memory, if it fits" {
-  money = MoneyRounding.new(FixedPoint<Fine> {}, 2)
   order = each(Order.all)
-  expect recompute(money, order, [:memory_corrected(1.459)]) == 0
-  expect recompute(money, order, [:memory_corrected(1.459), :memory_recall]) == 1.46
-  expect recompute(money, order, [:memory_corrected(largest)]) fails :overflow
+  expect recompute(cents, order, [:memory_corrected(1.459)]) == 0
+  expect recompute(cents, order, [:memory_corrected(1.459), :memory_recall]) == 1.46
+  expect recompute(cents, order, [:memory_corrected(largest_fine)]) fails :overflow
 }
 
 test "an M line that's corrected keeps its digits, and memory still holds only money" {
-  var calculator = weighed("45 M+ NEW", each(Order.all))
+  var calculator = keyed(cents, "45 M+ NEW", each(Order.all))
   calculator.correct(0, :number(1.459))
   expect paper(calculator) == "M 1.459" and calculator.memory() == 1.46
 
@@ -81,38 +69,38 @@ test "an M line that's corrected keeps its digits, and memory still holds only m
 }
 
 test "a correction of the M line is refused if its rounding causes an error" {
-  var calculator = weighed("45 M+ NEW 90 ÷ MR =", each(Order.all))
-  expect calculator.correct(0, :number(largest)) fails :causes(:overflow)
+  var calculator = keyed(cents, "45 M+ NEW 90 ÷ MR =", each(Order.all))
+  expect calculator.correct(0, :number(largest_fine)) fails :causes(:overflow)
   expect calculator.correct(0, :number(0.004)) fails :causes(:division_by_zero)
   expect paper(calculator) == "M 45.00 | 90.00 | ÷ MR 45.00 | = 2.00" and calculator.memory() == 45
 }
 
 test "a percentage of an answer is rounded by the next equals, which has nothing else to do" {
   expect charged("1.459 M+ %") == "0.0146"
-  expect weighed("1.459 M+ %", each(Order.all)).total() == 0.01
+  expect keyed(cents, "1.459 M+ %", each(Order.all)).total() == 0.01
   expect charged(each("1.459 M+ % =", "1.459 = % MC =", "1.459 M+ % ± ± =")) == "0.01"
 }
 
 test "that equals stays on the tape for a correction, but a second one leaves no mark" {
-  var calculator = weighed("100 M+ % = =", each(Order.all))
+  var calculator = keyed(cents, "100 M+ % = =", each(Order.all))
   calculator.correct(0, :number(1.459))
   expect paper(calculator) == "1.459 | M+ 1.46 | % 0.0146 | = 0.01"
-  expect paper(weighed("= 5 M+ = MC =", :precedence)) == "5.00 | M+ 5.00 | MC"
+  expect paper(keyed(cents, "= 5 M+ = MC =", :precedence)) == "5.00 | M+ 5.00 | MC"
 }
 
 test "an answer that's too large once it's rounded is an error, which can be taken back" {
-  var calculator = weighed("5 M+", each(Order.all))
-  calculator.enter(largest)
+  var calculator = keyed(cents, "5 M+", each(Order.all))
+  calculator.enter(largest_fine)
   expect calculator.total() fails :overflow
   press_all(edit calculator, each("M+", "M-", "="))
   expect calculator.display() == "Number too large" and calculator.memory() == 5
   calculator.press(:backspace)
-  expect calculator.value() == largest
+  expect calculator.value() == largest_fine
 }
 
 test "a repeated × or ÷ keeps all the digits of both sides" {
   expect charged("1000 × 1.08875 = 19.99 =") == "21.76"
-  expect paper(weighed("1000 × 1.08875 = 19.99 =", each(Order.all)))
+  expect paper(keyed(cents, "1000 × 1.08875 = 19.99 =", each(Order.all)))
     .ends_with("| × 1.08875 = 21.76")
   expect charged("1000 × 1.08875 = 19.99 = =") == "23.69"
   expect charged("2 × 40 = 1.459 =") == "58.36" and charged("1 ÷ 0.125 = =") == "64.00"
@@ -122,15 +110,15 @@ test "+ and − round each side, and show the amount so far" {
   expect charged("2.99 × 1.245 {each("+", "-")}") == "3.72"
   expect charged("1.004 + 1.004 + 1.004 +") == "3.00"
   expect charged("2 - 0.005 =") == "1.99" and charged("1.005 - 3 =") == "-1.99"
-  expect weighed("2.99 × 1.245 + 5.49 × 0.815 =", :precedence).display() == "8.19"
-  expect weighed("1.459 + 0.256 × 40 =", :immediate).display() == "68.80"
+  expect keyed(cents, "2.99 × 1.245 + 5.49 × 0.815 =", :precedence).display() == "8.19"
+  expect keyed(cents, "1.459 + 0.256 × 40 =", :immediate).display() == "68.80"
 }
 
 test "a parenthesis is one item, and nothing in it is rounded" {
-  calculator = weighed("(2.99 × 1.245) + (5.49 × 0.815) =", each(Order.all))
+  calculator = keyed(cents, "(2.99 × 1.245) + (5.49 × 0.815) =", each(Order.all))
   expect paper(calculator)
     == "( | 2.99 | × 1.245 | ) 3.72255 | + ( | 5.49 | × 0.815 | ) 4.47435 | = 8.19"
-  expect weighed("(2.99 × 1.245 + 5.49 × 0.815) =", :precedence).display() == "8.20"
+  expect keyed(cents, "(2.99 × 1.245 + 5.49 × 0.815) =", :precedence).display() == "8.20"
   expect charged("(1.459 + 0.256) × 40 =") == "68.60"
   expect charged("(1.459 + 0.256 +") == "1.715"
   expect charged("1.004 + (1.004 + 1.004 =") == "3.01"
@@ -140,7 +128,7 @@ test "a rounding goes when the key that caused it does" {
   expect charged("1.459 +") == "1.46"
   expect charged(each("1.459 + × 40 =", "1.459 + 9 C × 40 =", "1.459 + ( ⌫ × 40 =")) == "58.36"
 
-  var calculator = weighed("1.459 + 40 =", each(Order.all))
+  var calculator = keyed(cents, "1.459 + 40 =", each(Order.all))
   expect calculator.display() == "41.46"
   calculator.correct(1, :operator(:multiply))
   expect calculator.display() == "58.36"
@@ -149,8 +137,8 @@ test "a rounding goes when the key that caused it does" {
 }
 
 test "an item that's too large once it's rounded is an error, until its + is replaced" {
-  var calculator = weighed("", each(Order.all))
-  calculator.enter(largest)
+  var calculator = keyed(cents, "", each(Order.all))
+  calculator.enter(largest_fine)
   press_all(edit calculator, "-")
   expect calculator.display() == "Number too large"
   press_all(edit calculator, "× 0.5 =")
@@ -160,14 +148,14 @@ test "an item that's too large once it's rounded is an error, until its + is rep
 
 test "a repeated + or − rounds each side, and names the rounded operand" {
   order = each(Order.all)
-  expect paper(weighed("2 - 0.005 = =", order)) == "2.00 | − 0.005 | = 1.99 | − 0.01 = 1.98"
-  expect paper(weighed("(2 - 0.005) = =", order)).ends_with("| = 2.00 | − 0.01 = 1.99")
+  expect paper(keyed(cents, "2 - 0.005 = =", order)) == "2.00 | − 0.005 | = 1.99 | − 0.01 = 1.98"
+  expect paper(keyed(cents, "(2 - 0.005) = =", order)).ends_with("| = 2.00 | − 0.01 = 1.99")
   expect charged("2 - 3 = 1.005 =") == "-1.99"
 }
 
 test "an operand that's too large once it's rounded only fails when it's repeated" {
-  var calculator = weighed("(1 -", each(Order.all))
-  calculator.enter(largest)
+  var calculator = keyed(cents, "(1 -", each(Order.all))
+  calculator.enter(largest_fine)
   press_all(edit calculator, "= =")
   expect paper(calculator)
     .ends_with("| = -9223372036853.78 | − 9223372036854.775807 = Number too large")
@@ -175,13 +163,14 @@ test "an operand that's too large once it's rounded only fails when it's repeate
 
 test "a tax or a discount is rounded as % is pressed" {
   expect charged("1000 + 8.875 % =") == "1088.75"
-  expect paper(weighed("19.99 + 8.875 % =", each(Order.all)))
+  expect paper(keyed(cents, "19.99 + 8.875 % =", each(Order.all)))
     == "19.99 | + 8.875 | % 1.77 | = 21.76"
   expect charged(each("19.99 × 8.875 %", "19.99 + (8 + 0.875) %")) == "1.77"
   expect charged("10.10 - 5 % =") == "9.59"
   expect charged("1 ÷ 3 %") == "33.33"
   expect charged("19.99 × 8.875 % × 100 =") == "177.00"
-  expect paper(weighed("1 × 8.875 % = 19.99 =", each(Order.all))).ends_with("| × 8.875% = 1.77")
+  expect paper(keyed(cents, "1 × 8.875 % = 19.99 =", each(Order.all)))
+    .ends_with("| × 8.875% = 1.77")
 }
 
 test "a percentage that's alone or in parentheses keeps its digits" {
@@ -192,12 +181,12 @@ test "a percentage that's alone or in parentheses keeps its digits" {
 }
 
 test "a second percentage on a product is of the amount that's waiting for it" {
-  calculator = weighed("200 + 19.99 × 8.875 % %", :precedence)
+  calculator = keyed(cents, "200 + 19.99 × 8.875 % %", :precedence)
   expect calculator.display() == "3.54" and calculator.total() == 203.54
 }
 
 test "money may have no places" {
-  expect paper(weighed("498 × 0.355 + 8 % =", each(Order.all), places: 0))
+  expect paper(keyed(money_with(0), "498 × 0.355 + 8 % =", each(Order.all)))
     == "498 | × 0.355 | + 8 | % 14 | = 191"
 }
 
@@ -219,7 +208,7 @@ test "money that's always rounded down or up can be a whole cent out" {
 
 test "a rate that's rounded to cents carries its error into a product" {
   expect charged("8.875 M+ 1000 + MR % =") == "1088.80"
-  expect weighed("1 + 8.875 % × 1000 =", :immediate).display() == "1090.00"
+  expect keyed(cents, "1 + 8.875 % × 1000 =", :immediate).display() == "1090.00"
 }
 
 test "the tape keeps every digit of a number, whatever is rounded after it" (
@@ -229,7 +218,7 @@ test "the tape keeps every digit of a number, whatever is rounded after it" (
 ) {
   number = Fine.units(units)
   for keys in ["=", "+ 1 = =", "% =", "M+", "× 2 -"] {
-    var calculator = weighed("1 +", order, rounding: rounding)
+    var calculator = keyed(money_with(2, rounding), "1 +", order)
     calculator.enter(number)
     press_all(edit calculator, keys)
     expect calculator.entries()[2] == :number(number)
@@ -241,8 +230,7 @@ test "without money rounding, answers and tapes are as they were" {
   order = each(Order.all)
   expect shown("100 ÷ 12 × 7 =", order) == "58.31" and shown("7.5 % × 200 =", order) == "16.00"
 
-  var calculator = Calculator.new(FixedPoint<Fine> {}, order)
-  press_all(edit calculator, "19.99 × 1.459 =")
+  var calculator = keyed(FixedPoint<Fine> {}, "19.99 × 1.459 =", order)
   expect calculator.display() == "29.165410"
   press_all(edit calculator, "NEW 1.459 M+ % =")
   expect paper(calculator) == "1.459000 | M+ 1.459000 | % 0.014590"
@@ -267,7 +255,6 @@ FloatCents is Arithmetic {
 }
 
 test "an app's own rounding keeps sums and memory whole too" {
-  var calculator = Calculator.new(FloatCents {}, each(Order.all))
-  press_all(edit calculator, each("0.104 + 0.204 +", "0.104 + 0.204 =", "0.104 M+ 0.204 M+ MR"))
-  expect calculator.display() == "0.3"
+  keys = each("0.104 + 0.204 +", "0.104 + 0.204 =", "0.104 M+ 0.204 M+ MR")
+  expect keyed(FloatCents {}, keys, each(Order.all)).display() == "0.3"
 }

@@ -1,5 +1,5 @@
 import calckeys { Order }
-import ./helpers { after, largest, shown }
+import ./helpers { after, largest_usd, shown }
 
 test "an operator shows as much as can be worked out" {
   expect shown("2 + 3 ×", :immediate) == "5.00"
@@ -31,8 +31,8 @@ test "a second operator replaces the first, and undoes what it worked out" {
 }
 
 test "a second operator undoes an error that only the first caused" {
-  expect shown("{largest} + 1 +") == "Number too large"
-  expect shown("{largest} + 1 + × 0 =") == largest
+  expect shown("{largest_usd} + 1 +") == "Number too large"
+  expect shown("{largest_usd} + 1 + × 0 =") == "{largest_usd}"
   expect shown("1 ÷ 0 + ×") == "Can't divide by zero"
 }
 

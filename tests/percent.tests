@@ -1,6 +1,6 @@
 import calckeys { Calculator, Order }
 import calckeys/fixed_point { FixedPoint }
-import ./helpers { Usd, after, press_all, shown }
+import ./helpers { Ether, Usd, Yen, after, ether, keyed, press_all, shown }
 
 test "after plus or minus, a percentage is of what came before" {
   order = each(Order.all)
@@ -56,20 +56,11 @@ test "percent with no number to work on leaves no mark" {
   expect after("% ( %").entries() == [:open]
 }
 
-type Yen = Decimal(0)
-type Ether = Decimal(18)
-
-fn in_ether(keys: Str) -> Ether {
-  var calculator = Calculator.new(FixedPoint<Ether> {}, :precedence)
-  press_all(edit calculator, keys)
-  calculator.value()
-}
-
 test "percent works in a type that can't hold 100" {
-  expect in_ether("5 %") == 0.05 and in_ether("0 %") == 0
-  expect in_ether("2 + 5 % =") == 2.1
-  expect in_ether("2 × 5 %") == 0.1
-  expect in_ether("0.1 ÷ 5 %") == 2
+  expect keyed(ether, "5 %").value() == 0.05 and keyed(ether, "0 %").value() == 0
+  expect keyed(ether, "2 + 5 % =").value() == 2.1
+  expect keyed(ether, "2 × 5 %").value() == 0.1
+  expect keyed(ether, "0.1 ÷ 5 %").value() == 2
 }
 
 // The units that are shown after the amount, the keys, the rate and a percent sign, or the error.

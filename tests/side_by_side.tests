@@ -1,13 +1,13 @@
 // Gives the calculator and the plain keypad the same keys and corrections, and compares all that a
 // user can see after each.
 
-import calckeys { Calculator, CorrectionError, Entry, Key, Operator, Order }
+import calckeys { Calculator, Entry, Operator, Order }
 import random
 import calckeys/arithmetic { Arithmetic }
 import calckeys/fixed_point { FixedPoint, MoneyRounding }
-import ./helpers { Fine, Usd, dollars, keys_of, largest }
+import ./helpers { Fine, Usd, dollars, keys_of, largest_fine, largest_usd }
 import ./keypad { Keypad }
-import ./number_types { Formulas, Small, SmallNumbers }
+import ./number_types { Formulas, SmallNumbers }
 
 type Pair<A: Arithmetic> {
   arithmetic: A,
@@ -140,7 +140,7 @@ test "they meet the same errors, and refuse the same corrections" (seed: Int, or
 
 test "they come to the same amounts of money" (seed: Int, order: Order) {
   var pair = Pair.new(dollars, order)
-  pair.play(seed, [0, 0.05, -2.5, 19.99, Usd.units(Int.max_value()), Usd.units(Int.min_value())])
+  pair.play(seed, [0, 0.05, -2.5, 19.99, largest_usd, Usd.units(Int.min_value())])
 }
 
 const weights: List<Fine> = [
@@ -149,7 +149,7 @@ const weights: List<Fine> = [
   -1.005,
   1.459,
   8.875,
-  Fine.units(Int.max_value()),
+  largest_fine,
   Fine.units(Int.min_value()),
 ]
 
@@ -190,8 +190,8 @@ const beginnings: List<Text> = [
   "5 M+ 2+ MR",
   "5 M+ 1÷(0)",
   "5 M+ 8+1÷0=",
-  "{largest} M+ +1",
-  "{largest}+1+",
+  "{largest_usd} M+ +1",
+  "{largest_usd}+1+",
 ]
 
 test "they agree on every run of three keys" {

@@ -1,6 +1,4 @@
-import calckeys { Calculator }
-import calckeys/fixed_point { FixedPoint }
-import ./helpers { after, largest, press_all, shown }
+import ./helpers { after, ether, keyed, largest_usd, press_all, shown }
 
 test "a number is shown as it's typed, until it's used" {
   expect shown("") == "0.00"
@@ -18,16 +16,12 @@ test "a half-typed number is already on the tape" {
 
 test "a digit that the number type can't hold is ignored" {
   expect shown("1.259") == "1.25"
-  expect shown("{largest} 1") == largest
+  expect shown("{largest_usd} 1") == "{largest_usd}"
   expect shown("99999999999999999999") == "9999999999999999"
 }
 
-type Ether = Decimal(18)
-
 test "later digits are still tried after one that's ignored" {
-  var calculator = Calculator.new(FixedPoint<Ether> {}, :precedence)
-  press_all(edit calculator, "12.5")
-  expect calculator.display() == "1.5"
+  expect keyed(ether, "12.5").display() == "1.5"
 }
 
 test "backspace edits what's being typed, and leaves an answer alone" {
