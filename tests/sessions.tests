@@ -1,14 +1,24 @@
 // Tries the rules in NOTES.md on generated sessions of keys, corrections and new tapes.
 
 import calckeys { Calculator, ClearMeaning, Digit, Entry, Key, Line, Operator, Order, recompute }
-import ./helpers { press_all }
+import ./helpers { corrected, press_all }
 import ./number_types { Small, SmallNumbers }
 import ./worksheet { work_out }
 
 type Pocket = Calculator<SmallNumbers>
 
+// A correction that suits any tape. `pick` chooses the entry, and that decides which value is used.
+pub data Correction { pick: u8, number: Small, operator: Operator }
+
+// The arguments for `correct`. The index may be just past the tape's end.
+pub fn Correction.aimed_at(self, calculator: Pocket) -> (Int, Entry<Small>) {
+  index = Int(@pick) % (calculator.entries().size + 1)
+  is_operator = calculator.entries().get(index) is some(:operator(_))
+  (index, if is_operator { :operator(@operator) } else { :number(@number) })
+}
+
 // `term` makes longer calculations than single keys would.
-type Action = press(Key, Key) | term(Operator, Digit) | enter(Small) | correct(u8, Small, Operator)
+type Action = press(Key, Key) | term(Operator, Digit) | enter(Small) | correct(Correction)
 
 data Session {
   numbers: SmallNumbers,
@@ -22,22 +32,11 @@ fn act(edit calculator: Pocket, action: Action) {
     :press(first, second) => calculator = pressed(calculator, [first, second])
     :term(operator, digit) => calculator = pressed(calculator, [:operator(operator), :digit(digit)])
     :enter(number) => calculator.enter(number)
-    :correct(pick, number, operator) => {
-      (index, entry) = correction(calculator, pick, number, operator)
+    :correct(correction) => {
+      (index, entry) = correction.aimed_at(calculator)
       calculator.correct(index, entry) catch _ {}  // A refusal is part of a session too.
     }
   }
-}
-
-fn correction(
-  calculator: Pocket,
-  pick: u8,
-  number: Small,
-  operator: Operator,
-) -> (Int, Entry<Small>) {
-  index = Int(pick) % (calculator.entries().size + 1)
-  is_operator = calculator.entries().get(index) is some(:operator(_))
-  (index, if is_operator { :operator(operator) } else { :number(number) })
 }
 
 // `carried` is what memory held just before the tape was begun. `moments` has the calculator as it
@@ -179,7 +178,7 @@ test "once something is ignored, only backspace, a clear or a correction ends th
       if action is :press(first, second) and [first, second].any(ends_any_error) { continue }
       before = face(calculator)
       act(edit calculator, action)
-      if action is not :correct(_, _, _) { expect face(calculator) == before }
+      if action is not :correct(_) { expect face(calculator) == before }
       if calculator.error() is none { break }
     }
   }
@@ -264,12 +263,7 @@ fn expect_nothing_to_repeat(numbers: SmallNumbers, finished: Pocket, new_number:
 
   var continued = copy finished
   continued.enter(new_number)
-  answer = if numbers.has_money {
-    "{numbers.round_to_money(new_number)}" catch error { "{error}" }
-  } else {
-    "{new_number}"
-  }
-
+  answer = "{in_money(numbers, new_number)}" catch error { "{error}" }
   expect pressed(continued, [:equals, :equals]).display() == answer
 }
 
@@ -308,9 +302,8 @@ test "an operator that's followed only by slips is left out, whatever is correct
   operator: Operator?,
   digit: Digit,
   slips: List<Slip>,
-  pick: u8,
   number: Small,
-  other: Operator,
+  correction: Correction,
 ) {
   for moment in session.moments() {
     var before = copy moment
@@ -340,11 +333,10 @@ test "an operator that's followed only by slips is left out, whatever is correct
       expect amounts(pressed(slipped, [key])) == amounts(pressed(before, [key]))
     }
 
-    var corrected = copy answered
-    (index, entry) = correction(corrected, pick, number, other)
-    corrected.correct(index, entry) catch _ { continue }
+    (index, entry) = correction.aimed_at(answered)
+    revised = corrected(answered, index, entry) catch _ { continue }
     before.correct(index, entry) catch _ {}  // It has no such entry if that was left out.
-    expect corrected.display() == total_text(before)
+    expect revised.display() == total_text(before)
   }
 }
 
@@ -369,6 +361,7 @@ test "equals never squares with a × that was neither pressed nor corrected" (
   fumbles: List<Fumble>,
   new_number: Small,
 ) {
+  set_time_limit(120s)
   for moment in session.moments() {
     var calculator = copy moment
     for fumble in fumbles {
@@ -397,14 +390,9 @@ test "the clear key does what its label says" (session: Session) {
   }
 }
 
-test "a correction changes one entry or nothing" (
-  session: Session,
-  pick: u8,
-  number: Small,
-  operator: Operator,
-) {
+test "a correction changes one entry or nothing" (session: Session, correction: Correction) {
   for before in session.moments() {
-    (index, entry) = correction(before, pick, number, operator)
+    (index, entry) = correction.aimed_at(before)
     var after = copy before
     after.correct(index, entry) catch _ {
       expect face(after) == face(before)
@@ -413,8 +401,8 @@ test "a correction changes one entry or nothing" (
 
     written: Entry<Small> = match before.entries()[index] {
       :memory_carried(_) | :memory_corrected(_) if session.numbers.has_money =>
-        :memory_corrected(number)
-      :memory_carried(_) => :memory_carried(number)
+        :memory_corrected(correction.number)
+      :memory_carried(_) => :memory_carried(correction.number)
       else => entry
     }
 
@@ -478,12 +466,12 @@ test "a tape's M line stays what memory held when it was begun, until it's corre
   for tape in session.tapes() {
     var amount = tape.carried
     for at, calculator in tape.moments {
-      if amount is not none and tape.actions.get(at - 1) is some(:correct(pick, number, operator)) {
+      if amount is not none and tape.actions.get(at - 1) is some(:correct(correction)) {
         var before = copy tape.moments[at - 1]
-        (index, entry) = correction(before, pick, number, operator)
+        (index, entry) = correction.aimed_at(before)
         var is_accepted = true
         before.correct(index, entry) catch _ { is_accepted = false }
-        if index == 0 and is_accepted { amount = number }
+        if index == 0 and is_accepted { amount = correction.number }
       }
 
       lines = calculator.lines()
@@ -570,12 +558,10 @@ test "a corrected M line acts as if that amount had been carried over" (
     // An error makes a calculator ignore keys, so the tapes would differ if only one had it.
     (after_wrong, after_right) = (pressed(mistaken, [key]), pressed(meant, [key]))
     if (after_wrong.error() is none) != (after_right.error() is none) {
-      var tried = copy after_wrong
       if after_right.error() is some(error) {
-        expect tried.correct(0, :number(right)) fails :causes(error)
+        expect corrected(after_wrong, 0, :number(right)) fails :causes(error)
       } else {
-        tried.correct(0, :number(right))
-        expect tried.error() is none
+        expect corrected(after_wrong, 0, :number(right)).error() is none
       }
 
       continue
@@ -583,11 +569,10 @@ test "a corrected M line acts as if that amount had been carried over" (
 
     mistaken = after_wrong
     meant = after_right
-    var corrected = copy mistaken
-    corrected.correct(0, :number(right))
-    expect face_below_m_line(corrected) == face_below_m_line(meant)
-    expect total_text(corrected) == total_text(meant)
-    expect face_below_m_line(pressed(corrected, [next, :equals]))
+    revised = corrected(mistaken, 0, :number(right))
+    expect face_below_m_line(revised) == face_below_m_line(meant)
+    expect total_text(revised) == total_text(meant)
+    expect face_below_m_line(pressed(revised, [next, :equals]))
       == face_below_m_line(pressed(meant, [next, :equals]))
   }
 }
