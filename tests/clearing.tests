@@ -1,4 +1,7 @@
+import calckeys { Digit, Key }
 import ./helpers { after, shown }
+import ./pocket { face, pressed }
+import ./sessions { Session }
 
 test "the clear key means C only while there's an entry to clear" {
   expect after(each("5", "0", "2 + 3", "2 + ±")).clear_meaning().label == "C"
@@ -29,4 +32,24 @@ test "a second clear ends the calculation, and leaves it on the tape" {
 
 test "a separate CE key never clears more than an entry" {
   expect shown("2 + 3 CE CE 4 = CE") == "6.00"
+}
+
+test "a number that's typed and cleared leaves no trace" (
+  session: Session,
+  wrong: Digit,
+  right: Digit,
+) {
+  for moment in session.moments() {
+    before = pressed(moment, [:clear_entry])
+    if pressed(before, [:digit(wrong)]).error() is not none { continue }
+    expect face(pressed(before, [:digit(wrong), :negate, :clear, :digit(right)]))
+      == face(pressed(before, [:digit(right)]))
+  }
+}
+
+test "the clear key does what its label says" (session: Session) {
+  for calculator in session.moments() {
+    meant: Key = if calculator.clear_meaning() is :entry { :clear_entry } else { :all_clear }
+    expect face(pressed(calculator, [:clear])) == face(pressed(calculator, [meant]))
+  }
 }

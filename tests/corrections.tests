@@ -1,5 +1,8 @@
 import calckeys { Entry, Order }
 import ./helpers { Usd, after, corrected, largest_usd, press_all }
+import ./number_types { Small }
+import ./pocket { face }
+import ./sessions { Correction, Session }
 
 test "a correction reaches later answers, percentages and repeats" {
   expect corrected(after("2 + 3 = × 10 ="), 0, :number(4)).display() == "70.00"
@@ -73,4 +76,26 @@ test "a refusal says why" {
     (4, "The tape has no such entry"),
   )
   expect (corrected(calculator, index, :number(0)).display() catch error { "{error}" }) == reason
+}
+
+test "a correction changes one entry or nothing" (session: Session, correction: Correction) {
+  for before in session.moments() {
+    (index, entry) = correction.aimed_at(before)
+    var changed = copy before
+    changed.correct(index, entry) catch _ {
+      expect face(changed) == face(before)
+      continue
+    }
+
+    written: Entry<Small> = match before.entries()[index] {
+      :memory_carried(_) | :memory_corrected(_) if session.numbers.has_money =>
+        :memory_corrected(correction.number)
+      :memory_carried(_) => :memory_carried(correction.number)
+      else => entry
+    }
+
+    expect changed.entries()
+      == before.entries()[..index] + [written] + before.entries()[index + 1..]
+    expect changed.error() is none or before.error() is not none
+  }
 }

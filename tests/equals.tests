@@ -1,5 +1,8 @@
-import calckeys { Order }
+import calckeys { Operator, Order }
 import ./helpers { after, shown }
+import ./number_types { Small }
+import ./pocket { expect_nothing_to_repeat, pressed }
+import ./sessions { Session }
 
 test "equals again repeats the last operation" {
   order = each(Order.all)
@@ -63,4 +66,16 @@ test "a repeat that overflows is an error" { expect shown("1000000 × = = =") ==
 test "the total never repeats an operation or makes up an operand" {
   expect after(each("12 + 5", "12 + 5 =", "12 + 5 +", "12 + (5 ×", "2 + 3 = 17")).total() == 17
   expect after(each("1 ÷ 0", "1 ÷ 0 =")).total() fails :division_by_zero
+}
+
+test "an equals that leaves out a last operator leaves nothing to repeat" (
+  session: Session,
+  new_number: Small,
+) {
+  for moment in session.moments() {
+    for operator in [Operator.add, Operator.subtract, Operator.divide] {
+      finished = pressed(moment, [:operator(operator), :equals])
+      expect_nothing_to_repeat(session.numbers, finished, new_number)
+    }
+  }
 }

@@ -1,8 +1,11 @@
 // Keys that are pressed during an error, by someone who isn't watching the display.
 
-import calckeys { Calculator }
+import calckeys { Calculator, Key }
 import calckeys/fixed_point { FixedPoint }
 import ./helpers { Ether, ether, keyed, press_all }
+import ./number_types { Small }
+import ./pocket { face }
+import ./sessions { Action, Session, act }
 
 fn expect_first_error(calculator: Calculator<FixedPoint<Ether>>) {
   expect calculator.display() == "Number too large" and calculator.memory() is none
@@ -46,4 +49,33 @@ test "operators are still ignored after a correction that leaves the error" {
   expect calculator.error() == :overflow
   press_all(edit calculator, "÷ 2 =")
   expect calculator.error() == :overflow
+}
+
+fn ends_any_error(key: Key) -> Bool { key is :backspace | :clear | :all_clear }
+
+test "once something is ignored, only backspace, a clear or a correction ends the error" (
+  session: Session,
+  term: Small,
+  ignored: Key?,
+  later: List<Action>,
+) {
+  if ignored is some(key) and (key is :operator(_) or ends_any_error(key)) { return }
+  for moment in session.moments() {
+    // A sum that's too large is an error that another operator could put off.
+    var calculator = copy moment
+    for _ in 0..2 {
+      calculator.enter(term)
+      calculator.press(:operator(:add))
+    }
+
+    if calculator.error() is none { continue }
+    if ignored is some(key) { calculator.press(key) } else { calculator.enter(term) }
+    for action in later {
+      if action is :press(first, second) and [first, second].any(ends_any_error) { continue }
+      before = face(calculator)
+      act(edit calculator, action)
+      if action is not :correct(_) { expect face(calculator) == before }
+      if calculator.error() is none { break }
+    }
+  }
 }

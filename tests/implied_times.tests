@@ -1,7 +1,10 @@
 // The × that a number or a "(" implies, which nobody pressed.
 
-import calckeys { Order }
+import calckeys { Digit, Key, Order }
 import ./helpers { after, continued, corrected, largest_usd, paper, press_all, shown }
+import ./number_types { Small }
+import ./pocket { expect_nothing_to_repeat, face, pressed, total_text }
+import ./sessions { Session }
 
 test "backspace takes an implied × back with a parenthesis, whatever implied it" {
   var calculator = after("(12 + 5) {each("9", "MR")} C ( ⌫", each(Order.all))
@@ -127,4 +130,78 @@ test "backspace also takes back a digit after a × that a mended error left behi
   waiting = corrected(after("8 ÷ 0 (", each(Order.all)), 2, :number(2))
   calculator = continued(waiting, "5 ⌫")
   expect calculator.entries() == after("8 ÷ 2").entries() and calculator.total() == 4
+}
+
+// A digit, or else the point.
+type Typed = Digit?
+
+test "digits that are typed after a parenthesis and backspaced away leave no trace" (
+  session: Session,
+  number: Small,
+  signs: List<Bool>,
+  typed: List<Typed>,
+  next: Key,
+) {
+  for moment in session.moments() {
+    var before = pressed(moment, [:open])
+    before.enter(number)
+    before.press(:close)
+    for is_percent in signs.first_items(2) {
+      before.press(if is_percent { :percent } else { :negate })
+    }
+
+    slipped =
+      pressed(before, typed.map(it => if it is some(digit) { :digit(digit) } else { Key.point }))
+    if typed.is_empty() or slipped.error() is not none { continue }
+
+    // The 0 of "0.5" goes with its point.
+    displayed = slipped.display()
+    count = displayed.size - if displayed.starts_with("0.") { 1 } else { 0 }
+    changed = pressed(slipped, List.filled(count, Key.backspace))
+    expect face(changed) == face(before) and total_text(changed) == total_text(before)
+    expect face(pressed(changed, [next, :equals])) == face(pressed(before, [next, :equals]))
+  }
+}
+
+// Ways to imply a ×, and to take away what came after it. `mend` corrects the last number to 1.
+table Fumble | keys: Str {
+  open       | "("
+  close      | ")"
+  bracketed  | "(2)"
+  cleared    | "3 C"
+  recalled   | "MR C"
+  backspace  | "⌫"
+  taken_back | "( ⌫"
+  failure    | "÷ 0 ("
+  percent    | "%"
+  store      | "M+"
+  forget     | "MC"
+  mend       | ""
+}
+
+test "equals never squares with a × that was neither pressed nor corrected" (
+  session: Session,
+  fumbles: List<Fumble>,
+  new_number: Small,
+) {
+  set_time_limit(120s)
+  for moment in session.moments() {
+    var calculator = copy moment
+    for fumble in fumbles {
+      press_all(edit calculator, fumble.keys)
+      if fumble is :mend
+          and calculator.entries().find_last_where(entry => entry is :number(_)) is some(at) {
+        calculator.correct(at, :number(1)) catch _ {}
+      }
+
+      // A × that the session wrote may have been pressed, but no later one was.
+      last = calculator.entries().find_last_where(entry => entry is :operator(_)) else continue
+      if last < moment.entries().size or calculator.pending_operator() != :multiply { continue }
+      answered = pressed(calculator, [:equals])
+      expect answered.display() == total_text(calculator)
+      rest = answered.entries().filter(entry => entry is not :memory_clear)
+      expect rest[rest.size - 2] is not :operator(_)
+      expect_nothing_to_repeat(session.numbers, answered, new_number)
+    }
+  }
 }

@@ -1,7 +1,10 @@
 // An operator that has no operand yet, because that was cleared or never given.
 
-import calckeys { Operator, Order }
-import ./helpers { after, largest_usd, paper, shown }
+import calckeys { Digit, Key, Operator, Order }
+import ./helpers { after, corrected, largest_usd, paper, shown }
+import ./number_types { Small }
+import ./pocket { Pocket, expect_nothing_to_repeat, pressed, total_text }
+import ./sessions { Correction, Session }
 
 test "a cleared slip doesn't wipe out the bill" {
   var calculator = after("12 × 99 C", each(Order.all))
@@ -105,4 +108,61 @@ test "an error in what's left still shows, and leaves memory alone" {
 
 test "a × that's pressed where an implied one was left out isn't taken for it" {
   expect after("{largest_usd} M+ 2 ( M+ ⌫ × ( ⌫").pending_operator() == :multiply
+}
+
+type Slip = open | cleared(Digit) | memory_clear
+
+fn Slip.keys(self) -> List<Key> {
+  match self {
+    :open => [:open]
+    :cleared(digit) => [:digit(digit), :clear]
+    :memory_clear => [:memory_clear]
+  }
+}
+
+fn amounts(calculator: Pocket) -> List<Text> {
+  calculator.lines().map(line => line.amount).filter(amount => amount != "")
+}
+
+test "an operator that's followed only by slips is left out, whatever is corrected later" (
+  session: Session,
+  operator: Operator?,
+  digit: Digit,
+  slips: List<Slip>,
+  number: Small,
+  correction: Correction,
+) {
+  for moment in session.moments() {
+    var before = copy moment
+    last = before.entries().last_where(entry => entry is not :memory_clear)
+    if last is not some(:close | :equals | :memory_add) { before.enter(number) }
+
+    // With no operator, a × is implied.
+    lead: List<Key> = match (operator, last) {
+      (some(chosen), _) => [:operator(chosen), :digit(digit), :clear]
+      (none, some(:close)) => [:digit(digit), :clear]
+      (none, some(:equals | :memory_add)) => continue
+      (none, _) => [:open]
+    }
+
+    if before.error() is not none or pressed(before, lead[..1]).error() is not none { continue }
+    slipped = pressed(before, lead + slips.flat_map(slip => slip.keys()))
+    if slips.has(:memory_clear) { before.press(:memory_clear) }
+    expect total_text(slipped) == total_text(before)
+
+    answered = pressed(slipped, [:equals])
+    expect answered.display() == total_text(before)
+    expect amounts(answered) == amounts(before) + [total_text(before)]
+    expect_nothing_to_repeat(session.numbers, answered, number)
+
+    for key in [Key.memory_add, Key.memory_subtract] {
+      expect pressed(slipped, [key]).memory() == pressed(before, [key]).memory()
+      expect amounts(pressed(slipped, [key])) == amounts(pressed(before, [key]))
+    }
+
+    (index, entry) = correction.aimed_at(answered)
+    revised = corrected(answered, index, entry) catch _ { continue }
+    before.correct(index, entry) catch _ {}  // It has no such entry if that was left out.
+    expect revised.display() == total_text(before)
+  }
 }

@@ -1,4 +1,8 @@
-import ./helpers { after, paper }
+import calckeys { Calculator, recompute }
+import ./helpers { after, paper, press_all }
+import ./number_types { Small }
+import ./pocket { pressed, read_amount }
+import ./sessions { Session }
 
 fn printed(keys: Str) -> Text { paper(after(keys)) }
 
@@ -32,4 +36,61 @@ test "a line says which entries can be corrected" {
   lines = after("2 + MR × (3) =").lines()
   expect lines.map(line => line.operator_index) == [none, 1, 3, none, none, none]
   expect lines.map(line => line.number_index) == [0, 2, none, 5, none, none]
+}
+
+test "no line is lost from the tape that's shown" (session: Session) {
+  for calculator in session.moments() {
+    lines = calculator.lines()
+    for index, entry in calculator.entries() {
+      if entry is :number(number) {
+        expect lines.count(line => line.number_index == index and line.amount == "{number}") == 1
+      } else if entry is :operator(operator) {
+        expect lines.count(
+          line => line.operator_index == index and line.label.starts_with(operator.symbol)
+        ) == 1
+      }
+    }
+  }
+}
+
+test "any other amount is what the calculation had come to at its line" (session: Session) {
+  for calculator in session.moments() {
+    entries = calculator.entries()
+    var expected = List<Text>()
+    for index, entry in entries {
+      number = recompute(session.numbers, session.order, entries[..index + 1]) catch error {
+        expected.push("{error}")
+        continue
+      }
+
+      if entry is not (:operator(_)
+          | :open
+          | :all_clear
+          | :memory_clear
+          | :memory_carried(_)
+          | :memory_corrected(_)) {
+        expected.push("{number}")
+      }
+    }
+
+    lines = calculator.lines().filter(line => line.label != "M" and line.amount != "")
+    expect lines.map(line => line.amount) == expected
+  }
+}
+
+test "a repeated equals names the operation that gave its amount" (session: Session) {
+  for moment in session.moments() {
+    before = pressed(moment, [:equals])
+    displayed = before.value() catch _ { continue }
+    changed = pressed(before, [:equals])
+    line = changed.lines().last() else continue
+    [symbol, operand, "="] = line.label.words().list() else continue
+
+    var by_hand = Calculator.new(session.numbers, session.order)
+    by_hand.enter(displayed)
+    press_all(edit by_hand, symbol)
+    by_hand.enter(Small(read_amount(operand.trim_suffix("%"))))
+    press_all(edit by_hand, if operand.ends_with("%") { "% =" } else { "=" })
+    expect line.amount == by_hand.display()
+  }
 }

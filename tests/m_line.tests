@@ -1,7 +1,10 @@
 // Correcting the amount that was carried over.
 
-import calckeys { Entry, Order }
+import calckeys { Calculator, Entry, Key, Line, Order }
 import ./helpers { Usd, after, corrected, largest_usd, paper, press_all }
+import ./number_types { Small, SmallNumbers }
+import ./pocket { Face, Pocket, face, pressed, total_text }
+import ./sessions { Session }
 
 test "a corrected M line is still the M line, and its amount stays off the display" {
   order = each(Order.all)
@@ -104,4 +107,79 @@ test "no correction gives an M line to a tape that was begun with memory empty" 
     each<Entry<Usd>>(:memory_carried(1), :memory_corrected(1)),
   ) fails :wrong_kind
   expect paper(calculator) == "54.00 | + 1.00 | = 55.00" and calculator.memory() is none
+}
+
+test "a tape's M line stays what memory held when it was begun, until it's corrected" (
+  session: Session,
+) {
+  for tape in session.tapes() {
+    var amount = tape.carried
+    for at, calculator in tape.moments {
+      if amount is not none and tape.actions.get(at - 1) is some(:correct(correction)) {
+        var before = copy tape.moments[at - 1]
+        (index, entry) = correction.aimed_at(before)
+        var is_accepted = true
+        before.correct(index, entry) catch _ { is_accepted = false }
+        if index == 0 and is_accepted { amount = correction.number }
+      }
+
+      lines = calculator.lines()
+      expect lines.count(line => line.label == "M") == if tape.carried is none { 0 } else { 1 }
+      if amount is some(carried) {
+        expect lines[0] == Line {
+          label: "M",
+          amount: "{carried}",
+          error: none,
+          operator_index: none,
+          number_index: 0,
+        }
+      }
+    }
+  }
+}
+
+fn begun_with(numbers: SmallNumbers, order: Order, amount: Small) -> Pocket? {
+  var calculator = Calculator.new(numbers, order)
+  calculator.enter(amount)
+  calculator.press(:memory_add)
+  if calculator.error() is not none { return none }
+  calculator.start_new_tape()
+  calculator
+}
+
+fn face_below_m_line(calculator: Pocket) -> Face {
+  Face { ..face(calculator), lines: calculator.lines()[1..] }
+}
+
+test "a corrected M line acts as if that amount had been carried over" (
+  numbers: SmallNumbers,
+  order: Order,
+  wrong: Small,
+  right: Small,
+  keys: List<Key>,
+  next: Key,
+) {
+  var mistaken = begun_with(numbers, order, wrong) else return
+  var meant = begun_with(numbers, order, right) else return
+  for key in keys {
+    // An error makes a calculator ignore keys, so the tapes would differ if only one had it.
+    (after_wrong, after_right) = (pressed(mistaken, [key]), pressed(meant, [key]))
+    if (after_wrong.error() is none) != (after_right.error() is none) {
+      if after_right.error() is some(error) {
+        expect corrected(after_wrong, 0, :number(right)) fails :causes(error)
+      } else {
+        expect corrected(after_wrong, 0, :number(right)).error() is none
+      }
+
+      continue
+    }
+
+    mistaken = after_wrong
+    meant = after_right
+    revised = corrected(mistaken, 0, :number(right))
+    expect face_below_m_line(revised) == face_below_m_line(meant)
+    expect total_text(revised) == total_text(meant)
+    expect face_below_m_line(pressed(revised, [next, :equals]))
+      == face_below_m_line(pressed(meant, [next, :equals]))
+  }
 }

@@ -1,4 +1,8 @@
+import calckeys { Key }
 import ./helpers { after, largest_usd, shown }
+import ./number_types { Small }
+import ./pocket { in_money, pressed, read_amount }
+import ./sessions { Session }
 
 test "M+ and M- finish the calculation, and take its answer" {
   expect shown("3 × 2.5 M+") == "7.50"
@@ -55,4 +59,35 @@ test "a new tape begins with what's in memory" {
   calculator.press(:memory_clear)
   calculator.start_new_tape()
   expect calculator.entries().is_empty()
+}
+
+test "no key changes memory on its way into an error or out of one" (
+  session: Session,
+  keys: List<Key>,
+) {
+  for before in session.moments() {
+    for key in keys + [Key.memory_add, Key.memory_subtract] {
+      changed = pressed(before, [key])
+      if before.error() is not none or changed.error() is not none {
+        expect changed.memory() == before.memory()
+      }
+    }
+  }
+}
+
+test "memory can be worked out from the lines alone" (session: Session) {
+  for calculator in session.moments() {
+    var memory: Int? = none
+    for line in calculator.lines().filter(line => line.error is none) {
+      match line.label {
+        "M" => memory = in_money(session.numbers, Small(read_amount(line.amount)))
+        "M+" => memory = (memory else 0) + read_amount(line.amount)
+        "M−" => memory = (memory else 0) - read_amount(line.amount)
+        "MC" => memory = none
+        else => if line.label.ends_with("MR") { expect read_amount(line.amount) == (memory else 0) }
+      }
+    }
+
+    expect calculator.memory() == memory
+  }
 }

@@ -1,9 +1,12 @@
 // Money rounding, for weights and rates with more places than the money.
 
-import calckeys { Order, recompute }
+import calckeys { Key, Order, recompute }
 import calckeys/arithmetic { Arithmetic }
 import calckeys/fixed_point { FixedPoint }
 import ./helpers { Fine, cents, keyed, largest_fine, money_with, paper, press_all, shown }
+import ./number_types { SmallNumbers }
+import ./pocket { pressed }
+import ./sessions { Session }
 
 // What's shown in both orders of evaluation.
 fn charged(keys: Str, rounding: Round = :half_up) -> Text {
@@ -257,4 +260,15 @@ FloatCents is Arithmetic {
 test "an app's own rounding keeps sums and memory whole too" {
   keys = each("0.104 + 0.204 +", "0.104 + 0.204 =", "0.104 M+ 0.204 M+ MR")
   expect keyed(FloatCents {}, keys, each(Order.all)).display() == "0.3"
+}
+
+test "with money rounding, the total, memory and every answer are whole amounts" (
+  session: Session,
+) {
+  for moment in Session { ..session, numbers: SmallNumbers { has_money: true } }.moments() {
+    expect (moment.total() catch _ { 0 }) % 7 == 0 and (moment.memory() else 0) % 7 == 0
+    for key in [Key.equals, Key.memory_add, Key.memory_subtract] {
+      expect (pressed(moment, [key]).value() catch _ { continue }) % 7 == 0
+    }
+  }
 }

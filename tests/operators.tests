@@ -1,5 +1,7 @@
-import calckeys { Order }
+import calckeys { Operator, Order }
 import ./helpers { after, largest_usd, shown }
+import ./pocket { face, pressed }
+import ./sessions { Session }
 
 test "an operator shows as much as can be worked out" {
   expect shown("2 + 3 ×", :immediate) == "5.00"
@@ -42,4 +44,15 @@ test "an error stays until it's cleared or taken back" {
   expect shown("1 ÷ 0 = AC 5 + 2 =") == "7.00"
   expect shown("8 + 1 ÷ 0 = ⌫ 4 =") == "8.25"
   expect shown("8 + 1 ÷ 0. = ⌫ 4") == "4"
+}
+
+test "only the second of two operators counts" (
+  session: Session,
+  first: Operator,
+  second: Operator,
+) {
+  for calculator in session.moments() {
+    expect face(pressed(calculator, [:operator(first), :operator(second)]))
+      == face(pressed(calculator, [:operator(second)]))
+  }
 }

@@ -1,5 +1,7 @@
-import calckeys { Operator, Order }
+import calckeys { Key, Operator, Order }
 import ./helpers { after, shown }
+import ./pocket { Pocket, is_cleared, pressed }
+import ./sessions { Session }
 
 test "parentheses come first in either order" {
   order = each(Order.all)
@@ -67,4 +69,30 @@ test "backspace takes back a sign after a parenthesis first" {
 
 test "parentheses nest to any depth" {
   expect shown("{"1 + (".repeat(100_000)} 1 =") == "100001.00"
+}
+
+type Parenthesis = open | close
+
+test "parentheses that are taken back leave no trace" (session: Session, slips: List<Parenthesis>) {
+  for moment in session.moments() {
+    // A "(" takes the place of a cleared entry, which doesn't come back.
+    var calculator = copy moment
+    if is_cleared(calculator) { calculator.press(:digit(0)) }
+
+    // A last × would go with the "(", unless it was pressed.
+    if calculator.pending_operator() == :multiply { calculator.press(:operator(:multiply)) }
+
+    var earlier = List<Pocket>()
+    for slip in slips {
+      changed = pressed(calculator, [if slip is :open { Key.open } else { Key.close }])
+      if changed.entries() != calculator.entries() {
+        earlier.push(replace(edit calculator, changed))
+      }
+    }
+
+    for before in reverse earlier {
+      calculator.press(:backspace)
+      expect calculator.entries() == before.entries()
+    }
+  }
 }
