@@ -21,7 +21,7 @@ test "the operation that's repeated is the last that was carried out" {
   expect shown("(2 + 3) = =") == "8.00"
 }
 
-test "it's repeated on a new number too" {
+test "the operation is repeated on a new number too" {
   expect shown("2 × 3 = 10 =") == "30.00"
   expect shown("2 + 3 = 10 =", each(Order.all)) == "13.00"
 }

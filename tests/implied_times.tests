@@ -1,10 +1,51 @@
 // The × that a number or a "(" implies, which nobody pressed.
 
-import calckeys { Digit, Key, Order }
+import calckeys { Digit, Key, Operator, Order }
 import ./helpers { after, continued, corrected, largest_usd, paper, press_all, shown }
 import ./number_types { Small }
 import ./pocket { expect_nothing_to_repeat, face, pressed, total_text }
 import ./sessions { Session }
+
+test "a number beside a parenthesis multiplies, and the tape says so" {
+  expect after("2 (3) (4) 5").entries() == after("2 × (3) × (4) × 5").entries()
+}
+
+test "a digit multiplies a percentage that follows a parenthesis" {
+  expect shown("200 + (10) % 5 =", :precedence) == "300.00"
+  expect shown("200 + (10) % 5 =", :immediate) == "1100.00"
+}
+
+test "an implied multiplication can bring an error to light" {
+  expect shown(each("1 ÷ (0) 5", "1 ÷ 0 (")) == "Can't divide by zero"
+}
+
+test "an implied × is left out, unless it gets a number" {
+  order = each(Order.all)
+  expect shown("(12 + 5) 9 C =", order) == "17.00"
+  expect shown("(12 + 5) 9 C 3 =", order) == "51.00"
+}
+
+test "a × that's pressed where an implied one was left out isn't taken for it" {
+  expect after("{largest_usd} M+ 2 ( M+ ⌫ × ( ⌫").pending_operator() == :multiply
+}
+
+test "backspace takes back the × that a parenthesis implied" {
+  order = each(Order.all)
+  expect shown("12 ( ⌫ =", order) == "12.00"
+  expect shown(each("12 + 5 ( ⌫ =", "(12 + 5) ( ⌫ =", "12 + 5 ( ( ) ⌫ ⌫ ⌫ ="), order) == "17.00"
+}
+
+test "backspace keeps a × that was pressed or corrected, and an MC" {
+  expect after("2 ( ⌫ × ( ⌫").entries() == after("2 ×").entries()
+  expect after("2 ( 3 × ( ⌫").entries() == after("2 ( 3 ×").entries()
+  expect after("2 ( MC ⌫").entries() == after("2 MC").entries()
+
+  var calculator = after("2 (")
+  calculator.correct(1, :operator(each(Operator.all)))
+  kept = copy calculator.entries()[..2]
+  calculator.press(:backspace)
+  expect calculator.entries() == kept
+}
 
 test "backspace takes an implied × back with a parenthesis, whatever implied it" {
   var calculator = after("(12 + 5) {each("9", "MR")} C ( ⌫", each(Order.all))
@@ -14,7 +55,7 @@ test "backspace takes an implied × back with a parenthesis, whatever implied it
   expect calculator.display() == "17.00"
 }
 
-test "an MC between that × and the parenthesis stands" {
+test "an MC between an implied × and its parenthesis stands" {
   expect after("(12 + 5) 9 MC C ( ⌫").entries() == after("(12 + 5) MC").entries()
 }
 
@@ -93,7 +134,7 @@ test "backspace takes back a stray digit after a parenthesis, and its ×" {
   expect after("(12 + 5) 9 ⌫ ⌫", order).entries() == after("(12 + 5").entries()
 }
 
-test "they go when a plain 0 would be left, however the number was typed" {
+test "a stray number and its × go when a plain 0 would be left, however it was typed" {
   order = each(Order.all)
   stray = each(".", "9 C 8", "0", "9 ±", "9 C ±", "0.5 ⌫", "MR 9", "9 MC 8 ⌫")
   expect shown("(12 + 5) {stray} ⌫ =", order) == "17.00"
@@ -101,7 +142,7 @@ test "they go when a plain 0 would be left, however the number was typed" {
   expect shown("200 + (10) % 5 ⌫ =", order) == "220.00"
 }
 
-test "until then, backspace only shortens the number" {
+test "until a plain 0 would be left, backspace only shortens a stray number" {
   order = each(Order.all)
   expect shown("(12 + 5) 98 ⌫ =", order) == "153.00"
   expect shown("(12 + 5) 0.5 ⌫", order) == "0."

@@ -20,12 +20,6 @@ test "a cleared slip doesn't wipe out the bill" {
   expect calculator.display() == "20.00"
 }
 
-test "an implied × is left out too, unless it gets a number" {
-  order = each(Order.all)
-  expect shown("(12 + 5) 9 C =", order) == "17.00"
-  expect shown("(12 + 5) 9 C 3 =", order) == "51.00"
-}
-
 test "a closing parenthesis leaves out an operator and its cleared entry" {
   order = each(Order.all)
   expect shown("(12 × 99 C) + 1 =", order) == "13.00"
@@ -104,10 +98,6 @@ test "taking back the key that left it out doesn't bring it back" {
 test "an error in what's left still shows, and leaves memory alone" {
   calculator = after("5 M+ {largest_usd} + 1 × 9 C {each("=", "M+")}", :precedence)
   expect calculator.error() == :overflow and calculator.memory() == 5
-}
-
-test "a × that's pressed where an implied one was left out isn't taken for it" {
-  expect after("{largest_usd} M+ 2 ( M+ ⌫ × ( ⌫").pending_operator() == :multiply
 }
 
 type Slip = open | cleared(Digit) | memory_clear

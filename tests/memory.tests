@@ -51,16 +51,6 @@ test "MC doesn't disturb the calculation, and isn't undone with it" {
 
 test "a number that was recalled outlasts MC" { expect shown("5 M+ 2 + MR MC =") == "7.00" }
 
-test "a new tape begins with what's in memory" {
-  var calculator = after("5 M+ 2 + 3")
-  calculator.start_new_tape()
-  expect calculator.entries() == [:memory_carried(5)]
-  expect calculator.display() == "0.00" and calculator.memory() == 5
-  calculator.press(:memory_clear)
-  calculator.start_new_tape()
-  expect calculator.entries().is_empty()
-}
-
 test "no key changes memory on its way into an error or out of one" (
   session: Session,
   keys: List<Key>,

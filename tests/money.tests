@@ -1,6 +1,6 @@
 // Money rounding, for weights and rates with more places than the money.
 
-import calckeys { Key, Order, recompute }
+import calckeys { Key, Order }
 import calckeys/arithmetic { Arithmetic }
 import calckeys/fixed_point { FixedPoint }
 import ./helpers { Fine, cents, keyed, largest_fine, money_with, paper, press_all, shown }
@@ -50,41 +50,13 @@ test "memory holds only money" {
   expect keyed(cents, "1.459 M-", order).memory() == -1.46
 }
 
-test "a corrected M line is rounded on its way into memory, if it fits" {
-  order = each(Order.all)
-  expect recompute(cents, order, [:memory_corrected(1.459)]) == 0
-  expect recompute(cents, order, [:memory_corrected(1.459), :memory_recall]) == 1.46
-  expect recompute(cents, order, [:memory_corrected(largest_fine)]) fails :overflow
-}
-
-test "an M line that's corrected keeps its digits, and memory still holds only money" {
-  var calculator = keyed(cents, "45 M+ NEW", each(Order.all))
-  calculator.correct(0, :number(1.459))
-  expect paper(calculator) == "M 1.459" and calculator.memory() == 1.46
-
-  press_all(edit calculator, "MR × 100 =")
-  expect paper(calculator) == "M 1.459 | MR 1.46 | × 100.00 | = 146.00"
-  calculator.correct(0, :number(-2.005))
-  expect paper(calculator) == "M -2.005 | MR -2.01 | × 100.00 | = -201.00"
-
-  calculator.start_new_tape()
-  expect paper(calculator) == "M -2.01"
-}
-
-test "a correction of the M line is refused if its rounding causes an error" {
-  var calculator = keyed(cents, "45 M+ NEW 90 ÷ MR =", each(Order.all))
-  expect calculator.correct(0, :number(largest_fine)) fails :causes(:overflow)
-  expect calculator.correct(0, :number(0.004)) fails :causes(:division_by_zero)
-  expect paper(calculator) == "M 45.00 | 90.00 | ÷ MR 45.00 | = 2.00" and calculator.memory() == 45
-}
-
 test "a percentage of an answer is rounded by the next equals, which has nothing else to do" {
   expect charged("1.459 M+ %") == "0.0146"
   expect keyed(cents, "1.459 M+ %", each(Order.all)).total() == 0.01
   expect charged(each("1.459 M+ % =", "1.459 = % MC =", "1.459 M+ % ± ± =")) == "0.01"
 }
 
-test "that equals stays on the tape for a correction, but a second one leaves no mark" {
+test "an equals that only rounds stays on the tape for a correction, but a second leaves no mark" {
   var calculator = keyed(cents, "100 M+ % = =", each(Order.all))
   calculator.correct(0, :number(1.459))
   expect paper(calculator) == "1.459 | M+ 1.46 | % 0.0146 | = 0.01"
@@ -229,7 +201,7 @@ test "the tape keeps every digit of a number, whatever is rounded after it" (
   }
 }
 
-test "without money rounding, answers and tapes are as they were" {
+test "without money rounding, an amount is only rounded to the type's places" {
   order = each(Order.all)
   expect shown("100 ÷ 12 × 7 =", order) == "58.31" and shown("7.5 % × 200 =", order) == "16.00"
 

@@ -38,14 +38,6 @@ test "a second operator undoes an error that only the first caused" {
   expect shown("1 ÷ 0 + ×") == "Can't divide by zero"
 }
 
-test "an error stays until it's cleared or taken back" {
-  expect after("1 ÷ 0 = 5 + 2 =").entries() == after("1 ÷ 0 =").entries()
-  expect after("1 ÷ 0 =").value() fails :division_by_zero
-  expect shown("1 ÷ 0 = AC 5 + 2 =") == "7.00"
-  expect shown("8 + 1 ÷ 0 = ⌫ 4 =") == "8.25"
-  expect shown("8 + 1 ÷ 0. = ⌫ 4") == "4"
-}
-
 test "only the second of two operators counts" (
   session: Session,
   first: Operator,

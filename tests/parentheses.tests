@@ -1,4 +1,4 @@
-import calckeys { Key, Operator, Order }
+import calckeys { Key, Order }
 import ./helpers { after, shown }
 import ./pocket { Pocket, is_cleared, pressed }
 import ./sessions { Session }
@@ -28,35 +28,9 @@ test "an operator with nothing between it and a closing parenthesis is left out"
   expect shown("2 × (3 + 4 +) =") == "14.00"
 }
 
-test "a number beside a parenthesis multiplies, and the tape says so" {
-  expect after("2 (3) (4) 5").entries() == after("2 × (3) × (4) × 5").entries()
-}
-
-test "an implied multiplication can bring an error to light" {
-  expect shown(each("1 ÷ (0) 5", "1 ÷ 0 (")) == "Can't divide by zero"
-}
-
 test "backspace takes back a parenthesis" {
   expect shown("2 × ( ⌫ 3 + 4 =") == "10.00"
   expect shown("2 × (3 ) ⌫ + 4 =") == "14.00"
-}
-
-test "backspace takes back the × that a parenthesis implied" {
-  order = each(Order.all)
-  expect shown("12 ( ⌫ =", order) == "12.00"
-  expect shown(each("12 + 5 ( ⌫ =", "(12 + 5) ( ⌫ =", "12 + 5 ( ( ) ⌫ ⌫ ⌫ ="), order) == "17.00"
-}
-
-test "backspace keeps a × that was pressed or corrected, and an MC" {
-  expect after("2 ( ⌫ × ( ⌫").entries() == after("2 ×").entries()
-  expect after("2 ( 3 × ( ⌫").entries() == after("2 ( 3 ×").entries()
-  expect after("2 ( MC ⌫").entries() == after("2 MC").entries()
-
-  var calculator = after("2 (")
-  calculator.correct(1, :operator(each(Operator.all)))
-  corrected = copy calculator.entries()[..2]
-  calculator.press(:backspace)
-  expect calculator.entries() == corrected
 }
 
 test "a digit replaces the number before a parenthesis that was taken back" {

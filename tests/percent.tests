@@ -42,11 +42,6 @@ test "straight after an operator, percent takes the displayed number as its rate
   expect shown("50 × %", order) == "25.00"
 }
 
-test "a digit multiplies a percentage that follows a parenthesis" {
-  expect shown("200 + (10) % 5 =", :precedence) == "300.00"
-  expect shown("200 + (10) % 5 =", :immediate) == "1100.00"
-}
-
 test "a percentage is cleared or typed over together with its number" {
   expect after("200 × 10 % ± C").entries() == after("200 × 0").entries()
   expect shown("200 + 10 % 5 =") == "205.00"
@@ -107,7 +102,7 @@ test "a percentage is rounded once, and only fails if it doesn't exist or doesn'
   expect_exact_at_any_places(amount, rate, rounding)
 }
 
-test "that holds for ties, and at the ends of the range" {
+test "a percentage is rounded once at ties too, and at the ends of the range" {
   edges = [Int.min_value(), -(10.pow(18)), -50, -1, 0, 1, 50, 10.pow(18), Int.max_value()]
   expect_exact_at_any_places(each(edges), each(edges), each(Round.all))
 }

@@ -1,11 +1,19 @@
-// Keys that are pressed during an error, by someone who isn't watching the display.
+// What ends an error, and what becomes of the keys that are pressed during one.
 
 import calckeys { Calculator, Key }
 import calckeys/fixed_point { FixedPoint }
-import ./helpers { Ether, ether, keyed, press_all }
+import ./helpers { Ether, after, ether, keyed, press_all, shown }
 import ./number_types { Small }
 import ./pocket { face }
 import ./sessions { Action, Session, act }
+
+test "an error stays until it's cleared or taken back" {
+  expect after("1 ÷ 0 = 5 + 2 =").entries() == after("1 ÷ 0 =").entries()
+  expect after("1 ÷ 0 =").value() fails :division_by_zero
+  expect shown("1 ÷ 0 = AC 5 + 2 =") == "7.00"
+  expect shown("8 + 1 ÷ 0 = ⌫ 4 =") == "8.25"
+  expect shown("8 + 1 ÷ 0. = ⌫ 4") == "4"
+}
 
 fn expect_first_error(calculator: Calculator<FixedPoint<Ether>>) {
   expect calculator.display() == "Number too large" and calculator.memory() is none
@@ -25,7 +33,7 @@ test "an operator is ignored once an entered number has been" {
   expect_first_error(calculator)
 }
 
-test "until then, an operator replaces the one that brought the error up" {
+test "until a key is ignored, an operator replaces the one that brought the error up" {
   expect keyed(ether, each("5 + 5 + ÷ 2 =", "5 + 5 + − ÷ 2 =")).value() == 7.5
 }
 
