@@ -287,6 +287,8 @@ pub fn Tape.correct(edit self, index: Int, entry: Entry<A.Number>) fails Correct
   corrected.truncate(index)
   for at in index..@entries.size {
     invariant identical(corrected.entries, @entries.with_item_at(index, replacement)[..at])
+
+    // This is why the next entry can be pushed: it follows no error that it didn't follow before.
     invariant corrected.has_no_new_error(self)
 
     corrected.push(if at == index { replacement } else { @entries[at] })
