@@ -3,7 +3,7 @@ A Stet package that turns calculator key presses into a display and a running ta
 
 Add it with `stet add PATH/TO/calckeys local/calckeys`.
 
-```stet
+```stet file=src/tip.stet
 import local/calckeys { Calculator }
 import local/calckeys/fixed_point { FixedPoint }
 
@@ -98,7 +98,7 @@ The M line is corrected like any other number, by `correct(0, :number(54))`. It'
 ## Money rounding
 Weights and tax rates have more places than the money. Give the calculator a type that's fine enough for them, and choose the money's places and how it's rounded:
 
-```stet
+```stet file=src/scales.stet
 import local/calckeys { Calculator, Key }
 import local/calckeys/arithmetic { ArithmeticError }
 import local/calckeys/fixed_point { FixedPoint, MoneyRounding }
@@ -147,7 +147,7 @@ The display and the tape show the money's places, and beyond them only up to the
 ## Your own number type
 `FixedPoint` serves any `Decimal` type that has no `where`. For another, implement `Arithmetic`:
 
-```stet
+```stet file=src/floats.stet
 import local/calckeys { Calculator, Key }
 import local/calckeys/arithmetic { Arithmetic, ArithmeticError }
 

@@ -2,18 +2,16 @@
 # Tests README.md's examples in an app of their own, since other apps will begin by copying them.
 set -eu
 
-package=$PWD
-scratch=$(mktemp -d)
-trap 'rm -rf "$scratch"' EXIT
+. test/scratch_app.sh
 
-stet new "$scratch/app" tool empty
-cd "$scratch/app"
-stet add "$package" local/calckeys
-awk '/^```/ { n += /stet/; inside = /stet/; next } inside { print > ("src/example_" n ".stet") }' \
-  "$package/README.md"
+# Each example names its file, as in ```stet file=src/floats.stet.
+awk '
+  /^```stet/ && !/ file=/ { print "README.md:" NR ": this example names no file"; exit 1 }
+  /^```/ { file = $2; sub(/^file=/, "", file); next }
+  file { print > file }
+' "$package/README.md"
 
-# The third example is the one that declares Floats.
-cat > src/example_3.tests <<'END'
+cat > src/floats.tests <<'END'
 fn value_after(keys: Str) -> F64 {
   var calculator = Calculator.new(Floats {}, :immediate)
   for char in keys.chars { calculator.press(Key.from_char(char) else panic("that isn't a key")) }

@@ -3,13 +3,8 @@
 # guards again, and may refuse one that our own `stet prove` and `stet release` accept.
 set -eu
 
-package=$PWD
-scratch=$(mktemp -d)
-trap 'rm -rf "$scratch"' EXIT
+. test/scratch_app.sh
 
-stet new "$scratch/app" tool empty
-cd "$scratch/app"
-stet add "$package" local/calckeys
 sed 's#^import calckeys#import local/calckeys#' "$package/demo/main.stet" > src/main.stet
 cp "$package/demo/main.tests" src/main.tests
 stet release

@@ -5,13 +5,8 @@
 set -eu
 
 places=${1:-12}
-package=$PWD
-scratch=$(mktemp -d)
-trap 'rm -rf "$scratch"' EXIT
+. test/scratch_app.sh
 
-stet new "$scratch/app" tool empty
-cd "$scratch/app"
-stet add "$package" local/calckeys
 rm -f src/main.tests
 cat > src/main.stet <<END
 import local/calckeys { Calculator, Key }
