@@ -4,12 +4,15 @@ set -eu
 
 . test/scratch_app.sh
 
-# Each example names its file, as in ```stet file=src/floats.stet.
+# Each example names its file, as in ```stet file=src/floats.stet, and so does the expected output.
 awk '
   /^```stet/ && !/ file=/ { print "README.md:" NR ": this example names no file"; exit 1 }
   /^```/ { file = $2; sub(/^file=/, "", file); next }
   file { print > file }
 ' "$package/README.md"
+
+stet run > output.txt
+diff expected_output.txt output.txt
 
 cat > src/floats.tests <<'END'
 fn value_after(keys: Str) -> F64 {
